@@ -1,0 +1,85 @@
+// What a survey really asks: which blocks go on which part, and which purposes need consent.
+import unicode
+import ./survey { Block, Custodian, Purpose, Survey, has_words }
+
+// A block that can go on paper, with the purpose and the custodian that it names.
+pub type Section {
+  pub readonly block: Block,
+  pub readonly purpose: Purpose,
+  pub readonly custodian: Custodian,
+}
+  claim @block.purpose == @purpose.id and has_words(@purpose.words)
+  claim @block.custodian == @custodian.id and has_words(@custodian.name)
+  claim has_words(@block.keeping) and not @block.questions.is_empty()
+
+// Where some answers go, and for how long. Answers that are kept for different times get different
+// parts, so that a custodian can destroy one and keep the other.
+pub data Care { custodian: Custodian, keeping: Text }
+
+pub type Part { pub readonly care: Care, pub readonly sections: List<Section> }
+  claim every section in @sections { section.care() == @care }
+
+pub fn Section.care(self) -> Care {
+  Care { custodian: @custodian, keeping: unicode.trim(@block.keeping) }
+}
+
+// Returns none for a block that asks nothing, or that doesn't yet say why, for whom or how long.
+pub fn section_of(survey: Survey, block: Block) -> Section? {
+  claim if result is some(section) { section.block == block }
+
+  purpose = try survey.purpose(block.purpose)
+  custodian = try survey.custodian(block.custodian)
+  if block.questions.is_empty() or not has_words(block.keeping) { return none }
+  Section { block, purpose, custodian }
+}
+
+pub fn sections_of(survey: Survey) -> List<Section> {
+  survey.blocks.filter_map(block => section_of(survey, block))
+}
+
+// The purposes for the consent page, in the order of their first use.
+pub fn purposes_in_use(sections: [Section]) -> List<Purpose> {
+  claim every section in sections { result.has(section.purpose) }
+  claim every purpose in result {
+    any section in sections { section.purpose == purpose }
+  }
+
+  claim has_no_repeats(result)
+
+  distinct(sections.map(section => section.purpose))
+}
+
+// A part comes where its first block does, and its blocks stay in the organizers' order.
+pub fn parts_of(sections: [Section]) -> List<Part> {
+  claim every section in sections {
+    any part in result { part.care == section.care() }
+  }
+
+  claim every part in result {
+    part.sections == sections.filter(it => it.care() == part.care)
+  }
+
+  claim has_no_repeats(result.map(part => part.care))
+
+  distinct(sections.map(section => section.care()))
+    .map(care => Part { care, sections: sections.filter(section => section.care() == care) })
+}
+
+pub spec fn has_no_repeats<T: Equal>(items: [T]) -> Bool {
+  every later in 0..items.size {
+    every earlier in 0..later { items[earlier] != items[later] }
+  }
+}
+
+pub fn distinct<T: Equal + Copy + Owned>(items: [T]) -> List<T> {
+  claim every item in items { result.has(item) }
+  claim every item in result { items.has(item) }
+  claim has_no_repeats(result)
+
+  var found = List<T>()
+  for item in items {
+    if not found.has(item) { found.push(item) }
+  }
+
+  found
+}

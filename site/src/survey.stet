@@ -1,0 +1,74 @@
+// A survey as its organizers write it. It may be unfinished, since it's saved at every key.
+import json { Json }
+import unicode
+
+pub data Custodian is Json { key id: Int, name: Text = "", contact: Text = "" }
+pub data Purpose is Json { key id: Int, words: Text = "" }
+
+pub table Kind | label: Str {
+  written      | "Written answer"
+  tick_one     | "Tick one"
+  tick_any     | "Tick any"
+  drawing      | "Space to draw"
+}
+
+pub const most_lines = 12
+
+pub type LineCount = Int where 1 <= it <= most_lines
+
+// A question keeps both its lines and its options, so trying another kind loses nothing.
+pub data Question is Json {
+  key id: Int,
+  prompt: Text = "",
+  kind: Kind = :written,
+  lines: LineCount = 1,
+  options: Text = "",
+}
+
+// `purpose` and `custodian` are ids.
+pub data Block is Json {
+  key id: Int,
+  title: Text = "",
+  purpose: Int? = none,
+  custodian: Int? = none,
+  keeping: Text = "",
+  questions: List<Question> = [],
+}
+
+pub data Survey is Json {
+  title: Text = "",
+  introduction: Text = "",
+  consent_keeper: Int? = none,
+  custodians: List<Custodian> = [],
+  purposes: List<Purpose> = [],
+  blocks: List<Block> = [],
+}
+
+// Spaces, punctuation and invisible characters don't state anything.
+pub fn has_words(text: Str) -> Bool {
+  for c in text.chars {
+    is_word = unicode.is_letter(c) or unicode.is_digit(c)
+    if is_word and not unicode.is_default_ignorable(c) { return true }
+  }
+
+  false
+}
+
+pub fn Question.has_boxes(self) -> Bool { @kind is :tick_one | :tick_any }
+
+// The options are typed one to a line.
+pub fn Question.option_list(self) -> List<Text> {
+  @options.lines().map(line => Text(unicode.trim(line))).filter(line => not line.is_empty())
+}
+
+pub fn Survey.custodian(self, id: Int?) -> Custodian? {
+  @custodians.first_where(custodian => id == custodian.id and has_words(custodian.name))
+}
+
+pub fn Survey.purpose(self, id: Int?) -> Purpose? {
+  @purposes.first_where(purpose => id == purpose.id and has_words(purpose.words))
+}
+
+expect has_words("Whānau") and has_words("7") and has_words("家族")
+expect not has_words("") and not has_words(" \u{a0}\u{200b}\u{3164}…?")
+expect Question { id: 1, options: " Āe \n\nKāo\n" }.option_list() == ["Āe", "Kāo"]
