@@ -1,0 +1,48 @@
+// Paper, and what goes on it. Lengths are in millimetres, from the top left corner.
+
+pub table Paper | label: Str  | width: Int | height: Int {
+  a4            | "A4"        | 210        | 297
+  letter        | "US Letter" | 216        | 279
+}
+
+// The edge about which a printer turns a sheet over, to print its back.
+pub type Flip = long_edge | short_edge
+
+pub table Sides | label: Str                              | flip: Flip {
+  long_edge     | "Both sides, flipped on the long edge"  | :long_edge
+  short_edge    | "Both sides, flipped on the short edge" | :short_edge
+  fronts_only   | "Fronts only"                           | :long_edge
+}
+
+pub type Side = front | back
+
+// Who a piece of paper goes to. The consent page has a keeper too, but shares no paper with
+// answers.
+pub type Holder = consent_keeper | custodian(id: Int) | participant
+
+// Each style has a size and a line's height, and says whether it's bold.
+pub table Style | size: F64 | leading: Int | is_bold: Bool {
+  title         | 7.5       | 10           | true
+  heading       | 4.8       | 7            | true
+  strong        | 3.8       | 5            | true
+  body          | 3.8       | 5            | false
+  note          | 3.2       | 4            | false
+}
+
+// A mark's `y` is measured from the top of its row.
+pub type Mark =
+  | words(x: Int, y: Int, style: Style, text: Text)
+  | tick_box(x: Int, y: Int)
+  | writing_line(x: Int, y: Int, width: Int)
+  | frame(x: Int, y: Int, width: Int, height: Int)
+  | purpose_number(x: Int, y: Int, number: Int)
+
+pub const tallest_row = 100
+
+pub type RowHeight = Int where 1 <= it <= tallest_row
+
+// The smallest thing that's never split. A row that `leads` begins a question or a paragraph, so
+// it's a good place to turn the paper over.
+pub data Row { holder: Holder, height: RowHeight, leads: Bool = true, marks: List<Mark> = [] }
+
+pub fn height_of(rows: [Row]) -> Int { rows.sum(row => Int(row.height)) }

@@ -1,0 +1,122 @@
+// Divides a part's rows among pieces of paper, each with a front and a back. A piece is as wide as
+// the sheet, so one straight cut takes it off.
+import ./paper { Holder, Paper, Row, Sides, height_of, tallest_row }
+
+// The room above a face's rows, for its label and its code, and below them. Each includes a margin
+// for a printer that's a little off, or a cut that wanders.
+pub const head_room = 27
+pub const foot_room = 12
+
+const margins = head_room + foot_room
+
+// All that's printed for one part. One that `stands_alone` shares no sheet with another.
+pub data Column { holder: Holder, rows: List<Row>, stands_alone: Bool }
+
+// `column` is the index of the column that it's from.
+pub type Piece {
+  pub readonly column: Int,
+  pub readonly holder: Holder,
+  pub readonly front: List<Row>,
+  pub readonly back: List<Row>,
+  pub readonly height: Int,
+}
+  // Both sides are for one holder, and neither runs over the piece's edge.
+  claim every row in @front + @back { row.holder == @holder }
+  claim 0 <= height_of(@front) <= @height - margins and 0 <= height_of(@back) <= @height - margins
+
+pub fn Column.is_unmixed(self) -> Bool { @rows.all(row => row.holder == @holder) }
+
+pub fn Piece.rows(self) -> List<Row> { @front + @back }
+
+pub fn pieces_of(column: Column, index: Int, paper: Paper, sides: Sides) -> List<Piece> {
+  proved require column.is_unmixed()
+  claim result.flat_map(piece => piece.rows()) == column.rows
+  claim every piece in result {
+    piece.holder == column.holder and piece.height <= paper.height
+  }
+
+  claim every piece in result {
+    if sides is :fronts_only { piece.back.is_empty() }
+  }
+
+  room = paper.height - margins
+  var pieces = List<Piece>(), done = 0
+  while done < column.rows.size {
+    invariant 0 <= done <= column.rows.size
+    invariant pieces.flat_map(piece => piece.rows()) == column.rows[..done]
+    invariant every piece in pieces {
+      piece.holder == column.holder and piece.height <= paper.height
+    }
+
+    rest = column.rows[done..]
+    on_front = count_for_face(rest, room)
+    on_back = if sides is :fronts_only { 0 } else { count_for_face(rest[on_front..], room) }
+    var piece = Piece(index, column.holder, rest[..on_front], rest[on_front..on_front + on_back])
+    done += on_front + on_back
+
+    if column.stands_alone or done < column.rows.size {
+      piece.stretch(paper.height - piece.height)
+    } else if sides is not :fronts_only {
+      piece.balance()
+    }
+
+    pieces.push(piece)
+  }
+
+  pieces
+}
+
+// The shortest piece that holds these rows.
+fn Piece.new(column: Int, holder: Holder, front: [Row], back: [Row]) -> Piece {
+  proved require every row in front + back { row.holder == holder }
+
+  Piece { column, holder, front, back, height: margins + max(height_of(front), height_of(back)) }
+}
+
+// How many rows go on a face. A question is only split if it's too long for a whole one.
+fn count_for_face(rows: [Row], room: Int) -> Int {
+  proved require room >= tallest_row
+  claim 0 <= result <= rows.size and height_of(rows[..result]) <= room
+  claim rows.is_empty() or result > 0
+
+  var used = 0, last_lead = 0
+  for at, row in rows {
+    if row.leads { last_lead = at }
+    used += row.height
+    if used > room {
+      return if last_lead > 0 { last_lead } else { at }
+    }
+  }
+
+  rows.size
+}
+
+// Shares the rows between the two sides, so that the piece takes as little of a sheet as it can.
+fn Piece.balance(edit self) {
+  claim @rows() == old @rows() and @holder == old @holder and @height <= old @height
+
+  rows = @rows()
+  for turn in reverse 1..rows.size {
+    if not rows[turn].leads { continue }
+    other = Piece(@column, @holder, rows[..turn], rows[turn..])
+    if other.height < @height { self = other }
+  }
+}
+
+// Brings the back to the front, if that takes no more than `spare`, so that nobody has to turn
+// over.
+pub fn Piece.flatten_within(edit self, spare: Int) {
+  proved require spare >= 0
+  claim @rows() == old @rows() and @holder == old @holder
+  claim old @height <= @height <= old @height + spare
+  claim if (old @back).is_empty() { @back.is_empty() }
+
+  flat = Piece(@column, @holder, @rows(), [])
+  if @height <= flat.height <= @height + spare { self = flat }
+}
+
+pub fn Piece.stretch(edit self, extra: Int) {
+  proved require extra >= 0
+
+  @height += extra
+}
