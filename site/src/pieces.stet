@@ -26,7 +26,7 @@ pub type Piece {
 
 pub fn Column.is_unmixed(self) -> Bool { @rows.all(row => row.holder == @holder) }
 
-pub fn Piece.rows(self) -> List<Row> { @front + @back }
+pub spec fn Piece.rows(self) -> [Row] { @front + @back }
 
 pub fn pieces_of(column: Column, index: Int, paper: Paper, sides: Sides) -> List<Piece> {
   proved require column.is_unmixed()
@@ -95,7 +95,7 @@ fn count_for_face(rows: [Row], room: Int) -> Int {
 fn Piece.balance(edit self) {
   claim @rows() == old @rows() and @holder == old @holder and @height <= old @height
 
-  rows = @rows()
+  rows = @front + @back
   for turn in reverse 1..rows.size {
     if not rows[turn].leads { continue }
     other = Piece(@column, @holder, rows[..turn], rows[turn..])
@@ -111,7 +111,7 @@ pub fn Piece.flatten_within(edit self, spare: Int) {
   claim old @height <= @height <= old @height + spare
   claim if (old @back).is_empty() { @back.is_empty() }
 
-  flat = Piece(@column, @holder, @rows(), [])
+  flat = Piece(@column, @holder, @front + @back, [])
   if @height <= flat.height <= @height + spare { self = flat }
 }
 

@@ -1,0 +1,141 @@
+// Puts pieces on sheets, and says where each side of each piece has to be printed.
+import ./paper { Flip, Paper, Row, Side, Sides }
+import ./pieces { Column, Piece, pieces_of }
+
+// A piece, and how far down the front of its sheet it begins.
+pub data Strip { top: Int, piece: Piece }
+
+pub fn Strip.bottom(self) -> Int { @top + @piece.height }
+
+pub type Sheet { pub readonly paper: Paper, pub readonly strips: List<Strip> }
+  claim every strip in @strips { 0 <= strip.top and strip.bottom() <= @paper.height }
+  claim every later in 0..@strips.size {
+    every earlier in 0..later { @strips[earlier].bottom() <= @strips[later].top }
+  }
+
+pub spec fn Sheet.rows(self) -> [Row] { @strips.flat_map(strip => strip.piece.rows()) }
+
+pub fn lay_out(columns: [Column], paper: Paper, sides: Sides) -> List<Sheet> {
+  proved require every column in columns { column.is_unmixed() }
+
+  // Nothing is dropped, repeated or put out of order.
+  claim result.flat_map(sheet => sheet.rows()) == columns.flat_map(column => column.rows)
+
+  var all = List<Piece>()
+  for index, column in columns {
+    invariant all.flat_map(piece => piece.rows()) == columns[..index].flat_map(it => it.rows)
+
+    all.append(pieces_of(column, index, paper, sides))
+  }
+
+  share_sheets(all, paper)
+}
+
+// Starts a new sheet whenever the next piece doesn't fit, so that the parts stay in order.
+fn share_sheets(all: [Piece], paper: Paper) -> List<Sheet> {
+  proved require every piece in all { piece.height <= paper.height }
+  claim result.flat_map(sheet => sheet.rows()) == all.flat_map(piece => piece.rows())
+
+  var sheets = List<Sheet>(), start = 0, used = 0
+  for at, next in all {
+    invariant 0 <= start <= at
+      and 0 <= used <= paper.height
+      and used == total_height(all[start..at])
+    invariant sheets.flat_map(sheet => sheet.rows()) == all[..start].flat_map(piece => piece.rows())
+
+    if next.height > paper.height - used {
+      sheets.push(Sheet(all[start..at], paper))
+      (start, used) = (at, 0)
+    }
+
+    used += next.height
+  }
+
+  if start < all.size { sheets.push(Sheet(all[start..], paper)) }
+  sheets
+}
+
+spec fn total_height(group: [Piece]) -> Int { group.sum(piece => piece.height) }
+
+// Spare room goes first to pieces that it would save turning over, and then to the last one.
+fn Sheet.new(group: [Piece], paper: Paper) -> Sheet {
+  proved require total_height(group) <= paper.height
+  claim result.rows() == group.flat_map(piece => piece.rows())
+
+  var strips = List<Strip>(), top = 0
+  for at, given in group {
+    invariant 0 <= top and top + total_height(group[at..]) <= paper.height
+    invariant every strip in strips { 0 <= strip.top and strip.bottom() <= top }
+    invariant strips.flat_map(it => it.piece.rows()) == group[..at].flat_map(it => it.rows())
+
+    var piece = copy given
+    piece.flatten_within(paper.height - top - group[at..].sum(it => it.height))
+    if at == group.size - 1 { piece.stretch(paper.height - top - piece.height) }
+    strips.push(Strip { top, piece })
+    top += piece.height
+  }
+
+  Sheet { paper, strips }
+}
+
+// One side of a piece, where it's drawn on the page that goes to the printer.
+pub data Face { piece: Piece, side: Side, top: Int, is_upside_down: Bool }
+
+pub fn Face.rows(self) -> read List<Row> {
+  if @side is :front { @piece.front } else { @piece.back }
+}
+
+// A printer that flips on the short edge puts the top of one side behind the bottom of the other,
+// so its backs are drawn upside down.
+pub fn Sheet.faces(self, side: Side, sides: Sides) -> List<Face> {
+  is_upside_down = side is :back and sides is :short_edge
+  @strips.map(strip => Face {
+    piece: strip.piece,
+    side,
+    top: if is_upside_down { @paper.height - strip.bottom() } else { strip.top },
+    is_upside_down,
+  })
+}
+
+// A stretch of a real sheet, measured down its front.
+pub data Span { top: Int, bottom: Int }
+
+// Where a face ends up, once it has been through a printer that turns the paper over in this way.
+pub fn Face.lands_on(self, paper: Paper, flip: Flip) -> Span {
+  bottom = @top + @piece.height
+  if @side is :back and flip is :short_edge {
+    Span { top: paper.height - bottom, bottom: paper.height - @top }
+  } else {
+    Span { top: @top, bottom }
+  }
+}
+
+// Holds a printed sheet up to the light, and finds where one holder's rows are behind another's.
+pub fn Sheet.clashes(self, sides: Sides, flip: Flip) -> List<Span> {
+  var found = List<Span>()
+  for front in @faces(:front, sides) {
+    for back in @faces(:back, sides) {
+      (a, b) = (front.lands_on(@paper, flip), back.lands_on(@paper, flip))
+      shared = Span { top: max(a.top, b.top), bottom: min(a.bottom, b.bottom) }
+      is_mixed = front.piece.holder != back.piece.holder and not back.rows().is_empty()
+      if is_mixed and shared.top < shared.bottom { found.push(shared) }
+    }
+  }
+
+  found
+}
+
+// Cut a strip from a printed sheet, and look at either side of it. Whatever face is there lies
+// wholly on that strip, and every row of it is meant for the strip's holder.
+pub proof fn no_strip_is_mixed(sheet: Sheet, sides: Sides, side: Side, cut: Size, drawn: Size) {
+  require cut < sheet.strips.size and drawn < sheet.faces(side, sides).size
+
+  spec strip = sheet.strips[cut]
+  spec face = sheet.faces(side, sides)[drawn]
+  spec span = face.lands_on(sheet.paper, sides.flip)
+  spec touches = span.top < strip.bottom() and strip.top < span.bottom
+  claim if touches { span.top == strip.top and span.bottom == strip.bottom() }
+  claim if touches {
+    every row in face.rows() { row.holder == strip.piece.holder }
+  }
+}
