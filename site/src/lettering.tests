@@ -1,0 +1,15 @@
+// At 3.8 mm, an "m" is 3.17 mm wide and a space is 1.06 mm.
+expect width_of("mmmmmmmmmm", :body) == 32 and width_of("mmmmmmmmmm", :strong) == 34
+expect width_of("whānau", :body) == width_of("wha\u{304}nau", :body)
+expect wrap("mm mm mm", :body, 14) == ["mm mm", "mm"]
+expect wrap("a\n\n b ", :body, 100) == ["a", "b"]
+expect wrap("mmmmmmm", :body, 10) == ["mmm", "mmm", "m"]
+expect wrap(" ", :body, 10).is_empty()
+expect shorten("mm mm mm", :body, 18) == "mm mm…" and shorten("mm", :body, 18) == "mm"
+
+test "wrapping loses no letter, and no line is too wide" (lengths: List<u8>, style: Style) {
+  text = lengths.map(length => "Wā".repeat(length % 40)).join(" ")
+  lines = wrap(text, style, 60)
+  expect lines.join("").replace(" ", "") == text.replace(" ", "")
+  expect lines.all(line => width_of(line, style) <= 60)
+}
