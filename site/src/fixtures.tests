@@ -1,4 +1,5 @@
 // Small surveys for the tests of the rules.
+import ./paper { Row }
 import ./survey { Block, Custodian, Purpose, Question, Survey }
 
 pub fn block(id: Int, purpose: Int?, custodian: Int?, keeping: Str = "A year") -> Block {
@@ -17,4 +18,21 @@ pub fn survey_of(blocks: List<Block>) -> Survey {
       + [Purpose { id: 4, words: " " }],
     blocks,
   }
+}
+
+// Each row that has words or boxes, as a line of text. A purpose's number is in parentheses.
+pub fn read_rows(rows: [Row]) -> List<Text> {
+  rows
+    .filter(row => not row.marks.is_empty())
+    .map(
+      row => row.marks
+        .map(mark => match mark {
+          :words(_, _, _, text) => text
+          :tick_box(_, _) => "[ ]"
+          :writing_line(_, _, _) => "___"
+          :frame(_, _, _, height) => "frame of {height}"
+          :purpose_number(_, _, number) => "({number})"
+        })
+        .join(" ")
+    )
 }

@@ -1,6 +1,8 @@
 // A survey as its organizers write it. It may be unfinished, since it's saved at every key.
 import json { Json }
 import unicode
+import ./paper { Paper, Sides }
+import ./wording { Phrase }
 
 pub data Custodian is Json { key id: Int, name: Text = "", contact: Text = "" }
 pub data Purpose is Json { key id: Int, words: Text = "" }
@@ -42,6 +44,10 @@ pub data Survey is Json {
   custodians: List<Custodian> = [],
   purposes: List<Purpose> = [],
   blocks: List<Block> = [],
+  paper: Paper = :a4,
+  sides: Sides = :long_edge,
+  has_whole_sheets: Bool = false,
+  own_wording: Map<Phrase, Text> = Map(),
 }
 
 // Spaces, punctuation and invisible characters don't state anything.
@@ -53,6 +59,8 @@ pub fn has_words(text: Str) -> Bool {
 
   false
 }
+
+pub fn Question.is_worded(self) -> Bool { has_words(@prompt) }
 
 pub fn Question.has_boxes(self) -> Bool { @kind is :tick_one | :tick_any }
 
@@ -67,6 +75,14 @@ pub fn Survey.custodian(self, id: Int?) -> Custodian? {
 
 pub fn Survey.purpose(self, id: Int?) -> Purpose? {
   @purposes.first_where(purpose => id == purpose.id and has_words(purpose.words))
+}
+
+pub fn Survey.say(self, phrase: Phrase) -> Text {
+  if @own_wording.get(phrase) is some(own) and has_words(own) {
+    unicode.trim(own)
+  } else {
+    phrase.usual
+  }
 }
 
 expect has_words("Whānau") and has_words("7") and has_words("家族")
