@@ -1,7 +1,8 @@
 // Sets a part's questions, with the lines and boxes that they're answered in.
 import ./galley { Galley, indent, left_edge, words_at }
+import ./labels { Label }
 import ./lettering { width_of }
-import ./paper { Mark, Row }
+import ./paper { Holder, Mark, Row }
 import ./pieces { Column }
 import ./plan { Part, Section }
 import ./survey { Purpose, Question, Survey }
@@ -13,16 +14,27 @@ const box_width = 6
 const option_gap = 7
 
 // Each row is marked with the custodian of the block that it's from, and the layout goes by that.
-pub fn column_for(part: Part, letter: Str, purposes: [Purpose], survey: Survey) -> Column {
+pub fn column_for(part: Part, label: Label, purposes: [Purpose], survey: Survey) -> Column {
   claim result.holder == :custodian(part.care.custodian.id) and result.is_unmixed()
 
-  var rows = List<Row>(), asked = 0
+  holder: Holder = :custodian(part.care.custodian.id)
+  var rows = set_overflow(label, survey).rows_for(holder), asked = 0
   for section in part.sections {
-    rows.append(section_rows(section, letter, asked, purposes, survey))
+    rows.append(section_rows(section, label.letter, asked, purposes, survey))
     asked += section.block.questions.size
   }
 
-  Column { holder: :custodian(part.care.custodian.id), rows, stands_alone: survey.has_whole_sheets }
+  Column { holder, rows, stands_alone: survey.has_whole_sheets }
+}
+
+fn set_overflow(label: Label, survey: Survey) -> Galley {
+  var galley = Galley(survey.paper)
+  for line in label.overflow(survey.paper) {
+    galley.write(line, :body)
+    galley.skip(2)
+  }
+
+  galley
 }
 
 fn section_rows(

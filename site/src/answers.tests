@@ -1,10 +1,12 @@
 import ./fixtures { block, read_rows, survey_of }
+import ./labels { label_for }
 import ./plan { parts_of, purposes_in_use, sections_of }
 import ./survey { Block }
 
 fn first_part(survey: Survey) -> List<Text> {
   sections = sections_of(survey)
-  read_rows(column_for(parts_of(sections)[0], "A", purposes_in_use(sections), survey).rows)
+  part = parts_of(sections)[0]
+  read_rows(column_for(part, label_for(part, 0, survey), purposes_in_use(sections), survey).rows)
 }
 
 fn set_alone(question: Question) -> List<Text> {
@@ -30,4 +32,9 @@ test "options that don't fit on one line go one below another" {
   long = "m".repeat(30)
   asked = Question { id: 1, prompt: "Why?", kind: :tick_any, options: "{long}\n{long}" }
   expect set_alone(asked)[1..] == ["Tick all that apply.", "[ ] {long}", "[ ] {long}"]
+}
+
+test "a keeping period that's too long for the label is written out in full" {
+  keeping = "For as long as the whānau agrees at its yearly hui that it should be kept here"
+  expect first_part(survey_of([block(1, 1, 1, keeping: keeping)]))[0] == "How long: {keeping}"
 }

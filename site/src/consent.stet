@@ -1,0 +1,126 @@
+// Writes the consent page and the participant's copy, from the parts that are really on the form.
+import ./galley { Galley, indent, left_edge, words_at }
+import ./labels { consent_label, letter_for }
+import ./lettering { shorten, width_of }
+import ./paper { Mark }
+import ./pieces { Column }
+import ./plan { Part, distinct }
+import ./survey { Custodian, Purpose, Survey }
+
+const widest_choice = 30
+
+pub fn consent_page(survey: Survey, purposes: [Purpose], parts: [Part]) -> Column {
+  claim result.is_unmixed()
+
+  var galley = Galley(survey.paper)
+  for line in consent_label(survey).overflow(survey.paper) { set_paragraph(edit galley, line) }
+  set_opening(edit galley, survey)
+  set_paragraph(edit galley, survey.say(:comes_apart))
+  set_paragraph(edit galley, survey.say(:separate_choices))
+  set_choices(edit galley, survey, purposes, parts)
+  Column { holder: :consent_keeper, rows: galley.rows_for(:consent_keeper), stands_alone: true }
+}
+
+pub fn participant_copy(survey: Survey, purposes: [Purpose], parts: [Part]) -> Column {
+  claim result.is_unmixed()
+
+  var galley = Galley(survey.paper)
+  set_opening(edit galley, survey)
+  set_paragraph(edit galley, survey.say(:own_record))
+  set_choices(edit galley, survey, purposes, parts)
+  set_custodians(edit galley, survey, parts)
+  Column { holder: :participant, rows: galley.rows_for(:participant), stands_alone: true }
+}
+
+fn set_opening(edit galley: Galley, survey: Survey) {
+  galley.write(survey.title, :title)
+  galley.skip(2)
+  for paragraph in survey.introduction.lines() {
+    if not paragraph.is_blank() { set_paragraph(edit galley, paragraph) }
+  }
+}
+
+fn set_paragraph(edit galley: Galley, text: Str) {
+  galley.begin_group()
+  galley.write(text, :body)
+  galley.skip(3)
+}
+
+fn set_choices(edit galley: Galley, survey: Survey, purposes: [Purpose], parts: [Part]) {
+  for at, purpose in purposes {
+    galley.begin_group()
+    set_rule(edit galley)
+    set_choice(edit galley, survey, purpose, at + 1)
+    for index, part in parts {
+      set_use(edit galley, survey, purpose, part, letter_for(index))
+    }
+
+    galley.skip(2)
+  }
+}
+
+fn set_rule(edit galley: Galley) {
+  galley.add(5, [:writing_line(left_edge, 1, galley.right_edge - left_edge)])
+}
+
+// The purpose, with a box for Yes and a box for No at its right.
+fn set_choice(edit galley: Galley, survey: Survey, purpose: Purpose, number: Int) {
+  answers = [survey.say(:yes), survey.say(:no)].map(word => shorten(word, :strong, widest_choice))
+  boxes_width = answers.sum(word => 11 + width_of(word, :strong))
+  var beside: List<Mark> = [:purpose_number(left_edge, 0, number)]
+  var x = galley.right_edge - boxes_width
+  for word in answers {
+    beside.extend([:tick_box(x + 5, 0), words_at(x + 11, :strong, word)])
+    x += 11 + width_of(word, :strong)
+  }
+
+  galley.write(purpose.words, :strong, from: indent, beside: beside, keep_clear: boxes_width)
+}
+
+// What one part asks for a purpose, who keeps that, and for how long.
+fn set_use(edit galley: Galley, survey: Survey, purpose: Purpose, part: Part, letter: Str) {
+  var numbers = List<Text>(), asked = 0
+  for section in part.sections {
+    (first, last) = (asked + 1, asked + section.block.questions.size)
+    asked = last
+    if section.purpose != purpose { continue }
+    range = if first == last { "{letter}{first}" } else { "{letter}{first}–{letter}{last}" }
+    numbers.push("{section.block.title} ({range})")
+  }
+
+  if numbers.is_empty() { return }
+  galley.skip(2)
+  galley.write("{survey.say(:part)} {letter}: {numbers.join(", ")}", :body, from: indent)
+  galley.write("{survey.say(:kept_by)}: {part.care.custodian.name}", :note, from: indent)
+  galley.write("{survey.say(:how_long)}: {part.care.keeping}", :note, from: indent)
+}
+
+fn set_custodians(edit galley: Galley, survey: Survey, parts: [Part]) {
+  galley.begin_group()
+  set_rule(edit galley)
+  galley.write(survey.say(:who_has_what), :heading)
+  galley.write(survey.say(:withdrawing), :body)
+  for at, custodian in custodians_of(survey, parts) {
+    if at > 0 { galley.begin_group() }
+    galley.skip(3)
+    galley.write("{custodian.name} ({holdings(survey, custodian, parts).join(", ")})", :strong)
+    galley.write(custodian.contact, :body)
+  }
+}
+
+// Everyone who gets a piece of the form, including whoever keeps the consent page.
+pub fn custodians_of(survey: Survey, parts: [Part]) -> List<Custodian> {
+  var all = parts.map(part => part.care.custodian)
+  if survey.custodian(survey.consent_keeper) is some(keeper) { all.push(keeper) }
+  distinct(all)
+}
+
+pub fn holdings(survey: Survey, custodian: Custodian, parts: [Part]) -> List<Text> {
+  var held = List<Text>()
+  for index, part in parts {
+    if part.care.custodian == custodian { held.push("{survey.say(:part)} {letter_for(index)}") }
+  }
+
+  if survey.consent_keeper == custodian.id { held.push(survey.say(:consent_title)) }
+  held
+}

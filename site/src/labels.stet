@@ -1,0 +1,50 @@
+// The label at the top of each side of each piece, which says where it goes.
+import ./galley { indent, right_margin }
+import ./lettering { shorten }
+import ./paper { Paper }
+import ./plan { Part }
+import ./survey { Survey }
+
+pub const code_width = 44
+
+// Only the parts that hold answers have a letter.
+pub data Label { letter: Text = "", title: Text, detail: Text }
+
+// Parts are lettered like a spreadsheet's columns, so Z is followed by AA.
+pub fn letter_for(index: Int) -> Text {
+  last = "{Char(u8(65 + index % 26))}"
+  if index < 26 { last } else { "{letter_for(index / 26 - 1)}{last}" }
+}
+
+pub fn label_for(part: Part, index: Int, survey: Survey) -> Label {
+  Label {
+    letter: letter_for(index),
+    title: "{survey.say(:kept_by)}: {part.care.custodian.name}",
+    detail: "{survey.say(:how_long)}: {part.care.keeping}",
+  }
+}
+
+pub fn consent_label(survey: Survey) -> Label {
+  keeper = survey.custodian(survey.consent_keeper)?.name else "…"
+  Label { title: survey.say(:consent_title), detail: "{survey.say(:kept_by)}: {keeper}" }
+}
+
+pub fn copy_label(survey: Survey) -> Label {
+  Label { title: survey.say(:copy_title), detail: survey.say(:take_home) }
+}
+
+// A label has one line for its title and one for its detail.
+pub fn Label.shortened(self, paper: Paper) -> Label {
+  width = paper.width - right_margin - code_width - indent - 3
+  Label { ..self, title: shorten(@title, :strong, width), detail: shorten(@detail, :note, width) }
+}
+
+// Whatever was cut short, to be written in full below the label.
+pub fn Label.overflow(self, paper: Paper) -> List<Text> {
+  short = @shortened(paper)
+  [(@title, short.title), (@detail, short.detail)]
+    .filter(((_, shown)) => shown.ends_with("…"))
+    .map(((whole, _)) => whole)
+}
+
+expect [0, 25, 26, 27, 702].map(letter_for) == ["A", "Z", "AA", "AB", "AAA"]
