@@ -60,6 +60,10 @@ pub fn has_words(text: Str) -> Bool {
   false
 }
 
+pub fn Block.name(self) -> Str {
+  if has_words(@title) { unicode.trim(@title) } else { "Untitled block" }
+}
+
 pub fn Question.is_worded(self) -> Bool { has_words(@prompt) }
 
 pub fn Question.has_boxes(self) -> Bool { @kind is :tick_one | :tick_any }

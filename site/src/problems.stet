@@ -1,0 +1,94 @@
+// What has to be mended before a survey may be printed.
+import unicode
+import ./consent { custodians_of }
+import ./plan { parts_of, purposes_in_use, section_of, sections_of }
+import ./survey { Block, Survey, has_words }
+
+pub table Gap | wanted: Str {
+  title       | "a title"
+  purpose     | "a purpose"
+  custodian   | "a custodian"
+  keeping     | "a keeping period"
+  questions   | "a question"
+  prompt      | "words for each question"
+  options     | "something to tick for each question that has boxes"
+}
+
+pub type Problem =
+  | no_title
+  | no_blocks
+  | no_consent_keeper
+  | unfinished(block: Block)
+  | twin_custodians(name: Text)
+  | twin_purposes(words: Text)
+
+pub fn gaps_in(survey: Survey, block: Block) -> List<Gap> {
+  claim if result.is_empty() { section_of(survey, block) is not none }
+
+  var gaps = List<Gap>()
+  if not has_words(block.title) { gaps.push(:title) }
+  if survey.purpose(block.purpose) is none { gaps.push(:purpose) }
+  if survey.custodian(block.custodian) is none { gaps.push(:custodian) }
+  if not has_words(block.keeping) { gaps.push(:keeping) }
+  if block.questions.is_empty() { gaps.push(:questions) }
+  if block.questions.any(it => not it.is_worded()) { gaps.push(:prompt) }
+  if block.questions.any(it => it.has_boxes() and it.option_list().is_empty()) {
+    gaps.push(:options)
+  }
+
+  gaps
+}
+
+pub fn problems_of(survey: Survey) -> List<Problem> {
+  claim if result.is_empty() {
+    every block in survey.blocks { section_of(survey, block) is not none }
+  }
+
+  var problems = List<Problem>()
+  if not has_words(survey.title) { problems.push(:no_title) }
+  if survey.blocks.is_empty() { problems.push(:no_blocks) }
+  for block in survey.blocks {
+    if not gaps_in(survey, block).is_empty() { problems.push(:unfinished(block)) }
+  }
+
+  if survey.custodian(survey.consent_keeper) is none { problems.push(:no_consent_keeper) }
+  problems + twins_in(survey)
+}
+
+// Nobody who reads the paper could tell two custodians, or two purposes, that have the same words.
+fn twins_in(survey: Survey) -> List<Problem> {
+  sections = sections_of(survey)
+  names = custodians_of(survey, parts_of(sections)).map(custodian => custodian.name)
+  purposes = purposes_in_use(sections).map(purpose => purpose.words)
+  repeats(names).map(name => Problem.twin_custodians(name))
+    + repeats(purposes).map(words => Problem.twin_purposes(words))
+}
+
+// Each text that's there more than once, ignoring case and spacing.
+fn repeats(texts: [Text]) -> List<Text> {
+  var counts = Map<Text, Int>(), repeated = List<Text>()
+  for text in texts {
+    edit count = counts.get_or_insert(unicode.name_key(unicode.words(text).join(" ")), 0)
+    count += 1
+    if count == 2 { repeated.push(unicode.trim(text)) }
+  }
+
+  repeated
+}
+
+pub fn Problem.explain(self, survey: Survey) -> Text {
+  match self {
+    :no_title => "The survey needs a title."
+    :no_blocks => "The survey needs a block of questions."
+    :no_consent_keeper => "Choose who keeps the consent page."
+    :unfinished(block) => "“{block.name()}” needs {list_gaps(gaps_in(survey, block))}."
+    :twin_custodians(name) => "Two custodians are both called “{name}”."
+    :twin_purposes(words) => "Two purposes both say “{words}”."
+  }
+}
+
+pub fn list_gaps(gaps: [Gap]) -> Text {
+  var wanted = gaps.map(gap => gap.wanted)
+  last = wanted.pop() else return "nothing"
+  if wanted.is_empty() { last } else { "{wanted.join(", ")} and {last}" }
+}

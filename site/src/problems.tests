@@ -1,0 +1,31 @@
+import ./fixtures { block, survey_of }
+import ./survey { Question }
+
+fn explained(survey: Survey) -> List<Text> { problems_of(survey).map(it => it.explain(survey)) }
+
+expect explained(survey_of([block(1, 1, 1), block(2, 2, 2)])).is_empty()
+
+expect explained(Survey {}) == [
+  "The survey needs a title.",
+  "The survey needs a block of questions.",
+  "Choose who keeps the consent page.",
+]
+
+test "a block's problem says all that it lacks" {
+  boxless = Block { ..block(3, 1, 1), questions: [Question { id: 1, kind: :tick_one }] }
+  expect explained(survey_of([Block { id: 1 }, block(2, 4, 1), boxless])) == [
+    "“Untitled block” needs a title, a purpose, a custodian, a keeping period and a question.",
+    "“Block 2” needs a purpose.",
+    "“Block 3” needs words for each question and something to tick for each question that has boxes.",
+  ]
+}
+
+test "twins are a problem only if both are on the form" {
+  var survey = survey_of([block(1, 1, 1), block(2, 2, 2)])
+  survey.custodians[2].name = "Custodian 1"
+  survey.purposes[2].words = " purpose  1"
+  expect explained(survey).is_empty()
+  survey.blocks.push(block(3, 3, 3))
+  expect explained(survey)
+    == ["Two custodians are both called “Custodian 1”.", "Two purposes both say “purpose  1”."]
+}
