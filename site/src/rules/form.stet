@@ -70,3 +70,12 @@ pub fn Form.continues(self, sheet_index: Int, piece: Piece) -> Bool {
 }
 
 pub fn Form.cut_count(self) -> Int { @sheets.sum(sheet => sheet.strips.size - 1) }
+
+// What the builder calls a piece, whatever wording the form itself has.
+pub fn Form.name_of(self, piece: Piece) -> Text {
+  match piece.holder {
+    :consent_keeper => "Consent page"
+    :custodian(_) => "Part {@labels[piece.column].letter}"
+    :participant => "Participant's copy"
+  }
+}
