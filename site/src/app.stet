@@ -1,8 +1,66 @@
 // A builder of paper surveys whose parts go to different custodians.
-import ./example { example }
+import extra/panes { Pane, Panes }
+import widgets/shortcuts { Command }
+import widgets/tooltips
+import ./blocks { Blocks }
+import ./draft
 import ./preview { Preview }
-import ./rules/form { Form }
+import ./top_bar { TopBar }
+
+const side_by_side = [
+  Pane { label: "Editor", size: 470, least: 360 },
+  Pane { label: "Preview", least: 380 },
+]
+
+const wide_window = "(min-width: 56rem)"
+
+type Shortcut = undo | redo
+
+const commands = [
+  Command { id: Shortcut.undo, label: "Undo", keys: "mod+z" },
+  Command { id: Shortcut.redo, label: "Redo", keys: "mod+shift+z" },
+]
+
+var is_wide = Window.matches_media(wide_window)
+
+task follow_window {
+  loop {
+    await Window.wait_for(["resize"])
+    @is_wide = Window.matches_media(wide_window)
+  }
+}
+
+fn run(shortcut: Shortcut) {
+  match shortcut {
+    :undo => draft.undo_change()
+    :redo => draft.redo_change()
+  }
+}
 
 view Page() {
-  <main><Preview form={Form(example)}/></main>
+  var listener = shortcuts.Listener()
+
+  <div
+    class="app"
+    on.keydown={if @listener.press(event, commands) is some(shortcut) { run(shortcut) }}
+  >
+    <TopBar/>
+    <main>
+      if @is_wide {
+        <Panes panes={side_by_side}>
+          view pane(index) {
+            if index == 0 { <Editor/> } else { <Preview form={draft.form}/> }
+          }
+        </Panes>
+      } else {
+        <Editor/>
+        <Preview form={draft.form}/>
+      }
+    </main>
+    <tooltips.Tooltips/>
+  </div>
+}
+
+view Editor() {
+  <section class="editor" aria-label="Editor"><div class="editor-panel"><Blocks/></div></section>
 }

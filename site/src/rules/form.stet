@@ -79,3 +79,9 @@ pub fn Form.name_of(self, piece: Piece) -> Text {
     :participant => "Participant's copy"
   }
 }
+
+// The letter of the part that a block is in, if it's on the form.
+pub fn Form.letter_of(self, block: Block) -> Text? {
+  at = try @parts.find_where(part => part.sections.any(it => it.block.id == block.id))
+  @labels[at + 1].letter
+}

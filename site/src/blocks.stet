@@ -1,0 +1,156 @@
+// The list of question blocks, where each gets its purpose, custodian and keeping period.
+import icons { Icon }
+import text_search
+import extra/sortable { Sortable }
+import widgets/combobox { Combobox }
+import ./draft
+import ./hues { custodian_hue }
+import ./rules/edits
+import ./rules/problems { gaps_in, list_gaps }
+import ./rules/survey { Block, has_words }
+
+var open_block: Int? = none
+
+fn add_block() {
+  @open_block = edits.next_block_id(draft.survey)
+  draft.change(it => edits.add_block(edit it))
+  Window.focus("block-title")
+}
+
+fn remove_block(id: Int) {
+  draft.change(it => it.blocks.retain(block => block.id != id))
+  Window.focus("add-block")
+}
+
+pub view Blocks() {
+  <p class="lead">
+    "Give each block a purpose, a custodian and a keeping period. The tear-off parts and the "
+    "consent page follow from those."
+  </p>
+  if draft.survey.blocks.is_empty() {
+    <p class="empty">"There are no questions yet. Begin with a block."</p>
+  }
+  <Sortable
+    class="blocks"
+    label="Blocks"
+    items={draft.survey.blocks}
+    id={block => block.id}
+    name={block => block.name()}
+    by_handle_only
+    on.move={draft.change(it => value.apply(edit it.blocks, block => block.id))}
+  >
+    view row(block) { <BlockCard block={block}/> }
+  </Sortable>
+  <button id="add-block" class="add" on.click={add_block()}>
+    <Icon name={icons.plus}/>"Add a block"
+  </button>
+}
+
+view BlockCard(block: Block) {
+  live is_open = @open_block == block.id
+  live gaps = gaps_in(draft.survey, block)
+
+  <div class="block" data-hue={custodian_hue(draft.survey, block.custodian)}>
+    <button
+      class="plain summary"
+      aria-label="Edit {block.name()}"
+      aria-expanded={@is_open}
+      on.click={@open_block = if @is_open { none } else { block.id }}
+    >
+      <span class="part-letter">{draft.form.letter_of(block) else "?"}</span>
+      <span class="about">
+        <b>{block.name()}</b>
+        if @gaps.is_empty() {
+          <small>{summary(block, draft.survey.custodian(block.custodian)?.name else "")}</small>
+        } else {
+          <small class="warning">"Needs {list_gaps(@gaps)}"</small>
+        }
+      </span>
+      <Icon name={if @is_open { icons.chevron_up } else { icons.chevron_down }}/>
+    </button>
+    if @is_open { <BlockFields block={block}/> }
+  </div>
+}
+
+fn summary(block: Block, custodian: Str) -> Text {
+  "{block.questions.size.with_noun("question", "questions")} · {custodian} · {block.keeping}"
+}
+
+view BlockFields(block: Block) {
+  <div class="fields">
+    <label>
+      "Block title"
+      <input
+        id="block-title"
+        value={block.title}
+        on.input={draft.change_block(block.id, it => it.title = value, field: "title")}
+      />
+    </label>
+    <PurposeField block={block}/>
+    <CustodianField block={block}/>
+    <KeepingField block={block}/>
+    <footer>
+      <button class="ghost small danger" on.click={remove_block(block.id)}>
+        <Icon name={icons.trash_2}/>"Remove this block"
+      </button>
+    </footer>
+  </div>
+}
+
+view PurposeField(block: Block) {
+  <label>
+    "Why is it asked?"
+    <select
+      value={block.purpose}
+      on.change={draft.change_block(block.id, it => it.purpose = value)}
+    >
+      <option value="">"Choose a purpose…"</option>
+      for purpose in draft.survey.purposes {
+        <option value={purpose.id}>
+          {if has_words(purpose.words) { purpose.words } else { "(No words yet)" }}
+        </option>
+      }
+    </select>
+  </label>
+}
+
+view CustodianField(block: Block) {
+  <label>
+    "Who keeps the answers?"
+    <select
+      value={block.custodian}
+      on.change={draft.change_block(block.id, it => it.custodian = value)}
+    >
+      <option value="">"Choose a custodian…"</option>
+      for custodian in draft.survey.custodians {
+        <option value={custodian.id}>
+          {if has_words(custodian.name) { custodian.name } else { "(No name yet)" }}
+        </option>
+      }
+    </select>
+  </label>
+}
+
+// It offers the periods that other blocks have, since blocks only share a part if the words match.
+view KeepingField(block: Block) {
+  live offered = edits.keeping_periods(draft.survey).filter(
+    period => period != block.keeping.trim() and text_search.contains(period, block.keeping)
+  )
+
+  fn set_keeping(words: Str) {
+    draft.change_block(block.id, it => it.keeping = words, field: "keeping")
+  }
+
+  <label>
+    "For how long?"
+    <Combobox
+      placeholder="In your own words"
+      text={block.keeping}
+      options={@offered}
+      on.input={set_keeping(value)}
+      on.pick={set_keeping(value)}
+    >
+      view row(period) { {period} }
+    </Combobox>
+  </label>
+}

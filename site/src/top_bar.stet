@@ -1,0 +1,26 @@
+import icons { Icon }
+import ./draft
+
+pub view TopBar() {
+  <header class="top-bar">
+    <h1><img src="/logo.svg" alt=""/>"Forms That Come Apart"</h1>
+    <button
+      class="ghost icon"
+      aria-label="Undo"
+      data-tip="Undo"
+      disabled={not draft.can_undo}
+      on.click={draft.undo_change()}
+    >
+      <Icon name={icons.undo_2}/>
+    </button>
+    <button
+      class="ghost icon"
+      aria-label="Redo"
+      data-tip="Redo"
+      disabled={not draft.can_redo}
+      on.click={draft.redo_change()}
+    >
+      <Icon name={icons.redo_2}/>
+    </button>
+  </header>
+}
