@@ -34,6 +34,7 @@
 }
 
 /* The rows of extra/sortable. */
-.blocks { display: grid; grid-template-columns: minmax(0, 1fr); gap: 0.6rem }
-.blocks > li { align-items: start }
+.blocks, .questions { display: grid; grid-template-columns: minmax(0, 1fr); gap: 0.6rem }
+.blocks > li, .questions > li { align-items: start }
 .blocks > li > button { margin-top: 0.6rem }
+.questions > li { padding: 0.5rem 0.5rem 0.5rem 0.1rem; gap: 0.1rem; background: var(--background) }

@@ -5,6 +5,7 @@ import extra/sortable { Sortable }
 import widgets/combobox { Combobox }
 import ./draft
 import ./hues { custodian_hue }
+import ./questions { Questions }
 import ./rules/edits
 import ./rules/problems { gaps_in, list_gaps }
 import ./rules/survey { Block, has_words }
@@ -89,6 +90,7 @@ view BlockFields(block: Block) {
     <PurposeField block={block}/>
     <CustodianField block={block}/>
     <KeepingField block={block}/>
+    <Questions block={block}/>
     <footer>
       <button class="ghost small danger" on.click={remove_block(block.id)}>
         <Icon name={icons.trash_2}/>"Remove this block"

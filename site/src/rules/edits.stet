@@ -1,7 +1,7 @@
 // The changes that organizers make to a survey, apart from typing in its fields.
 import unicode
 import ./plan { distinct }
-import ./survey { Block, Question, Survey, has_words }
+import ./survey { Block, Kind, LineCount, Question, Survey, has_words }
 
 pub fn unused_id(ids: [Int]) -> Int { (ids.max() else 0) + 1 }
 
@@ -23,4 +23,25 @@ pub fn keeping_periods(survey: Survey) -> List<Text> {
   distinct(
     survey.blocks.map(block => Text(unicode.trim(block.keeping))).filter(it => has_words(it))
   )
+}
+
+// The usual shapes of question, to begin from.
+pub table Starter | label: Str           | kind: Kind | lines: LineCount | options: Str {
+  short_answer    | "Short answer"       | :written   | 1                | ""
+  long_answer     | "Long answer"        | :written   | 4                | ""
+  yes_or_no       | "Yes or no"          | :tick_one  | 1                | "Yes\nNo"
+  scale           | "Scale from 1 to 5"  | :tick_one  | 1                | "1\n2\n3\n4\n5"
+  tick_one        | "Tick one of a list" | :tick_one  | 1                | ""
+  tick_any        | "Tick any of a list" | :tick_any  | 1                | ""
+  drawing         | "Space to draw"      | :drawing   | 6                | ""
+}
+
+pub fn Starter.question(self, id: Int) -> Question {
+  Question { id, kind: @kind, lines: @lines, options: @options }
+}
+
+pub fn next_question_id(block: Block) -> Int { unused_id(block.questions.map(it => it.id)) }
+
+pub fn change_question(edit block: Block, id: Int, make_change: fn(edit Question)) {
+  if edit block.questions.first_where(it => it.id == id) is some(found) { make_change(edit found) }
 }
