@@ -18,7 +18,8 @@
 .top-bar h1 { display: flex; flex: 1; align-items: center; gap: 0.6rem; margin: 0; font-size: 1.3rem; line-height: 1.1 }
 .top-bar img { width: 1.9rem }
 .editor { display: flex; flex-direction: column; height: 100%; background: var(--muted) }
-.editor-panel { display: flex; flex: 1; flex-direction: column; gap: 0.85rem; overflow-y: auto; padding: 1rem 1.1rem 2rem }
+.editor-panel { margin: 0; display: flex; flex: 1; flex-direction: column; gap: 0.85rem; overflow-y: auto; padding: 1rem 1.1rem 2rem }
+.editor > [role="tablist"] { flex: none; margin: 0; padding-inline: 1.1rem; background: var(--background) }
 .editor-panel > * { flex: none }
 
 @media (min-width: 56rem) {
@@ -32,6 +33,16 @@
   display: inline-grid; flex: none; place-items: center; min-width: 2rem; height: 2rem; border-radius: 0.4rem;
   background: var(--hue); color: light-dark(#fff, #1b1b19); font-weight: 700;
 }
+
+.choose-or-add { display: grid; grid-template-columns: minmax(0, 1fr) auto; align-items: end; gap: 0.4rem }
+
+/* A purpose or a custodian, in its list. */
+.entry { display: grid; gap: 0.4rem; padding: 0.7rem 0.7rem 0.3rem; border: 1px solid var(--border); border-radius: var(--radius); background: var(--card) }
+.entry[data-hue] { border-inline-start: 0.4rem solid var(--hue) }
+.entry input { font-weight: 600 }
+.entry textarea { min-height: 0; resize: none }
+.entry footer { display: flex; align-items: center; gap: 0.5rem }
+.entry small { flex: 1; min-width: 0; color: var(--muted-foreground); overflow-wrap: anywhere }
 
 /* The rows of extra/sortable. */
 .blocks, .questions { display: grid; grid-template-columns: minmax(0, 1fr); gap: 0.6rem }

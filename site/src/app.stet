@@ -1,9 +1,10 @@
 // A builder of paper surveys whose parts go to different custodians.
 import extra/panes { Pane, Panes }
 import widgets/shortcuts { Command }
+import widgets/toasts
 import widgets/tooltips
-import ./blocks { Blocks }
 import ./draft
+import ./editor { Editor }
 import ./preview { Preview }
 import ./top_bar { TopBar }
 
@@ -57,10 +58,7 @@ view Page() {
         <Preview form={draft.form}/>
       }
     </main>
+    <toasts.ToastList/>
     <tooltips.Tooltips/>
   </div>
-}
-
-view Editor() {
-  <section class="editor" aria-label="Editor"><div class="editor-panel"><Blocks/></div></section>
 }

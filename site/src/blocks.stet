@@ -1,19 +1,17 @@
 // The list of question blocks, where each gets its purpose, custodian and keeping period.
 import icons { Icon }
-import text_search
 import extra/sortable { Sortable }
-import widgets/combobox { Combobox }
+import ./assigning { CustodianField, KeepingField, PurposeField }
 import ./draft
 import ./hues { custodian_hue }
+import ./navigation
 import ./questions { Questions }
 import ./rules/edits
 import ./rules/problems { gaps_in, list_gaps }
-import ./rules/survey { Block, has_words }
-
-var open_block: Int? = none
+import ./rules/survey { Block }
 
 fn add_block() {
-  @open_block = edits.next_block_id(draft.survey)
+  navigation.show_block(edits.next_block_id(draft.survey))
   draft.change(it => edits.add_block(edit it))
   Window.focus("block-title")
 }
@@ -48,7 +46,7 @@ pub view Blocks() {
 }
 
 view BlockCard(block: Block) {
-  live is_open = @open_block == block.id
+  live is_open = navigation.open_block == block.id
   live gaps = gaps_in(draft.survey, block)
 
   <div class="block" data-hue={custodian_hue(draft.survey, block.custodian)}>
@@ -56,7 +54,7 @@ view BlockCard(block: Block) {
       class="plain summary"
       aria-label="Edit {block.name()}"
       aria-expanded={@is_open}
-      on.click={@open_block = if @is_open { none } else { block.id }}
+      on.click={navigation.show_block(if @is_open { none } else { block.id })}
     >
       <span class="part-letter">{draft.form.letter_of(block) else "?"}</span>
       <span class="about">
@@ -97,62 +95,4 @@ view BlockFields(block: Block) {
       </button>
     </footer>
   </div>
-}
-
-view PurposeField(block: Block) {
-  <label>
-    "Why is it asked?"
-    <select
-      value={block.purpose}
-      on.change={draft.change_block(block.id, it => it.purpose = value)}
-    >
-      <option value="">"Choose a purpose…"</option>
-      for purpose in draft.survey.purposes {
-        <option value={purpose.id}>
-          {if has_words(purpose.words) { purpose.words } else { "(No words yet)" }}
-        </option>
-      }
-    </select>
-  </label>
-}
-
-view CustodianField(block: Block) {
-  <label>
-    "Who keeps the answers?"
-    <select
-      value={block.custodian}
-      on.change={draft.change_block(block.id, it => it.custodian = value)}
-    >
-      <option value="">"Choose a custodian…"</option>
-      for custodian in draft.survey.custodians {
-        <option value={custodian.id}>
-          {if has_words(custodian.name) { custodian.name } else { "(No name yet)" }}
-        </option>
-      }
-    </select>
-  </label>
-}
-
-// It offers the periods that other blocks have, since blocks only share a part if the words match.
-view KeepingField(block: Block) {
-  live offered = edits.keeping_periods(draft.survey).filter(
-    period => period != block.keeping.trim() and text_search.contains(period, block.keeping)
-  )
-
-  fn set_keeping(words: Str) {
-    draft.change_block(block.id, it => it.keeping = words, field: "keeping")
-  }
-
-  <label>
-    "For how long?"
-    <Combobox
-      placeholder="In your own words"
-      text={block.keeping}
-      options={@offered}
-      on.input={set_keeping(value)}
-      on.pick={set_keeping(value)}
-    >
-      view row(period) { {period} }
-    </Combobox>
-  </label>
 }

@@ -40,5 +40,5 @@ test "the participant's copy has the same choices, and says how to reach each cu
   lines = read_rows(participant_copy(survey, purposes_in_use(sections), parts_of(sections)).rows)
   expect lines[2..2 + choices.size] == choices
   expect lines[lines.size - 4..]
-    == ["Custodian 2 (Part A)", "Ring 555", "Custodian 3 (Part B)", "Custodian 1 (Your consent)"]
+    == ["Custodian 2 (Part A)", "Ring 555", "Custodian 3 (Part B)", "Custodian 1 (Consent page)"]
 }

@@ -1,7 +1,7 @@
 // The changes that organizers make to a survey, apart from typing in its fields.
 import unicode
 import ./plan { distinct }
-import ./survey { Block, Kind, LineCount, Question, Survey, has_words }
+import ./survey { Block, Custodian, Kind, LineCount, Purpose, Question, Survey, has_words }
 
 pub fn unused_id(ids: [Int]) -> Int { (ids.max() else 0) + 1 }
 
@@ -44,4 +44,38 @@ pub fn next_question_id(block: Block) -> Int { unused_id(block.questions.map(it 
 
 pub fn change_question(edit block: Block, id: Int, make_change: fn(edit Question)) {
   if edit block.questions.first_where(it => it.id == id) is some(found) { make_change(edit found) }
+}
+
+pub fn next_purpose_id(survey: Survey) -> Int { unused_id(survey.purposes.map(it => it.id)) }
+pub fn next_custodian_id(survey: Survey) -> Int { unused_id(survey.custodians.map(it => it.id)) }
+
+pub fn change_purpose(edit survey: Survey, id: Int, make_change: fn(edit Purpose)) {
+  if edit survey.purposes.first_where(it => it.id == id) is some(found) { make_change(edit found) }
+}
+
+pub fn change_custodian(edit survey: Survey, id: Int, make_change: fn(edit Custodian)) {
+  if edit survey.custodians.first_where(it => it.id == id) is some(found) {
+    make_change(edit found)
+  }
+}
+
+// An id can be given out again, so no block may be left holding it. Its answers would otherwise
+// pass to whatever purpose or custodian was added next.
+pub fn remove_purpose(edit survey: Survey, id: Int) {
+  claim every block in survey.blocks { block.purpose != id }
+
+  survey.purposes.retain(purpose => purpose.id != id)
+  for edit block in survey.blocks {
+    if block.purpose == id { block.purpose = none }
+  }
+}
+
+pub fn remove_custodian(edit survey: Survey, id: Int) {
+  claim survey.consent_keeper != id and (every block in survey.blocks { block.custodian != id })
+
+  survey.custodians.retain(custodian => custodian.id != id)
+  if survey.consent_keeper == id { survey.consent_keeper = none }
+  for edit block in survey.blocks {
+    if block.custodian == id { block.custodian = none }
+  }
 }

@@ -1,7 +1,7 @@
 // The fixed words of a form. Organizers can replace any of them, as with their own language.
 
 pub table Phrase   | usual: Str {
-  consent_title    | "Your consent"
+  consent_title    | "Consent page"
   comes_apart      | "This form comes apart. Each part goes to its own custodian, and only the code at the top joins them. Please don't write your name on this page."
   separate_choices | "Each purpose is a separate choice. Tick Yes or No for each one. No tick counts as No."
   yes              | "Yes"

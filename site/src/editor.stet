@@ -1,0 +1,26 @@
+import widgets/tabs
+import ./blocks { Blocks }
+import ./custodians { Custodians }
+import ./navigation { Step }
+import ./purposes { Purposes }
+
+pub view Editor() {
+  <section class="editor" aria-label="Editor">
+    <tabs.Tabs
+      id="steps"
+      aria-label="Steps"
+      items={Step.all}
+      selected={navigation.step}
+      on.select={navigation.go_to(value)}
+    >
+      view label(step) { {step.label} }
+    </tabs.Tabs>
+    <tabs.Panel id="steps" class="editor-panel" key={navigation.step}>
+      match navigation.step {
+        :questions => <Blocks/>
+        :purposes => <Purposes/>
+        :custodians => <Custodians/>
+      }
+    </tabs.Panel>
+  </section>
+}
