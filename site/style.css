@@ -21,6 +21,7 @@
 .editor-panel { margin: 0; display: flex; flex: 1; flex-direction: column; gap: 0.85rem; overflow-y: auto; padding: 1rem 1.1rem 2rem }
 .editor > [role="tablist"] { flex: none; margin: 0; padding-inline: 1.1rem; background: var(--background) }
 .editor-panel > * { flex: none }
+.editor-panel h2 { margin: 0.75rem 0 -0.35rem; font-size: 1.2rem }
 
 @media (min-width: 56rem) {
   .app { display: grid; grid-template: auto minmax(0, 1fr) / minmax(0, 1fr); height: 100dvh }

@@ -2,6 +2,7 @@ import widgets/tabs
 import ./blocks { Blocks }
 import ./custodians { Custodians }
 import ./navigation { Step }
+import ./own_words { OwnWords }
 import ./purposes { Purposes }
 
 pub view Editor() {
@@ -20,6 +21,7 @@ pub view Editor() {
         :questions => <Blocks/>
         :purposes => <Purposes/>
         :custodians => <Custodians/>
+        :wording => <OwnWords/>
       }
     </tabs.Panel>
   </section>

@@ -4,6 +4,7 @@ pub table Step | label: Str {
   questions    | "Questions"
   purposes     | "Purposes"
   custodians   | "Custodians"
+  wording      | "Wording"
 }
 
 pub var step = Step.questions

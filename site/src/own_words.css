@@ -1,0 +1,2 @@
+.phrase { font-weight: 400 }
+.phrase textarea { min-height: 0; resize: none }

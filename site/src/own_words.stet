@@ -1,0 +1,48 @@
+// The survey's title and introduction, and the form's fixed words.
+import ./draft
+import ./rules/wording { Phrase }
+
+fn reword(phrase: Phrase, words: Str) {
+  draft.change(
+    it => if words.is_empty() {
+      _ = it.own_wording.swap_remove(phrase)
+    } else {
+      it.own_wording[phrase] = words
+    },
+    field: "phrase {phrase.name}",
+  )
+}
+
+pub view OwnWords() {
+  <label>
+    "Survey title"
+    <input
+      id="survey-title"
+      value={draft.survey.title}
+      on.input={draft.change(it => it.title = value, field: "title")}
+    />
+  </label>
+  <label>
+    "Introduction"
+    <textarea
+      placeholder="Who is asking, and why"
+      value={draft.survey.introduction}
+      on.input={draft.change(it => it.introduction = value, field: "introduction")}
+    ></textarea>
+  </label>
+  <h2>"The form's own words"</h2>
+  <p class="lead">
+    "Put any of these in te reo Māori, or however your community would say it. Leave one empty to "
+    "keep the English."
+  </p>
+  for phrase in Phrase.all {
+    <label class="phrase">
+      {phrase.usual}
+      <textarea
+        rows="1"
+        value={draft.survey.own_wording.get(phrase) else ""}
+        on.input={reword(phrase, value)}
+      ></textarea>
+    </label>
+  }
+}
