@@ -50,3 +50,11 @@
 .blocks > li, .questions > li { align-items: start }
 .blocks > li > button { margin-top: 0.6rem }
 .questions > li { padding: 0.5rem 0.5rem 0.5rem 0.1rem; gap: 0.1rem; background: var(--background) }
+
+@page a4 { size: A4; margin: 0 }
+@page letter { size: letter; margin: 0 }
+
+@media print {
+  html, body { margin: 0; padding: 0; background: #fff }
+  .app { display: none }
+}

@@ -5,6 +5,8 @@ import widgets/toasts
 import widgets/tooltips
 import ./draft
 import ./editor { Editor }
+import ./navigation
+import ./press { Printout }
 import ./preview { Preview }
 import ./top_bar { TopBar }
 
@@ -15,11 +17,12 @@ const side_by_side = [
 
 const wide_window = "(min-width: 56rem)"
 
-type Shortcut = undo | redo
+type Shortcut = undo | redo | print
 
 const commands = [
   Command { id: Shortcut.undo, label: "Undo", keys: "mod+z" },
   Command { id: Shortcut.redo, label: "Redo", keys: "mod+shift+z" },
+  Command { id: Shortcut.print, label: "Print", keys: "mod+p" },
 ]
 
 var is_wide = Window.matches_media(wide_window)
@@ -35,30 +38,33 @@ fn run(shortcut: Shortcut) {
   match shortcut {
     :undo => draft.undo_change()
     :redo => draft.redo_change()
+    :print => navigation.go_to(:print)
   }
 }
 
 view Page() {
   var listener = shortcuts.Listener()
 
-  <div
-    class="app"
-    on.keydown={if @listener.press(event, commands) is some(shortcut) { run(shortcut) }}
-  >
-    <TopBar/>
-    <main>
-      if @is_wide {
-        <Panes panes={side_by_side}>
-          view pane(index) {
-            if index == 0 { <Editor/> } else { <Preview form={draft.form}/> }
-          }
-        </Panes>
-      } else {
-        <Editor/>
-        <Preview form={draft.form}/>
-      }
-    </main>
-    <toasts.ToastList/>
-    <tooltips.Tooltips/>
+  <div on.keydown={if @listener.press(event, commands) is some(shortcut) { run(shortcut) }}>
+    <div class="app">
+      <TopBar/>
+      <main><Workbench/></main>
+      <toasts.ToastList/>
+      <tooltips.Tooltips/>
+    </div>
+    <Printout/>
   </div>
+}
+
+view Workbench() {
+  if @is_wide {
+    <Panes panes={side_by_side}>
+      view pane(index) {
+        if index == 0 { <Editor/> } else { <Preview form={draft.form}/> }
+      }
+    </Panes>
+  } else {
+    <Editor/>
+    <Preview form={draft.form}/>
+  }
 }

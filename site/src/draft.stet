@@ -13,7 +13,7 @@ var history = undo.History<Survey>.new(max_steps: 200)
 var typing_in: Text? = none
 
 // Undo mustn't erase another tab's work.
-live saved = storage.slot("survey", example, on.outside_change: forget_history())
+live saved = storage.slot("survey", example, area: :unsent, on.outside_change: forget_history())
 
 pub live survey = @saved.value
 pub live form = Form(@survey)

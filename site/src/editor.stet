@@ -1,8 +1,10 @@
 import widgets/tabs
 import ./blocks { Blocks }
 import ./custodians { Custodians }
+import ./draft
 import ./navigation { Step }
 import ./own_words { OwnWords }
+import ./print_step { PrintStep }
 import ./purposes { Purposes }
 
 pub view Editor() {
@@ -14,7 +16,12 @@ pub view Editor() {
       selected={navigation.step}
       on.select={navigation.go_to(value)}
     >
-      view label(step) { {step.label} }
+      view label(step) {
+        {step.label}
+        if step is :print and not draft.problems.is_empty() {
+          <span class="badge warning" aria-hidden="true">"{draft.problems.size}"</span>
+        }
+      }
     </tabs.Tabs>
     <tabs.Panel id="steps" class="editor-panel" key={navigation.step}>
       match navigation.step {
@@ -22,6 +29,7 @@ pub view Editor() {
         :purposes => <Purposes/>
         :custodians => <Custodians/>
         :wording => <OwnWords/>
+        :print => <PrintStep/>
       }
     </tabs.Panel>
   </section>

@@ -5,12 +5,16 @@ pub table Step | label: Str {
   purposes     | "Purposes"
   custodians   | "Custodians"
   wording      | "Wording"
+  print        | "Print"
 }
 
 pub var step = Step.questions
 pub var open_block: Int? = none
 
-pub fn go_to(next: Step) { @step = next }
+pub fn go_to(next: Step, focus: Str? = none) {
+  @step = next
+  if focus is some(id) { Window.focus(id) }
+}
 
 pub fn show_block(id: Int?) {
   @step = :questions

@@ -85,3 +85,17 @@ pub fn Form.letter_of(self, block: Block) -> Text? {
   at = try @parts.find_where(part => part.sections.any(it => it.block.id == block.id))
   @labels[at + 1].letter
 }
+
+// Who gets the consent page and each part, in words, for the register.
+pub fn Form.holders(self) -> List<Text> {
+  var lines = List<Text>()
+  if @survey.custodian(@survey.consent_keeper) is some(keeper) {
+    lines.push("Consent page: {keeper.name}")
+  }
+
+  for at, part in @parts {
+    lines.push("Part {@labels[at + 1].letter}: {part.care.custodian.name} ({part.care.keeping})")
+  }
+
+  lines
+}

@@ -1,0 +1,93 @@
+// Gives forms their codes, and sends them to the printer.
+import locale
+import storage
+import time
+import widgets/toasts
+import ./draft
+import ./drawing { SheetSide, no_code }
+import ./rules/codes { code_count, code_for }
+import ./rules/form { Form }
+import ./rules/paper { Side }
+import ./rules/register { Register, Run }
+
+// More than this at once makes a browser's print preview very slow.
+pub const most_forms = 100
+
+pub type FormCount = Int where 1 <= it <= most_forms, "Print from 1 to 100 at a time."
+
+data Job { form: Form, codes: List<Text> }
+
+// The register is apart from the survey, so neither Undo nor another survey frees a code.
+live saved = storage.slot("register", Register(), area: :unsent, shows_notice: false)
+
+pub live register = @saved.value
+pub live is_register_lost = @saved.is_unreadable
+
+var job: Job? = none
+
+// Otherwise the browser's own Print command would put the same codes on a second set of forms.
+task forget_printed_job {
+  loop {
+    await Window.wait_for(["afterprint"])
+    @job = none
+  }
+}
+
+pub action print_forms(count: FormCount) {
+  skip if running
+
+  if not draft.problems.is_empty() { return }
+  codes = issue_codes(count)
+  if @saved.has_failed {
+    return toasts.show(
+      "Nothing was printed, since this browser couldn't save the new codes.",
+      kind: :error,
+    )
+  }
+
+  await send(Job { form: draft.form, codes })
+}
+
+pub action print_sample() {
+  skip if running
+
+  await send(Job { form: draft.form, codes: [no_code] })
+}
+
+// Draws codes until the register accepts them, which it nearly always does the first time.
+fn issue_codes(count: FormCount) -> List<Text> {
+  day = locale.local_date(Clock.now()) else time.date(Clock.now())
+  run = Run { title: draft.survey.title, day, holders: draft.form.holders() }
+  loop {
+    codes = List.filled_by(count, _ => code_for(Random.below(code_count)))
+    if @saved.change(it => it.record(run, codes)) { return codes }
+  }
+}
+
+fn send(take next: Job) {
+  @job = next
+  await next_draw()
+  Window.print()
+}
+
+// All that a printer sees of the page. Every sheet has two pages, even if its back is blank, so
+// that a two-sided printer never puts one sheet's front on the back of another.
+pub view Printout() {
+  <div class="printout">
+    if @job is some(job) {
+      for code in job.codes {
+        <article data-paper={job.form.survey.paper.name} class.sample={code == no_code}>
+          for index in 0..job.form.sheets.size {
+            for side in Side.all {
+              <div class="printed-page">
+                <SheetSide form={job.form} index={index} side={side} code={code}/>
+              </div>
+            }
+          }
+        </article>
+      }
+    } else {
+      <p>"To print forms, use the builder's Print tab. It gives each form a code of its own."</p>
+    }
+  </div>
+}

@@ -1,0 +1,86 @@
+import test_tabs { BrowserTab, css, open_tab }
+import ./rules/codes { read_code }
+import ./rules/plan { distinct }
+
+with test_tabs
+
+fn open_print_tab() -> BrowserTab {
+  tab = open_tab("/")
+  tab.click("Print")
+  tab
+}
+
+// Prints some forms, and returns the code on each side of each piece of each one.
+fn print(tab: BrowserTab, count: Int) -> List<List<Text>> {
+  tab.type("How many forms?", "{count}")
+  tab.click("Print forms")
+  tab.set_printing(true)
+  expect tab.count(css(".printout article")) == count
+  codes = List.filled_by(count, at => tab.texts(css("article:nth-of-type({at + 1}) .code")))
+  tab.set_printing(false)
+  codes
+}
+
+test "all the parts of a form have one code, and no other form has it" {
+  (first, second) = (open_print_tab(), open_print_tab())
+  var forms = print(first, 3) + print(second, 2)
+  first.reload()
+  first.click("Print")
+  forms.append(print(first, 2))
+
+  // The example has five pieces, with two sides each.
+  for codes in forms { expect codes == List.filled(10, read_code(codes[0])) }
+  expect distinct(forms.map(codes => codes[0])).size == 7
+}
+
+test "the browser's own Print command can't print the same codes again" {
+  tab = open_print_tab()
+  _ = print(tab, 1)
+  tab.set_printing(true)
+  expect tab.count(css(".printout .code")) == 0
+  expect tab.screen().contains("use the builder's Print tab") and not tab.is_visible("Print forms")
+}
+
+test "on paper, each part's back is behind its front, whichever edge the printer flips on" {
+  expect_backs_behind_fronts(is_short_edge: false)
+  expect_backs_behind_fronts(is_short_edge: true)
+}
+
+fn expect_backs_behind_fronts(is_short_edge: Bool = false) {
+  tab = open_print_tab()
+  if is_short_edge { tab.type("Sides", "Both sides, flipped on the short edge") }
+  tab.click("Print a sample")
+  tab.set_printing(true)
+  pages = tab.bounding_boxes(css(".printout .page"))
+  fronts = tab.bounding_boxes(css(".printed-page:nth-child(3) .face > .band"))
+  backs = tab.bounding_boxes(css(".printed-page:nth-child(4) .face > .band"))
+  expect pages.size == 6 and fronts.size == 3 and backs.size == 3
+  expect tab.texts(css(".printout .letter")) == ["A", "B", "C", "A", "B", "C"]
+  for at, front in fronts {
+    from_top = backs[at].y - pages[3].y
+    from_bottom = pages[3].height - from_top - backs[at].height
+    expect (front.y - pages[2].y - if is_short_edge { from_bottom } else { from_top }).abs() < 1.0
+    expect (front.height - backs[at].height).abs() < 1.0
+  }
+
+  tab.set_printing(false)
+}
+
+test "with fronts only, a blank page follows each front" {
+  tab = open_print_tab()
+  tab.type("Sides", "Fronts only")
+  tab.click("Print a sample")
+  expect tab.count(css(".printed-page")) == 8
+  expect tab.count(css(".printed-page:nth-child(odd) .face")) == 5
+  expect tab.count(css(".printed-page:nth-child(even) .face")) == 0
+}
+
+test "nothing is printed if the codes can't be saved" {
+  tab = open_print_tab()
+  tab.set_storage_full(true)
+  tab.click("Print forms")
+  expect tab.is_visible("Nothing was printed, since this browser couldn't save the new codes.")
+  expect tab.count(css(".printed-page")) == 0
+  tab.set_storage_full(false)
+  expect print(tab, 1).size == 1
+}

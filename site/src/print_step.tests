@@ -1,0 +1,46 @@
+import test_tabs { css, open_tab }
+import ./reading { figures }
+
+with test_tabs
+
+test "an unfinished survey can't be printed, and each problem leads to its field" {
+  tab = open_tab("/")
+  tab.click("Edit Using the river")
+  tab.type("Why is it asked?", "Choose a purpose…")
+  tab.click("Wording")
+  tab.type("Survey title", "")
+  tab.press("ctrl+p")
+  expect tab.texts(css(".problems li"))
+    == ["The survey needs a title.", "“Using the river” needs a purpose."]
+  tab.press_in("How many forms?", "enter")
+  expect tab.is_disabled("Print forms") and tab.count(css(".printed-page")) == 0
+
+  tab.click("The survey needs a title.")
+  expect tab.is_focused("Survey title")
+  tab.type("Survey title", "Awa")
+  tab.click("Print")
+  tab.click("“Using the river” needs a purpose.")
+  tab.type("Why is it asked?", "To decide which parts of the awa to restore first")
+  tab.click("Print")
+  expect tab.is_enabled("Print forms")
+}
+
+test "the paper that's needed follows the count and the layout" {
+  tab = open_tab("/")
+  tab.click("Print")
+  tab.type("How many forms?", "7")
+  expect tab.is_visible("That's 21 sheets of A4, with a new code for each form.")
+  tab.click("Give each part whole sheets, with no cutting")
+  tab.type("Paper", "US Letter")
+  expect figures(tab) == "3 parts · 4 consent choices · 5 sheets · 0 cuts"
+  expect tab.is_visible("That's 35 sheets of US Letter, with a new code for each form.")
+}
+
+test "a count that's out of range prints nothing" {
+  tab = open_tab("/")
+  tab.click("Print")
+  for typed in ["", "0", "101", "ten"] {
+    tab.type("How many forms?", typed)
+    expect tab.is_disabled("Print forms")
+  }
+}
