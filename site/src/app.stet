@@ -11,7 +11,7 @@ import ./preview { Preview }
 import ./top_bar { TopBar }
 
 const side_by_side = [
-  Pane { label: "Editor", size: 470, least: 360 },
+  Pane { label: "Editor", size: 490, least: 360 },
   Pane { label: "Preview", least: 380 },
 ]
 

@@ -2,6 +2,7 @@ import widgets/tabs
 import ./blocks { Blocks }
 import ./custodians { Custodians }
 import ./draft
+import ./lookup { Lookup }
 import ./navigation { Step }
 import ./own_words { OwnWords }
 import ./print_step { PrintStep }
@@ -30,6 +31,7 @@ pub view Editor() {
         :custodians => <Custodians/>
         :wording => <OwnWords/>
         :print => <PrintStep/>
+        :codes => <Lookup/>
       }
     </tabs.Panel>
   </section>

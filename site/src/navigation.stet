@@ -6,6 +6,7 @@ pub table Step | label: Str {
   custodians   | "Custodians"
   wording      | "Wording"
   print        | "Print"
+  codes        | "Codes"
 }
 
 pub var step = Step.questions

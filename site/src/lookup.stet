@@ -1,0 +1,110 @@
+// The register of codes: what has been printed, and who has the parts of any one form.
+import browser
+import fields
+import locale
+import extra/data_table
+import ./press
+import ./rules/codes { Misreading, read_code }
+import ./rules/register { Run }
+
+data RunRow { number: Int, title: Text, day: Text, forms: Int }
+
+RunRow is fields.Fields
+
+type Finding =
+  | nothing_typed
+  | misread(Misreading)
+  | unknown(code: Text)
+  | found(code: Text, run: Run)
+
+const columns = [
+  data_table.column("title", "Survey", sortable: false),
+  data_table.column("day", "Printed", sortable: false),
+  data_table.column("forms", "Forms", sortable: false, numeric: true),
+  data_table.column("number", "Codes", sortable: false),
+]
+
+live rows = List
+  .filled_by(press.register.runs.size, index => {
+    run = press.register.runs[index]
+    forms = press.register.codes_of(index).size
+    RunRow { number: index + 1, title: run.title, day: locale.date(run.day), forms }
+  })
+  .reversed()
+
+fn download_codes(number: Int) {
+  lines = press.register.codes_of(number - 1).sorted().map(code => "{code}\n")
+  Files.download(File([lines.join("")], "codes-{number}.txt"))
+}
+
+pub view Lookup() {
+  var typed = ""
+  live table = data_table.table(@rows, row => "{row.number}", columns)
+
+  if press.is_register_lost {
+    <p class="alert warning" role="alert">
+      "The codes that this browser saved earlier can't be read."
+    </p>
+  }
+  <p class="lead">
+    "When someone asks to see or withdraw their answers, the code on their copy says who to go to."
+  </p>
+  <label>
+    "Look up a code"
+    <input
+      class="code"
+      placeholder="XXXXX-XXXXX"
+      autocomplete="off"
+      spellcheck="false"
+      value={edit @typed}
+    />
+  </label>
+  <div class="finding" role="status"><Found finding={look_up(@typed)}/></div>
+  <h2>"Printed from this browser"</h2>
+  if @rows.is_empty() {
+    <p class="empty">"No forms have been printed yet."</p>
+  } else {
+    <data_table.Table table={@table} label="Print runs" cards={false}>
+      view cell(row, field) {
+        if field == "number" {
+          <button
+            class="link"
+            aria-label="Download the codes of run {row.number}"
+            on.click={download_codes(row.number)}
+          >
+            "Download"
+          </button>
+        } else {
+          {@table.cell_text(row, field)}
+        }
+      }
+    </data_table.Table>
+    if @table.page_count > 1 { <data_table.Footer table={@table}/> }
+    <p class="lead">"A code is never given out again, even if its print was canceled."</p>
+  }
+}
+
+fn look_up(typed: Str) -> Finding {
+  if typed.is_blank() { return :nothing_typed }
+  code = read_code(typed) catch misreading { return :misread(misreading) }
+  index = press.register.issued.get(code) else return :unknown(code)
+  :found(code, press.register.runs[index])
+}
+
+view Found(finding: Finding) {
+  match finding {
+    :nothing_typed => {}
+    :misread(:wrong_length) => <p>"A code has ten letters and digits."</p>
+    :misread(:strange_symbol(symbol)) => <p>"No code has “{symbol}” in it."</p>
+    :misread(:fails_check) => <p>
+      "That isn't a real code. Check for a letter that was misread, or two that were swapped."
+    </p>
+    :unknown(code) => <p>"{code} looks right, but this browser has no record of printing it."</p>
+    :found(code, run) => {
+      <p><b>{code}</b>" is a form of “{run.title}”, printed on {locale.date(run.day)}."</p>
+      <ul>
+        for at, holder in run.holders key at { <li>{holder}</li> }
+      </ul>
+    }
+  }
+}

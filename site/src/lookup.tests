@@ -1,0 +1,65 @@
+import test_tabs { BrowserTab, css, open_tab }
+
+with test_tabs
+
+// Returns the codes that are on the paper.
+fn print(tab: BrowserTab, count: Int) -> List<Text> {
+  tab.click("Print")
+  tab.type("How many forms?", "{count}")
+  tab.click("Print forms")
+  tab.set_printing(true)
+  codes = tab.texts(css(".printed-page:first-child .code"))
+  tab.set_printing(false)
+  codes
+}
+
+fn finding(tab: BrowserTab, typed: Str) -> List<Text> {
+  tab.type("Look up a code", typed)
+  tab.texts(css(".finding :is(p, li)"))
+}
+
+test "a code says who had each part when it was printed, though the survey has changed since" {
+  tab = open_tab("/")
+  code = print(tab, 2)[1]
+  tab.click("Custodians")
+  tab.type("Name of custodian 3", "The council")
+  _ = print(tab, 1)
+  tab.click("Undo")
+  tab.click("Codes")
+  expect finding(tab, code.lower_ascii()) == [
+    "{code} is a form of “Our awa, our whānau”, printed on Mar 1, 2027.",
+    "Consent page: The marae office",
+    "Part A: The marae office (Until the results hui, then shredded)",
+    "Part B: Kāhui kaumātua (For as long as your whānau wishes)",
+    "Part C: The river project team (Five years)",
+  ]
+}
+
+test "runs are listed newest first, and each one's codes can be downloaded" {
+  tab = open_tab("/")
+  codes = print(tab, 3)
+  _ = print(tab, 1)
+  tab.click("Print a sample")
+  tab.click("Codes")
+  expect tab.texts(css("tbody tr:has(button)"))
+    == ["Our awa, our whānau Mar 1, 2027 1 Download", "Our awa, our whānau Mar 1, 2027 3 Download"]
+  tab.click("Download the codes of run 1")
+  expect tab.downloads()[0].text() == codes.sorted().join("\n") + "\n"
+}
+
+test "a code that's mistyped or unknown gets its own explanation" {
+  tab = open_tab("/")
+  tab.click("Codes")
+  expect tab.is_visible("No forms have been printed yet.")
+  expect finding(tab, "34222") == ["A code has ten letters and digits."]
+  expect finding(tab, "3422O") == ["No code has “O” in it."]
+  expect finding(tab, "43222-22227")[0].starts_with("That isn't a real code.")
+  expect finding(tab, "34222-22227")[0].ends_with("this browser has no record of printing it.")
+}
+
+test "a register that can't be read is reported" {
+  tab = open_tab("/")
+  tab.store(:unsent, "register", "oops")
+  tab.click("Codes")
+  expect tab.is_visible("The codes that this browser saved earlier can't be read.")
+}
