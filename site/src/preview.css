@@ -1,6 +1,6 @@
 .mat {
   --grid: rgb(255 255 255 / 0.055);
-  display: flex; flex-direction: column; height: 100%; color: #eef3ec; color-scheme: dark;
+  display: flex; flex-direction: column; height: 100%; color: #eef3ec;
   background:
     linear-gradient(var(--grid) 1px, transparent 1px) 0 0 / 28px 28px,
     linear-gradient(90deg, var(--grid) 1px, transparent 1px) 0 0 / 28px 28px,
@@ -8,10 +8,11 @@
 }
 .mat > header {
   display: flex; flex-wrap: wrap; align-items: center; justify-content: space-between;
-  gap: 0.25rem 1rem; padding: 0.5rem 1.5rem; background: #172e29;
+  gap: 0 1rem; padding: 0 1.5rem; background: #172e29;
 }
-.figures { margin: 0; font-size: 0.85rem; color: #b9cdc4 }
-.spread { flex: 1; overflow-y: auto; padding: 1rem 1.5rem 2rem }
+.mat > header :global([role="tablist"]) { margin: 0; border: 0; box-shadow: none }
+.figures { margin: 0.5rem 0; font-size: 0.85rem; color: #b9cdc4 }
+.spread { flex: 1; margin: 0; overflow-y: auto; padding: 1rem 1.5rem 2rem }
 
 /* Each sheet is a column, with its front above its back. */
 .sheets { display: grid; grid-template-columns: repeat(auto-fill, minmax(max(13rem, 30%), 1fr)); gap: 1.5rem 1.25rem }

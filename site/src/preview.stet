@@ -1,14 +1,37 @@
 // The form as it will be printed, laid out on a cutting mat.
+import widgets/tabs
 import ./drawing { SheetSide }
+import ./light_table { LightTable }
 import ./rules/form { Form }
 import ./rules/paper { Side }
 
+table Look | label: Str {
+  sheets   | "Sheets"
+  light    | "Against the light"
+}
+
+var look = Look.sheets
+
 pub view Preview(form: Form) {
-  <section class="mat" aria-label="Preview">
+  <section class="mat dark" aria-label="Preview">
     <header>
+      <tabs.Tabs
+        id="looks"
+        aria-label="Ways to look"
+        items={Look.all}
+        selected={@look}
+        on.select={@look = value}
+      >
+        view label(choice) { {choice.label} }
+      </tabs.Tabs>
       <p class="figures">{figures(form)}</p>
     </header>
-    <div class="spread"><div class="sheets"><Sheets form={form}/></div></div>
+    <tabs.Panel id="looks" class="spread" key={@look}>
+      match @look {
+        :sheets => <div class="sheets"><Sheets form={form}/></div>
+        :light => <LightTable form={form}/>
+      }
+    </tabs.Panel>
   </section>
 }
 

@@ -6,7 +6,7 @@ import ./pieces { Column, Piece }
 import ./plan { Part, has_no_repeats, parts_of, purposes_in_use, sections_of }
 import ./problems { problems_of }
 import ./sheets { Sheet, lay_out }
-import ./survey { Block, Purpose, Survey, has_words }
+import ./survey { Block, Custodian, Purpose, Survey, has_words }
 
 // There's a label for each column: the consent page, then each part, and then the copy.
 pub type Form {
@@ -67,6 +67,15 @@ fn columns_of(survey: Survey, purposes: [Purpose], parts: [Part], labels: [Label
 pub fn Form.continues(self, sheet_index: Int, piece: Piece) -> Bool {
   @sheets.get(sheet_index + 1) is some(next)
     and next.strips.any(it => it.piece.column == piece.column)
+}
+
+// Whose hands a piece ends up in.
+pub fn Form.keeper_of(self, piece: Piece) -> Custodian? {
+  match piece.holder {
+    :consent_keeper => @survey.custodian(@survey.consent_keeper)
+    :custodian(id) => @survey.custodian(id)
+    :participant => none
+  }
 }
 
 pub fn Form.cut_count(self) -> Int { @sheets.sum(sheet => sheet.strips.size - 1) }

@@ -8,6 +8,10 @@ pub table Paper | label: Str  | width: Int | height: Int {
 // The edge about which a printer turns a sheet over, to print its back.
 pub type Flip = long_edge | short_edge
 
+pub fn Flip.other(self) -> Flip {
+  if self is :long_edge { :short_edge } else { :long_edge }
+}
+
 pub table Sides | label: Str                              | flip: Flip {
   long_edge     | "Both sides, flipped on the long edge"  | :long_edge
   short_edge    | "Both sides, flipped on the short edge" | :short_edge

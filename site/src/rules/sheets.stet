@@ -110,19 +110,30 @@ pub fn Face.lands_on(self, paper: Paper, flip: Flip) -> Span {
   }
 }
 
-// Holds a printed sheet up to the light, and finds where one holder's rows are behind another's.
-pub fn Sheet.clashes(self, sides: Sides, flip: Flip) -> List<Span> {
-  var found = List<Span>()
-  for front in @faces(:front, sides) {
-    for back in @faces(:back, sides) {
-      (a, b) = (front.lands_on(@paper, flip), back.lands_on(@paper, flip))
-      shared = Span { top: max(a.top, b.top), bottom: min(a.bottom, b.bottom) }
-      is_mixed = front.piece.holder != back.piece.holder and not back.rows().is_empty()
-      if is_mixed and shared.top < shared.bottom { found.push(shared) }
+// A back that has something on it, and the stretch of a strip that it's behind.
+pub data Showing { piece: Piece, span: Span }
+
+// Holds a printed sheet up to the light, and finds what shows through one of its strips.
+pub fn Sheet.behind(self, strip: Strip, sides: Sides, flip: Flip) -> List<Showing> {
+  var found = List<Showing>()
+  for back in @faces(:back, sides) {
+    landed = back.lands_on(@paper, flip)
+    span = Span { top: max(strip.top, landed.top), bottom: min(strip.bottom(), landed.bottom) }
+    if span.top < span.bottom and not back.rows().is_empty() {
+      found.push(Showing { piece: back.piece, span })
     }
   }
 
   found
+}
+
+// The stretches where one holder's rows would be behind another's.
+pub fn Sheet.clashes(self, sides: Sides, flip: Flip) -> List<Span> {
+  @strips.flat_map(
+    strip => @behind(strip, sides, flip)
+      .filter(showing => showing.piece.holder != strip.piece.holder)
+      .map(showing => showing.span)
+  )
 }
 
 // Cut a strip from a printed sheet, and look at either side of it. Whatever face is there lies
