@@ -24,7 +24,7 @@ pub view SheetSide(form: Form, index: Int, side: Side, code: Str = no_code) {
     role="group"
     aria-label="Sheet {index + 1}, {side.name}"
   >
-    if side is :front or form.survey.sides is not :fronts_only {
+    if form.survey.sides.prints(side) {
       for at, face in sheet.faces(side, form.survey.sides) key at {
         turn = if face.is_upside_down { 180 } else { 0 }
         middle = F64(face.piece.height) / 2.0

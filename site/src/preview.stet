@@ -1,6 +1,7 @@
 // The form as it will be printed, laid out on a cutting mat.
 import widgets/tabs
 import ./drawing { SheetSide }
+import ./envelopes { Envelopes }
 import ./light_table { LightTable }
 import ./rules/form { Form }
 import ./rules/paper { Side }
@@ -8,6 +9,7 @@ import ./rules/paper { Side }
 table Look | label: Str {
   sheets   | "Sheets"
   light    | "Against the light"
+  apart    | "Taken apart"
 }
 
 var look = Look.sheets
@@ -30,6 +32,7 @@ pub view Preview(form: Form) {
       match @look {
         :sheets => <div class="sheets"><Sheets form={form}/></div>
         :light => <LightTable form={form}/>
+        :apart => <Envelopes form={form}/>
       }
     </tabs.Panel>
   </section>

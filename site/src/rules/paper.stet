@@ -20,6 +20,8 @@ pub table Sides | label: Str                              | flip: Flip {
 
 pub type Side = front | back
 
+pub fn Sides.prints(self, side: Side) -> Bool { side is :front or self is not :fronts_only }
+
 // Who a piece of paper goes to. The consent page has a keeper too, but shares no paper with
 // answers.
 pub type Holder = consent_keeper | custodian(id: Int) | participant
