@@ -19,5 +19,6 @@
 .sheet { display: grid; grid-row: span 3; grid-template-rows: subgrid; gap: 0.5rem; margin: 0 }
 figcaption { color: #b9cdc4; font-size: 0.85rem }
 figcaption b { color: #fff; margin-inline-end: 0.25rem }
-.side :global(.page) { border-radius: 2px; box-shadow: 0 6px 18px rgb(0 0 0 / 0.35) }
+.side { display: block; width: 100%; height: auto; padding: 0; background: none; cursor: zoom-in }
+.side :global(.page) { height: auto; border-radius: 2px; box-shadow: 0 6px 18px rgb(0 0 0 / 0.35) }
 .side small { display: block; margin-top: 0.25rem; text-align: center; text-transform: capitalize; color: #b9cdc4 }

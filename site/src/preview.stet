@@ -1,5 +1,6 @@
 // The form as it will be printed, laid out on a cutting mat.
 import widgets/tabs
+import ./close_up { CloseUp, page_of }
 import ./drawing { SheetSide }
 import ./envelopes { Envelopes }
 import ./light_table { LightTable }
@@ -13,6 +14,7 @@ table Look | label: Str {
 }
 
 var look = Look.sheets
+var enlarged: Int? = none
 
 pub view Preview(form: Form) {
   <section class="mat dark" aria-label="Preview">
@@ -36,6 +38,9 @@ pub view Preview(form: Form) {
       }
     </tabs.Panel>
   </section>
+  if @enlarged is some(page) {
+    <CloseUp form={form} first_page={page} on.close={@enlarged = none}/>
+  }
 }
 
 fn figures(form: Form) -> Text {
@@ -52,10 +57,14 @@ view Sheets(form: Form) {
     <figure class="sheet">
       <figcaption><b>"Sheet {index + 1}"</b> " {contents(form, index)}"</figcaption>
       for side in Side.all {
-        <div class="side">
+        <button
+          class="plain side"
+          aria-label="Enlarge sheet {index + 1}, {side.name}"
+          on.click={@enlarged = page_of(index, side)}
+        >
           <SheetSide form={form} index={index} side={side}/>
           <small>{side.name}</small>
-        </div>
+        </button>
       }
     </figure>
   }
