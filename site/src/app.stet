@@ -1,5 +1,6 @@
 // A builder of paper surveys whose parts go to different custodians.
 import extra/panes { Pane, Panes }
+import widgets/dialog
 import widgets/shortcuts { Command }
 import widgets/toasts
 import widgets/tooltips
@@ -49,6 +50,7 @@ view Page() {
     <div class="app">
       <TopBar/>
       <main><Workbench/></main>
+      <dialog.ConfirmDialog/>
       <toasts.ToastList/>
       <tooltips.Tooltips/>
     </div>

@@ -3,12 +3,14 @@ import icons { Icon }
 import extra/sortable { Sortable }
 import ./assigning { CustodianField, KeepingField, PurposeField }
 import ./draft
+import ./example { example }
 import ./hues { custodian_hue }
 import ./navigation
 import ./questions { Questions }
 import ./rules/edits
 import ./rules/problems { gaps_in, list_gaps }
 import ./rules/survey { Block }
+import ./switching
 
 fn add_block() {
   navigation.show_block(edits.next_block_id(draft.survey))
@@ -22,6 +24,14 @@ fn remove_block(id: Int) {
 }
 
 pub view Blocks() {
+  <label class="title">
+    "Survey title"
+    <input
+      id="survey-title"
+      value={draft.survey.title}
+      on.input={draft.change(it => it.title = value, field: "title")}
+    />
+  </label>
   <p class="lead">
     "Give each block a purpose, a custodian and a keeping period. The tear-off parts and the "
     "consent page follow from those."
@@ -43,6 +53,21 @@ pub view Blocks() {
   <button id="add-block" class="add" on.click={add_block()}>
     <Icon name={icons.plus}/>"Add a block"
   </button>
+  <ExampleNotice/>
+}
+
+// It goes at the first change, so it's below the list, where that moves nothing.
+view ExampleNotice() {
+  if draft.is_lost {
+    <p class="alert warning" role="alert">
+      "The survey that this browser saved can't be read, so here is the example."
+    </p>
+  } else if draft.survey == example {
+    <p class="notice">
+      <span>"This is a made-up example to try. What you write stays in this browser."</span>
+      <button class="primary" on.click={switching.start_afresh()}>"Start your own"</button>
+    </p>
+  }
 }
 
 view BlockCard(block: Block) {

@@ -3,6 +3,7 @@ import storage
 import extra/undo
 import ./example { example }
 import ./rules/edits
+import ./rules/files { read_stored }
 import ./rules/form { Form }
 import ./rules/problems { problems_of }
 import ./rules/survey { Block, Survey }
@@ -13,9 +14,16 @@ var history = undo.History<Survey>.new(max_steps: 200)
 var typing_in: Text? = none
 
 // Undo mustn't erase another tab's work.
-live saved = storage.slot("survey", example, area: :unsent, on.outside_change: forget_history())
+live saved = storage.slot(
+  "survey",
+  example,
+  from_text: read_stored,
+  area: :unsent,
+  on.outside_change: forget_history(),
+)
 
 pub live survey = @saved.value
+pub live is_lost = @saved.is_unreadable
 pub live form = Form(@survey)
 pub live problems = problems_of(@survey)
 pub live can_undo = @history.can_undo()

@@ -1,4 +1,4 @@
-// The survey's title and introduction, and the form's fixed words.
+// The survey's introduction, and the form's fixed words.
 import ./draft
 import ./rules/wording { Phrase }
 
@@ -14,14 +14,6 @@ fn reword(phrase: Phrase, words: Str) {
 }
 
 pub view OwnWords() {
-  <label>
-    "Survey title"
-    <input
-      id="survey-title"
-      value={draft.survey.title}
-      on.input={draft.change(it => it.title = value, field: "title")}
-    />
-  </label>
   <label>
     "Introduction"
     <textarea

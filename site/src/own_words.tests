@@ -5,8 +5,8 @@ with test_tabs
 
 test "the title and the introduction go on the consent page and on the participant's copy" {
   tab = open_tab("/")
-  tab.click("Wording")
   tab.type("Survey title", "Ngā māra kai")
+  tab.click("Wording")
   tab.type("Introduction", "Kia ora.")
   for sheet in [1, 3] {
     expect tab.texts(on_sheet(sheet, "front", ".words"))[..2] == ["Ngā māra kai", "Kia ora."]

@@ -86,7 +86,7 @@ view Problems() {
 
 fn go_to_mend(problem: Problem) {
   match problem {
-    :no_title => navigation.go_to(:wording, focus: "survey-title")
+    :no_title => navigation.go_to(:questions, focus: "survey-title")
     :no_blocks => navigation.go_to(:questions, focus: "add-block")
     :no_consent_keeper => navigation.go_to(:custodians, focus: "consent-keeper")
     :twin_custodians(_) => navigation.go_to(:custodians, focus: "add-custodian")

@@ -7,7 +7,6 @@ test "an unfinished survey can't be printed, and each problem leads to its field
   tab = open_tab("/")
   tab.click("Edit Using the river")
   tab.type("Why is it asked?", "Choose a purpose…")
-  tab.click("Wording")
   tab.type("Survey title", "")
   tab.press("ctrl+p")
   expect tab.texts(css(".problems li"))

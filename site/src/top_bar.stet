@@ -1,5 +1,8 @@
 import icons { Icon }
+import uploads { FileButton }
+import widgets/menus { Menu, MenuItem }
 import ./draft
+import ./switching
 
 pub view TopBar() {
   <header class="top-bar">
@@ -22,5 +25,21 @@ pub view TopBar() {
     >
       <Icon name={icons.redo_2}/>
     </button>
+    <FileButton
+      class="ghost icon"
+      aria-label="Open a survey file"
+      data-tip="Open a survey file"
+      accept=".json"
+      multiple={false}
+      on.files={for file in value { switching.open_file(file) }}
+    >
+      <Icon name={icons.folder_open}/>
+    </FileButton>
+    <Menu>
+      view label() { "Survey" <Icon name={icons.chevron_down}/> }
+      <MenuItem on.click={switching.save_file()}>"Save to a file"</MenuItem>
+      <MenuItem on.click={switching.start_afresh()}>"Start a new survey"</MenuItem>
+      <MenuItem on.click={switching.show_example()}>"Show the example"</MenuItem>
+    </Menu>
   </header>
 }

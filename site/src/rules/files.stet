@@ -1,0 +1,46 @@
+// A survey as a file, to keep or to pass to another organizer. It has no answers and no codes.
+import json { Json }
+import ./survey { Survey }
+
+const format_name = "forms-that-come-apart"
+
+// This leaves room for a new id to be one more than the largest.
+const largest_id = 1_000_000_000
+
+data SurveyFile { format: Text, survey: Survey }
+
+SurveyFile is Json { is_saved = true }
+
+pub fn file_text(survey: Survey) -> Text {
+  json.pretty(json.encode(SurveyFile { format: format_name, survey }))
+}
+
+pub fn read_file(text: Str) -> Survey? {
+  file = try json.try_decode<SurveyFile>(text)
+  if file.format == format_name and has_sound_ids(file.survey) { file.survey } else { none }
+}
+
+// Reads what the page keeps in the browser, which someone may have changed by hand.
+pub fn read_stored(text: Str) -> Survey? {
+  survey = try json.try_decode<Survey>(text)
+  if has_sound_ids(survey) { survey } else { none }
+}
+
+// Two custodians with one id would be taken for one, and an id that names nobody would come to
+// name whoever was added next.
+fn has_sound_ids(survey: Survey) -> Bool {
+  (custodians, purposes) = (survey.custodians.map(it => it.id), survey.purposes.map(it => it.id))
+  are_sound(custodians)
+    and are_sound(purposes)
+    and are_sound(survey.blocks.map(block => block.id))
+    and is_among(survey.consent_keeper, custodians)
+    and survey.blocks.all(block => are_sound(block.questions.map(question => question.id)))
+    and survey.blocks.all(block => is_among(block.custodian, custodians))
+    and survey.blocks.all(block => is_among(block.purpose, purposes))
+}
+
+fn are_sound(ids: [Int]) -> Bool {
+  Set.of(ids).size == ids.size and ids.all(id => 0 <= id <= largest_id)
+}
+
+fn is_among(choice: Int?, ids: [Int]) -> Bool { choice is not some(id) or ids.has(id) }
