@@ -1,17 +1,12 @@
 // Sets a part's questions, with the lines and boxes that they're answered in.
 import ./galley { Galley, indent, left_edge, words_at }
 import ./labels { Label }
-import ./lettering { width_of }
 import ./paper { Holder, Mark, Row }
 import ./pieces { Column }
 import ./plan { Part, Section }
 import ./survey { Purpose, Question, Survey }
 
 const writing_height = 8
-
-// From the left of a tick box to its words, and from the end of those to the next box.
-const box_width = 6
-const option_gap = 7
 
 // Each row is marked with the custodian of the block that it's from, and the layout goes by that.
 pub fn column_for(part: Part, label: Label, purposes: [Purpose], survey: Survey) -> Column {
@@ -93,23 +88,7 @@ fn set_question(edit galley: Galley, question: Question, name: Str, purpose: Int
   galley.skip(4)
 }
 
-// Options go side by side if they all fit on one line, and otherwise one below another.
 fn set_options(edit galley: Galley, instruction: Str, options: [Text]) {
   galley.write(instruction, :note, from: indent)
-
-  var in_line = List<Mark>(), x = indent
-  for option in options {
-    in_line.extend([:tick_box(x, 0), words_at(x + box_width, :body, option)])
-    x += box_width + width_of(option, :body) + option_gap
-  }
-
-  if x - option_gap <= galley.right_edge {
-    galley.skip(2)
-    return galley.add(5, in_line)
-  }
-
-  for option in options {
-    galley.skip(2)
-    galley.write(option, :body, from: indent + box_width, beside: [:tick_box(indent, 0)])
-  }
+  galley.offer(options)
 }

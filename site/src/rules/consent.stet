@@ -1,13 +1,12 @@
 // Writes the consent page and the participant's copy, from the parts that are really on the form.
-import ./galley { Galley, indent, left_edge, words_at }
+import ./galley { Galley, boxes_at, boxes_width, indent, left_edge }
 import ./labels { consent_label, letter_for }
-import ./lettering { shorten, width_of }
 import ./paper { Mark }
 import ./pieces { Column }
 import ./plan { Part, distinct }
 import ./survey { Custodian, Purpose, Survey }
 
-const widest_choice = 30
+const widest_boxes = 60
 
 pub fn consent_page(survey: Survey, purposes: [Purpose], parts: [Part]) -> Column {
   claim result.is_unmixed()
@@ -63,18 +62,18 @@ fn set_rule(edit galley: Galley) {
   galley.add(5, [:writing_line(left_edge, 1, galley.right_edge - left_edge)])
 }
 
-// The purpose, with a box for Yes and a box for No at its right.
+// The purpose, with boxes for Yes and No at its right, or below it if their words are long.
 fn set_choice(edit galley: Galley, survey: Survey, purpose: Purpose, number: Int) {
-  answers = [survey.say(:yes), survey.say(:no)].map(word => shorten(word, :strong, widest_choice))
-  boxes_width = answers.sum(word => 11 + width_of(word, :strong))
-  var beside: List<Mark> = [:purpose_number(left_edge, 0, number)]
-  var x = galley.right_edge - boxes_width
-  for word in answers {
-    beside.extend([:tick_box(x + 5, 0), words_at(x + 11, :strong, word)])
-    x += 11 + width_of(word, :strong)
+  answers: List<Text> = [survey.say(:yes), survey.say(:no)]
+  width = boxes_width(answers)
+  badge: List<Mark> = [:purpose_number(left_edge, 0, number)]
+  if width > widest_boxes {
+    galley.write(purpose.words, :strong, from: indent, beside: badge)
+    return galley.offer(answers)
   }
 
-  galley.write(purpose.words, :strong, from: indent, beside: beside, keep_clear: boxes_width)
+  beside = badge + boxes_at(galley.right_edge - width, answers)
+  galley.write(purpose.words, :strong, from: indent, beside: beside, keep_clear: width + 5)
 }
 
 // What one part asks for a purpose, who keeps that, and for how long.

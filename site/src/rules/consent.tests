@@ -42,3 +42,11 @@ test "the participant's copy has the same choices, and says how to reach each cu
   expect lines[lines.size - 4..]
     == ["Custodian 2 (Part A)", "Ring 555", "Custodian 3 (Part B)", "Custodian 1 (Consent page)"]
 }
+
+test "long words for Yes and No go below the purpose, and aren't cut short" {
+  var survey = two_purposes()
+  survey.own_wording[:yes] = "Yes, I agree to this use of my answers"
+  sections = sections_of(survey)
+  lines = read_rows(consent_page(survey, purposes_in_use(sections), parts_of(sections)).rows)
+  expect lines[5..7] == ["(1) Purpose 3", "[ ] Yes, I agree to this use of my answers [ ] No"]
+}

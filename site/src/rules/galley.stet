@@ -1,5 +1,5 @@
 // Sets text and boxes in lines, one below another, before anything is known of where pages end.
-import ./lettering { wrap }
+import ./lettering { width_of, wrap }
 import ./paper { Holder, Mark, Paper, Row, RowHeight, Style }
 
 pub const left_edge = 18
@@ -7,6 +7,10 @@ pub const right_margin = 14
 
 // Where text begins when it has a number or a box beside it.
 pub const indent = left_edge + 11
+
+// From the left of a tick box to its words, and from the end of those to the next box.
+const box_width = 6
+const option_gap = 7
 
 data Line { height: RowHeight, leads: Bool, marks: List<Mark> }
 
@@ -39,6 +43,34 @@ pub fn Galley.write(
     @add(style.leading, if at == 0 { beside + words } else { words })
   }
 }
+
+// Gives each option a box. They go side by side if they fit, and otherwise one below another.
+pub fn Galley.offer(edit self, options: [Text]) {
+  if indent + boxes_width(options) <= @right_edge {
+    @skip(2)
+    return @add(Style.body.leading, boxes_at(indent, options))
+  }
+
+  for option in options {
+    @skip(2)
+    @write(option, :body, from: indent + box_width, beside: [:tick_box(indent, 0)])
+  }
+}
+
+pub fn boxes_width(options: [Text]) -> Int { options.sum(option_width) - option_gap }
+
+// Options side by side, each with its box.
+pub fn boxes_at(left: Int, options: [Text]) -> List<Mark> {
+  var marks = List<Mark>(), x = left
+  for option in options {
+    marks.extend([:tick_box(x, 0), words_at(x + box_width, :body, option)])
+    x += option_width(option)
+  }
+
+  marks
+}
+
+fn option_width(option: Text) -> Int { box_width + width_of(option, :body) + option_gap }
 
 pub fn words_at(x: Int, style: Style, text: Str) -> Mark {
   :words(x, style.leading * 4 / 5, style, text)

@@ -1,6 +1,6 @@
 // The label at the top of each side of each piece, which says where it goes.
 import ./galley { indent, right_margin }
-import ./lettering { shorten }
+import ./lettering { fits_one_line, shorten }
 import ./paper { Paper }
 import ./plan { Part }
 import ./survey { Survey }
@@ -33,18 +33,21 @@ pub fn copy_label(survey: Survey) -> Label {
   Label { title: survey.say(:copy_title), detail: survey.say(:take_home) }
 }
 
+fn label_width(paper: Paper) -> Int { paper.width - right_margin - code_width - indent - 3 }
+
 // A label has one line for its title and one for its detail.
 pub fn Label.shortened(self, paper: Paper) -> Label {
-  width = paper.width - right_margin - code_width - indent - 3
+  width = label_width(paper)
   Label { ..self, title: shorten(@title, :strong, width), detail: shorten(@detail, :note, width) }
 }
 
 // Whatever was cut short, to be written in full below the label.
 pub fn Label.overflow(self, paper: Paper) -> List<Text> {
-  short = @shortened(paper)
-  [(@title, short.title), (@detail, short.detail)]
-    .filter(((_, shown)) => shown.ends_with("…"))
-    .map(((whole, _)) => whole)
+  var lines = List<Text>()
+  if not fits_one_line(@title, :strong, label_width(paper)) { lines.push(@title) }
+  if not fits_one_line(@detail, :note, label_width(paper)) { lines.push(@detail) }
+  lines
 }
 
 expect [0, 25, 26, 27, 702].map(letter_for) == ["A", "Z", "AA", "AB", "AAA"]
+expect Label { title: "Kept by: …", detail: "Until…" }.overflow(:a4).is_empty()

@@ -74,9 +74,12 @@ fn break_word(word: Str, style: Style, width: Int) -> List<Text> {
   bits + [bit]
 }
 
+pub fn fits_one_line(text: Str, style: Style, width: Int) -> Bool {
+  wrap(text, style, width).size <= 1
+}
+
 // One line, which ends in an ellipsis if there was more.
 pub fn shorten(text: Str, style: Style, width: Int) -> Text {
-  lines = wrap(text, style, width - width_of("…", style))
-  first = lines.first() else return ""
-  if lines.size > 1 { "{first}…" } else { first }
+  if fits_one_line(text, style, width) { return unicode.words(text).join(" ") }
+  "{wrap(text, style, width - width_of("…", style))[0]}…"
 }
