@@ -23,6 +23,14 @@
 .editor-panel > * { flex: none }
 .editor-panel h2 { margin: 0.75rem 0 -0.35rem; font-size: 1.2rem }
 
+@media (max-width: 30rem) {
+  .top-bar { gap: 0; padding-inline: 0.6rem }
+  .top-bar h1 { font-size: 1.05rem }
+  .editor > [role="tablist"] { flex-wrap: wrap; row-gap: 0; column-gap: 0.75rem; padding-inline: 0.75rem }
+  .editor [role="tab"] { font-size: 0.85rem }
+  .editor-panel { padding-inline: 0.75rem }
+}
+
 @media (min-width: 56rem) {
   .app { display: grid; grid-template: auto minmax(0, 1fr) / minmax(0, 1fr); height: 100dvh }
 }

@@ -92,6 +92,14 @@ try {
   // A printer that has the wrong paper in it still gets the same number of pages.
   const letterTray = { paperWidth: 8.5, paperHeight: 11 };
   assert.deepEqual(await print("a4", "long_edge", 2, letterTray), Array(12).fill("216x279"));
+
+  // A desktop browser sends afterprint before `print` returns, and the codes still have to go.
+  const printAtOnce = `window.print = () => dispatchEvent(new Event("afterprint"));
+    document.querySelector("form .primary").click();
+    new Promise((resolve) => addEventListener("afterprint", () => setTimeout(resolve, 1000)))
+      .then(() => document.querySelectorAll(".printed-page").length)`;
+  const left = await ask("Runtime.evaluate", { expression: printAtOnce, awaitPromise: true });
+  assert.equal(left.result.value, 0);
 } finally {
   browser.kill();
   await closed;

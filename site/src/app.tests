@@ -1,4 +1,5 @@
 import test_tabs { css, open_tab }
+import ./navigation { Step }
 
 with test_tabs
 
@@ -27,4 +28,31 @@ test "both sides of a shared sheet name the same custodians, in the same order" 
 
   expect tab.texts(css("[aria-label='Sheet 2, front'] .pointer"))
     == List.filled(3, "Please turn over")
+}
+
+test "every screen fits a phone" {
+  tab = open_tab("/")
+  tab.resize(360, 740)
+  tab.click("Edit Te awa: the river today")
+  for name in Step.all.map(step => step.label) + ["Against the light", "Taken apart"] {
+    tab.click(name)
+    expect not tab.overflows_horizontally(css("html, .editor-panel, .spread, [role=tablist]"))
+  }
+}
+
+test "long words stay inside the paper's margins, in the font that the browser really uses" {
+  tab = open_tab("/")
+  tab.click("Edit Ko wai koe? About you")
+  tab.paste("Question 1", "Whakawhanaungatanga īīī WWW “mmm” 家族 ".repeat(8) + "W".repeat(90))
+  paper = tab.bounding_box(css("[aria-label='Sheet 2, front']"))
+  lines = tab.bounding_boxes(css("[aria-label='Sheet 2, front'] .words"))
+  expect tab.has_text(css("[aria-label='Sheet 2, front']"), "WWWWWWWWWW")
+  for line in lines {
+    expect line.x + line.width <= paper.x + paper.width * 196.0 / 210.0
+  }
+}
+
+test "nothing that's clicked or typed at random breaks the page" {
+  set_time_limit(3m)
+  open_tab("/").run_random_steps(80)
 }

@@ -5,6 +5,6 @@
 .fields { display: grid; grid-template-columns: minmax(0, 1fr); gap: 0.85rem; padding: 0.75rem 0.25rem 0.25rem }
 footer { display: flex; justify-content: end }
 
-.title input { height: auto; font: 700 1.35rem var(--font-heading) }
+.title input { height: 2.7rem; padding-inline: 0.7rem; font: 700 1.35rem var(--font-heading) }
 .notice { display: flex; align-items: center; gap: 0.75rem; margin: 0.5rem 0 0; color: var(--muted-foreground) }
 .notice button { flex: none }

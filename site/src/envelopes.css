@@ -5,9 +5,9 @@
 
 /* The envelope's mouth is cut in a shallow V, and overlaps the last piece's bottom margin. */
 .pocket {
-  position: relative; margin-top: -1.4rem; padding: 1.6rem 1rem 0.8rem; text-align: center; overflow-wrap: anywhere;
+  position: relative; margin-top: -0.8rem; padding: 1.6rem 1rem 0.8rem; text-align: center; overflow-wrap: anywhere;
   color: #33270f; background: linear-gradient(#e2c690, #d3b276); border-radius: 0 0 0.4rem 0.4rem;
-  clip-path: polygon(0 0, 50% 1rem, 100% 0, 100% 100%, 0 100%);
+  clip-path: polygon(0 0, 50% 0.75rem, 100% 0, 100% 100%, 0 100%);
 }
 .pocket h3 { margin: 0; font-size: 1.2rem; color: inherit }
 .pocket p { margin: 0.1rem 0 0; font-size: 0.85rem }

@@ -22,3 +22,11 @@ figcaption b { color: #fff; margin-inline-end: 0.25rem }
 .side { display: block; width: 100%; height: auto; padding: 0; background: none; cursor: zoom-in }
 .side :global(.page) { height: auto; border-radius: 2px; box-shadow: 0 6px 18px rgb(0 0 0 / 0.35) }
 .side small { display: block; margin-top: 0.25rem; text-align: center; text-transform: capitalize; color: #b9cdc4 }
+
+/* On a phone, a front and its back go side by side. */
+@media (max-width: 36rem) {
+  .mat > header, .spread { padding-inline: 0.9rem }
+  .sheets { grid-template-columns: 1fr }
+  .sheet { grid-row: auto; grid-template: none / 1fr 1fr }
+  figcaption { grid-column: 1 / -1 }
+}
