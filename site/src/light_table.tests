@@ -24,7 +24,9 @@ test "each part has only itself behind it, on either edge" {
 test "a wrong flip shows where the custodians would be mixed" {
   tab = open_tab("/")
   tab.click("Against the light")
+  expect tab.attribute(css(".through"), "data-flip") == "long_edge"
   tab.click(wrong_edge)
+  expect tab.attribute(css(".through"), "data-flip") == "short_edge"
   expect tab.is_visible("That would mix custodians on 1 sheet, so print a sample first.")
   expect backs(tab)
     == ["Behind it: Part C", "Behind it: Part B, Part C", "Behind it: Part A, Part B"]

@@ -75,3 +75,11 @@ test "a saved survey that can't be read is reported" {
   tab.reload()
   expect tab.is_visible("The survey that this browser saved can't be read, so here is the example.")
 }
+
+test "work that the browser has no room for can still be saved to a file" {
+  tab = open_tab("/")
+  tab.set_storage_full(true)
+  tab.type("Survey title", "Mine")
+  choose(tab, "Save to a file")
+  expect tab.downloads()[0].name == "Mine.json"
+}
