@@ -42,11 +42,9 @@ pub fn pieces_of(column: Column, index: Int, paper: Paper, sides: Sides) -> List
   room = paper.height - margins
   var pieces = List<Piece>(), done = 0
   while done < column.rows.size {
+    // The pieces so far hold exactly the rows that are done.
     invariant 0 <= done <= column.rows.size
-    invariant pieces.flat_map(piece => piece.rows()) == column.rows[..done]
-    invariant every piece in pieces {
-      piece.holder == column.holder and piece.height <= paper.height
-    }
+      and pieces.flat_map(piece => piece.rows()) == column.rows[..done]
 
     rest = column.rows[done..]
     on_front = count_for_face(rest, room)

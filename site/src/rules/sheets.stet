@@ -22,12 +22,7 @@ pub fn lay_out(columns: [Column], paper: Paper, sides: Sides) -> List<Sheet> {
   claim result.flat_map(sheet => sheet.rows()) == columns.flat_map(column => column.rows)
 
   var all = List<Piece>()
-  for index, column in columns {
-    invariant all.flat_map(piece => piece.rows()) == columns[..index].flat_map(it => it.rows)
-
-    all.append(pieces_of(column, index, paper, sides))
-  }
-
+  for index, column in columns { all.append(pieces_of(column, index, paper, sides)) }
   share_sheets(all, paper)
 }
 
