@@ -2,7 +2,9 @@
 
 @palette { color: #1f6b57; gray: warm }
 
-:root { --font-heading: "Iowan Old Style", "Palatino Linotype", Palatino, Georgia, "Liberation Serif", serif }
+:root {
+  --font-heading: "Iowan Old Style", "Palatino Linotype", Palatino, Georgia, "Liberation Serif", serif;
+}
 
 /* The custodians' colors. White text can be read on each one's light-mode shade. */
 [data-hue="0"] { --hue: light-dark(#45443f, #b9b7ae) }
@@ -14,19 +16,58 @@
 [data-hue="6"] { --hue: light-dark(#86620a, #e3c064) }
 
 /* The frame. On a wide screen the editor and the preview each scroll by themselves. */
-.top-bar { display: flex; align-items: center; gap: 0.35rem; padding: 0.5rem 1rem; border-bottom: 1px solid var(--border) }
-.top-bar h1 { display: flex; flex: 1; align-items: center; gap: 0.6rem; margin: 0; font-size: 1.3rem; line-height: 1.1 }
+.top-bar {
+  display: flex;
+  align-items: center;
+  gap: 0.35rem;
+  padding: 0.5rem 1rem;
+  border-bottom: 1px solid var(--border);
+}
+
+.top-bar h1 {
+  display: flex;
+  flex: 1;
+  align-items: center;
+  gap: 0.6rem;
+  margin: 0;
+  font-size: 1.3rem;
+  line-height: 1.1;
+}
+
 .top-bar img { width: 1.9rem }
 .editor { display: flex; flex-direction: column; height: 100%; background: var(--muted) }
-.editor-panel { margin: 0; display: flex; flex: 1; flex-direction: column; gap: 0.85rem; overflow-y: auto; padding: 1rem 1.1rem 2rem }
-.editor > [role="tablist"] { flex: none; margin: 0; padding-inline: 1.1rem; background: var(--background) }
+
+.editor-panel {
+  margin: 0;
+  display: flex;
+  flex: 1;
+  flex-direction: column;
+  gap: 0.85rem;
+  overflow-y: auto;
+  padding: 1rem 1.1rem 2rem;
+}
+
+.editor > [role="tablist"] {
+  flex: none;
+  margin: 0;
+  padding-inline: 1.1rem;
+  background: var(--background);
+}
+
 .editor-panel > * { flex: none }
 .editor-panel h2 { margin: 0.75rem 0 -0.35rem; font-size: 1.2rem }
 
 @media (max-width: 30rem) {
   .top-bar { gap: 0; padding-inline: 0.6rem }
   .top-bar h1 { font-size: 1.05rem }
-  .editor > [role="tablist"] { flex-wrap: wrap; row-gap: 0; column-gap: 0.75rem; padding-inline: 0.75rem }
+
+  .editor > [role="tablist"] {
+    flex-wrap: wrap;
+    row-gap: 0;
+    column-gap: 0.75rem;
+    padding-inline: 0.75rem;
+  }
+
   .editor [role="tab"] { font-size: 0.85rem }
   .editor-panel { padding-inline: 0.75rem }
 }
@@ -38,15 +79,36 @@
 /* Parts that several screens share. */
 .lead { margin: 0; color: var(--muted-foreground) }
 .add { border: 1px dashed var(--input); background: none; box-shadow: none }
+
 .part-letter {
-  display: inline-grid; flex: none; place-items: center; min-width: 2rem; height: 2rem; border-radius: 0.4rem;
-  background: var(--hue); color: light-dark(#fff, #1b1b19); font-weight: 700;
+  display: inline-grid;
+  flex: none;
+  place-items: center;
+  min-width: 2rem;
+  height: 2rem;
+  border-radius: 0.4rem;
+  background: var(--hue);
+  color: light-dark(#fff, #1b1b19);
+  font-weight: 700;
 }
 
-.choose-or-add { display: grid; grid-template-columns: minmax(0, 1fr) auto; align-items: end; gap: 0.4rem }
+.choose-or-add {
+  display: grid;
+  grid-template-columns: minmax(0, 1fr) auto;
+  align-items: end;
+  gap: 0.4rem;
+}
 
 /* A purpose or a custodian, in its list. */
-.entry { display: grid; gap: 0.4rem; padding: 0.7rem 0.7rem 0.3rem; border: 1px solid var(--border); border-radius: var(--radius); background: var(--card) }
+.entry {
+  display: grid;
+  gap: 0.4rem;
+  padding: 0.7rem 0.7rem 0.3rem;
+  border: 1px solid var(--border);
+  border-radius: var(--radius);
+  background: var(--card);
+}
+
 .entry[data-hue] { border-inline-start: 0.4rem solid var(--hue) }
 .entry input { font-weight: 600 }
 .entry textarea { min-height: 0; resize: none }

@@ -1,7 +1,13 @@
 /* Paper is white in dark mode too. These fonts have the widths that rules/lettering goes by. */
 .page { display: block; width: 100%; background: #fff; color-scheme: light }
 .page, .face { font-family: Helvetica, Arial, "Liberation Sans", Arimo, sans-serif; fill: #1b1b19 }
-.face { overflow: hidden; color-scheme: light; font-kerning: none; text-rendering: geometricPrecision }
+
+.face {
+  overflow: hidden;
+  color-scheme: light;
+  font-kerning: none;
+  text-rendering: geometricPrecision;
+}
 
 .bold, .letter, .code, .purpose-number { font-weight: 700 }
 .band, .tinted, [data-style="heading"] { fill: var(--hue) }

@@ -12,7 +12,13 @@
   .printed-page :global(.page) { height: 100% }
 
   .sample .printed-page:nth-child(odd)::after {
-    content: "SAMPLE"; position: absolute; inset: 0; display: grid; place-items: center;
-    font: 700 40mm sans-serif; color: rgb(0 0 0 / 0.12); rotate: -50deg;
+    content: "SAMPLE";
+    position: absolute;
+    inset: 0;
+    display: grid;
+    place-items: center;
+    font: 700 40mm sans-serif;
+    color: rgb(0 0 0 / 0.12);
+    rotate: -50deg;
   }
 }
