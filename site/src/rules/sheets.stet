@@ -131,8 +131,8 @@ pub fn Sheet.clashes(self, sides: Sides, flip: Flip) -> List<Span> {
   )
 }
 
-// Cut a strip from a printed sheet, and look at either side of it. Whatever face is there lies
-// wholly on that strip, and every row of it is meant for the strip's holder.
+// Cut a strip from a printed sheet, and look at either side of it. The only face there is that
+// piece's own. It lies wholly on the strip, and every row of it is meant for the strip's holder.
 pub proof fn no_strip_is_mixed(sheet: Sheet, sides: Sides, side: Side, cut: Size, drawn: Size) {
   require cut < sheet.strips.size and drawn < sheet.faces(side, sides).size
 
@@ -140,6 +140,8 @@ pub proof fn no_strip_is_mixed(sheet: Sheet, sides: Sides, side: Side, cut: Size
   spec face = sheet.faces(side, sides)[drawn]
   spec span = face.lands_on(sheet.paper, sides.flip)
   spec touches = span.top < strip.bottom() and strip.top < span.bottom
+  claim touches == (drawn == cut)
+  claim if touches { face.piece == strip.piece }
   claim if touches { span.top == strip.top and span.bottom == strip.bottom() }
   claim if touches {
     every row in face.rows() { row.holder == strip.piece.holder }
