@@ -1,6 +1,7 @@
 #!/usr/bin/env node
 // Prints the built site to PDF in Chromium, and counts the pages. A page test can't see page
-// breaks, and one stray page would put every later back behind the wrong front.
+// breaks, and one stray page would put every later back behind the wrong front. Nor does it get the
+// browser's real random numbers, so this checks the codes too.
 import assert from "node:assert/strict";
 import { spawn, spawnSync } from "node:child_process";
 import { once } from "node:events";
@@ -69,10 +70,29 @@ async function order(fields) {
   await asked;
 }
 
+function send(fields) {
+  return ask("Runtime.evaluate", { expression: `(${order})(${JSON.stringify(fields)})`, awaitPromise: true });
+}
+
+// Opens the page as another device would, with nothing saved.
+async function openAfresh() {
+  sessionId = undefined;
+  const { browserContextId } = await ask("Target.createBrowserContext");
+  const { targetId } = await ask("Target.createTarget", { url: "about:blank", browserContextId });
+  ({ sessionId } = await ask("Target.attachToTarget", { targetId, flatten: true }));
+  await ask("Page.navigate", { url: `http://127.0.0.1:${server.address().port}/` });
+}
+
+async function codesFromNewDevice(count) {
+  await openAfresh();
+  await send({ "How many": count });
+  const expression = `[...document.querySelectorAll(".printed-page:first-child .code")].map((it) => it.textContent)`;
+  return (await ask("Runtime.evaluate", { expression, returnByValue: true })).result.value;
+}
+
 // Returns the size of each printed page, in millimetres.
 async function print(paper, sides, count, options = { preferCSSPageSize: true }) {
-  const fields = { "Paper": paper, "Sides": sides, "How many": count };
-  await ask("Runtime.evaluate", { expression: `(${order})(${JSON.stringify(fields)})`, awaitPromise: true });
+  await send({ "Paper": paper, "Sides": sides, "How many": count });
   const pdf = atob((await ask("Page.printToPDF", options)).data);
   const millimetres = (points) => Math.round((points * 25.4) / 72);
   return [...pdf.matchAll(/\/MediaBox \[0 0 ([\d.]+) ([\d.]+)\]/g)]
@@ -80,9 +100,14 @@ async function print(paper, sides, count, options = { preferCSSPageSize: true })
 }
 
 try {
-  const { targetId } = await ask("Target.createTarget", { url: "about:blank" });
-  ({ sessionId } = await ask("Target.attachToTarget", { targetId, flatten: true }));
-  await ask("Page.navigate", { url: `http://127.0.0.1:${server.address().port}/` });
+  // Two devices share no code, and every place varies. Fair draws fail this once in 5,000 million.
+  const codes = [...(await codesFromNewDevice(50)), ...(await codesFromNewDevice(50))];
+  assert.equal(new Set(codes).size, 100);
+  for (let place = 0; place < 10; place++) {
+    assert.ok(new Set(codes.map((code) => code.replace("-", "")[place])).size >= 20, `place ${place}`);
+  }
+
+  await openAfresh();
 
   // The example takes three sheets of A4, or four if only the fronts are used, or on US Letter.
   assert.deepEqual(await print("a4", "long_edge", 100), Array(600).fill("210x297"));

@@ -9,7 +9,16 @@ import ./editor { Editor }
 import ./navigation
 import ./press { Printout }
 import ./preview { Preview }
+import ./rules/codes { draw_codes }
+import ./rules/job { Job }
+import ./rules/register { Register }
 import ./top_bar { TopBar }
+
+// Whichever handler prints real forms, their codes are ones that it has drawn, and that the
+// register has accepted. That the browser then saved the register is only tested.
+claim before Job.with_codes(_, codes) {
+  draw_codes(_) returned codes and Register.record(_, _, codes) returned true
+}
 
 const side_by_side = [
   Pane { label: "Editor", size: 490, least: 360 },

@@ -3,14 +3,12 @@
 import ./hues { holder_hue }
 import ./rules/form { Form }
 import ./rules/galley { indent, left_edge, right_margin }
+import ./rules/job { no_code }
 import ./rules/labels { Label, code_width }
 import ./rules/lettering { shorten }
 import ./rules/paper { Mark, Row, Side, Style }
 import ./rules/pieces { head_room }
 import ./rules/sheets { Face }
-
-// Stands where the code goes, on anything that isn't a real form.
-pub const no_code = "SAMPLE"
 
 const note_width = 80
 

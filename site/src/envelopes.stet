@@ -1,7 +1,8 @@
 // One form after the cutting, with each piece in the envelope of whoever keeps it.
-import ./drawing { PieceFace, no_code }
+import ./drawing { PieceFace }
 import ./rules/consent { custodians_of }
 import ./rules/form { Form }
+import ./rules/job { no_code }
 import ./rules/paper { Side }
 import ./rules/pieces { Piece }
 import ./rules/plan { distinct }

@@ -4,18 +4,17 @@ import storage
 import time
 import widgets/toasts
 import ./draft
-import ./drawing { SheetSide, no_code }
-import ./rules/codes { code_count, code_for }
-import ./rules/form { Form }
+import ./drawing { SheetSide }
+import ./rules/codes { draw_codes }
+import ./rules/job { Job, no_code }
 import ./rules/paper { Side }
+import ./rules/problems { problems_of }
 import ./rules/register { Register, Run }
 
 // More than this at once makes a browser's print preview very slow.
 pub const most_forms = 100
 
 pub type FormCount = Int where 1 <= it <= most_forms, "Print from 1 to 100 at a time."
-
-data Job { form: Form, codes: List<Text> }
 
 // The register is apart from the survey, so neither Undo nor another survey frees a code.
 live saved = storage.slot("register", Register(), area: :unsent, shows_notice: false)
@@ -36,7 +35,8 @@ task forget_printed_job {
 pub action print_forms(count: FormCount) {
   skip if running
 
-  if not draft.problems.is_empty() { return }
+  form = draft.form
+  if not problems_of(form.survey).is_empty() { return }
   codes = issue_codes(count)
   if @saved.has_failed {
     return toasts.show(
@@ -45,13 +45,13 @@ pub action print_forms(count: FormCount) {
     )
   }
 
-  await send(Job { form: draft.form, codes })
+  await send(Job.with_codes(form, codes))
 }
 
 pub action print_sample() {
   skip if running
 
-  await send(Job { form: draft.form, codes: [no_code] })
+  await send(Job.sample(draft.form))
 }
 
 // Draws codes until the register accepts them, which it nearly always does the first time.
@@ -59,7 +59,7 @@ fn issue_codes(count: FormCount) -> List<Text> {
   day = locale.local_date(Clock.now()) else time.date(Clock.now())
   run = Run { title: draft.survey.title, day, holders: draft.form.holders() }
   loop {
-    codes = List.filled_by(count, _ => code_for(Random.below(code_count)))
+    codes = draw_codes(count)
     if @saved.change(it => it.record(run, codes)) { return codes }
   }
 }

@@ -33,6 +33,37 @@ test "all the parts of a form have one code, and no other form has it" {
   expect distinct(forms.map(codes => codes[0])).size == 7
 }
 
+// Gives every page the same seed, so that they all draw the same numbers.
+type SameSeed {}
+
+SameSeed is Random {
+  fn below(self, _n: Int) -> Int { 0 }
+  fn bytes(self, n: Int) -> List<u8> { List.filled(n, u8(7)) }
+}
+
+test "a tab that draws the very codes that another has printed draws again" {
+  with Random = SameSeed {} {
+    (first, second) = (open_print_tab(), open_print_tab())
+    elsewhere = open_tab("/", browser: "laptop")
+    elsewhere.click("Print")
+
+    printed = print(first, 2)
+    expect print(elsewhere, 2) == printed  // It has a register of its own.
+    expect distinct(printed + print(second, 2)).size == 4
+  }
+}
+
+// A fair place shows about 30 of the 31 symbols in 100 codes, and under 24 about once in a million.
+test "printed codes vary in every place" {
+  tab = open_print_tab()
+  tab.type("How many forms?", "100")
+  tab.click("Print forms")
+  tab.set_printing(true)
+  codes = tab.texts(css(".printed-page:first-child .code")).map(code => code.replace("-", ""))
+  expect distinct(codes).size == 100
+  for place in 0..10 { expect distinct(codes.map(code => code[place])).size >= 24 }
+}
+
 test "the browser's own Print command can't print the same codes again" {
   tab = open_print_tab()
   _ = print(tab, 1)

@@ -43,3 +43,21 @@ test "a count that's out of range prints nothing" {
     expect tab.is_disabled("Print forms")
   }
 }
+
+test "an unfinished survey prints only a sample, even if the order gets past the disabled button" {
+  tab = open_tab("/")
+  tab.type("Survey title", "")
+  tab.click("Print")
+  tab.fire_event(css("form.order"), "submit")
+  expect tab.count(css(".printed-page")) == 0 and tab.stored(:unsent, "register") is none
+
+  tab.click("Print a sample")
+  expect tab.count(css(".printout article")) == 1
+  expect tab.count(css(".printout .code")) == 10 and tab.count(css(".printout .sample")) == 1
+
+  // The same event does print, once the survey is finished.
+  tab.click("Undo")
+  tab.fire_event(css("form.order"), "submit")
+  expect tab.count(css(".printout article:not(.sample)")) == 10
+  expect tab.stored(:unsent, "register") is not none
+}

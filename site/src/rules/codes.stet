@@ -12,15 +12,54 @@ pub const code_count = symbols.size.pow(length - 1)
 pub type CodeNumber = Int where 0 <= it < code_count
 pub type Misreading = wrong_length | strange_symbol(Char) | fails_check
 
+// The odds of a match between two devices rest on this: each code is spelled from a draw of its
+// own, among all the 26 million million numbers.
+pub fn draw_codes(count: Size) -> List<Text> {
+  claim before Random.below(range) { range == 26_439_622_160_671 }
+  claim result.size == count and Random.below.calls.size == count
+  claim every at, code in result { Random.below.calls[at].result == number_in(code) }
+
+  List.filled_by(count, _ => code_for(Random.below(code_count)))
+}
+
+// The number that a code's first nine symbols stand for, with the least significant one first.
+spec fn number_in(code: [u8]) -> Int {
+  value_of((code[..5] + code[6..10]).map(symbol => symbols.find(symbol) else 0))
+}
+
+spec fn value_of(digits: [Int]) -> Int {
+  if digits.is_empty() { 0 } else { digits[0] + 31 * value_of(digits[1..]) }
+}
+
 pub fn code_for(number: CodeNumber) -> Text {
+  // The number can be read back, so no two numbers have one code.
+  claim result.size == 11 and number_in(result) == number
+
   var digits = List<Int>(), rest: Int = number
-  for _ in 1..length {
+  for place in 1..length {
+    invariant digits.size == place - 1 and 0 <= rest < 31.power(length - place)
+    invariant every digit in digits { 0 <= digit < 31 }
+    invariant value_of(digits + [rest]) == number
+
+    proof last_digit_splits(digits, rest)
     digits.push(rest % symbols.size)
     rest /= symbols.size
   }
 
+  proof last_digit_splits(digits, rest)
+  spec plain = digits
   digits.push(check_digit(digits))
-  spell(digits)
+  code = spell(digits)
+  prove every d in 0..31 { symbols.find(symbols[d]) == d }
+  prove (code[..5].bytes + code[6..10].bytes).map(symbol => symbols.find(symbol) else 0) == plain
+  code
+}
+
+proof fn last_digit_splits(digits: [Int], last: Int) {
+  claim value_of(digits + [last % 31, last / 31]) == value_of(digits + [last])
+  claim value_of(digits + [0]) == value_of(digits)
+
+  if digits.size > 0 { last_digit_splits(digits[1..], last) }
 }
 
 // Reads a code as someone types it, in either case and with any spaces or dashes.
@@ -43,6 +82,12 @@ fn check_digit(digits: [Int]) -> Int {
 }
 
 fn spell(digits: [Int]) -> Text {
+  require digits.size == length
+  claim result.size == 11
+  claim every at, digit in digits {
+    result[if at < 5 { at } else { at + 1 }] == symbols[digit]
+  }
+
   var code = ""
   for at, digit in digits {
     if at == half_length { code.push('-') }

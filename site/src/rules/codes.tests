@@ -1,5 +1,6 @@
 expect code_for(0) == "22222-22222"
 expect code_for(1 + 2 * 31) == "34222-22227"
+expect code_for(code_count - 1) == "ZZZZZ-ZZZZK"
 expect read_code(" 34222 22227") == "34222-22227"
 expect read_code("34222-2222") fails Misreading.wrong_length
 expect read_code("34222-2222O") fails Misreading.strange_symbol('O')
