@@ -11,6 +11,7 @@ const writing_height = 8
 // Each row is marked with the custodian of the block that it's from, and the layout goes by that.
 pub fn column_for(part: Part, label: Label, purposes: [Purpose], survey: Survey) -> Column {
   claim result.holder == :custodian(part.care.custodian.id) and result.is_unmixed()
+  claim result.stands_alone == survey.has_whole_sheets
 
   holder: Holder = :custodian(part.care.custodian.id)
   var rows = set_overflow(label, survey).rows_for(holder), asked = 0

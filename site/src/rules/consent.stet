@@ -9,7 +9,7 @@ import ./survey { Custodian, Purpose, Survey }
 const widest_boxes = 60
 
 pub fn consent_page(survey: Survey, purposes: [Purpose], parts: [Part]) -> Column {
-  claim result.is_unmixed()
+  claim result.holder is :consent_keeper and result.is_unmixed() and result.stands_alone
 
   var galley = Galley(survey.paper)
   for line in consent_label(survey).overflow(survey.paper) { set_paragraph(edit galley, line) }
@@ -21,7 +21,7 @@ pub fn consent_page(survey: Survey, purposes: [Purpose], parts: [Part]) -> Colum
 }
 
 pub fn participant_copy(survey: Survey, purposes: [Purpose], parts: [Part]) -> Column {
-  claim result.is_unmixed()
+  claim result.holder is :participant and result.is_unmixed() and result.stands_alone
 
   var galley = Galley(survey.paper)
   set_opening(edit galley, survey)

@@ -1,11 +1,11 @@
 // The whole form that a survey makes: its consent page, its parts and the participant's copy.
 import ./answers { column_for }
 import ./consent { consent_page, participant_copy }
-import ./labels { Label, consent_label, copy_label, label_for }
+import ./labels { Label, labels_of }
 import ./pieces { Column, Piece }
 import ./plan { Part, has_no_repeats, parts_of, purposes_in_use, sections_of }
 import ./problems { problems_of }
-import ./sheets { Sheet, lay_out }
+import ./sheets { Sheet, lay_out, rows_from }
 import ./survey { Block, Custodian, Purpose, Survey, has_words }
 
 // There's a label for each column: the consent page, then each part, and then the copy.
@@ -38,11 +38,46 @@ pub fn Form.new(survey: Survey) -> Form {
     }
   }
 
+  claim identical(result.survey, survey) and result.labels.size == result.parts.size + 2
+
+  // The label on each piece names whoever its rows are for.
+  claim every sheet in result.sheets {
+    every strip in sheet.strips {
+      result.labels.get(strip.piece.column) is some(label)
+        and label.names(strip.piece.holder, survey)
+    }
+  }
+
+  // Each part's label has its letter, its custodian and its keeping period.
+  claim every at, part in result.parts { result.labels[at + 1].is_for(part, at, survey) }
+
+  // The sheets hold all of each part's rows, once and in order, on pieces that have its label.
+  claim every at, part in result.parts {
+    rows_from(result.sheets, at + 1)
+      == column_for(part, result.labels[at + 1], result.purposes, survey).rows
+  }
+
+  // The sheets are of the chosen paper, and nothing is put on a side that won't be printed.
+  claim every sheet in result.sheets {
+    sheet.paper == survey.paper
+      and every strip in sheet.strips { survey.sides.prints(:back) or strip.piece.back.is_empty() }
+  }
+
+  // Only parts share a sheet, and then only if the organizers allow it.
+  claim every sheet in result.sheets {
+    every strip in sheet.strips {
+      sheet.strips.size == 1
+        or (strip.piece.holder is :custodian(_) and not survey.has_whole_sheets)
+    }
+  }
+
   sections = sections_of(survey)
   (purposes, parts) = (purposes_in_use(sections), parts_of(sections))
-  part_labels = List.filled_by(parts.size, at => label_for(parts[at], at, survey))
-  labels = [consent_label(survey)] + part_labels + [copy_label(survey)]
-  sheets = lay_out(columns_of(survey, purposes, parts, part_labels), survey.paper, survey.sides)
+  labels = labels_of(survey, parts)
+  columns = columns_of(survey, purposes, parts, labels)
+  prove every at in 1..=parts.size { labels[at].is_for(parts[at - 1], at - 1, survey) }
+  prove every at, column in columns { labels[at].names(column.holder, survey) }
+  sheets = lay_out(columns, survey.paper, survey.sides)
   Form { survey, purposes, parts, labels, sheets }
 }
 
@@ -55,10 +90,29 @@ spec fn is_in(block: Block, part: Part) -> Bool {
 }
 
 fn columns_of(survey: Survey, purposes: [Purpose], parts: [Part], labels: [Label]) -> List<Column> {
+  proved require labels.size == parts.size + 2
+  claim result.size == labels.size
+  claim result[0].holder is :consent_keeper and result[parts.size + 1].holder is :participant
+  claim every at in 1..=parts.size {
+    result[at].holder == :custodian(parts[at - 1].care.custodian.id)
+  }
+
+  claim result[0] == consent_page(survey, purposes, parts)
+  claim every at, part in parts {
+    result[at + 1] == column_for(part, labels[at + 1], purposes, survey)
+  }
+
+  claim result[parts.size + 1] == participant_copy(survey, purposes, parts)
   claim every column in result { column.is_unmixed() }
+  claim every column in result {
+    column.stands_alone or (column.holder is :custodian(_) and not survey.has_whole_sheets)
+  }
 
   var columns: List<Column> = [consent_page(survey, purposes, parts)]
-  for at, part in parts { columns.push(column_for(part, labels[at], purposes, survey)) }
+  for at, part in parts {
+    columns.push(column_for(part, labels[at + 1], purposes, survey))
+  }
+
   columns.push(participant_copy(survey, purposes, parts))
   columns
 }

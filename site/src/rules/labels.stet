@@ -1,7 +1,7 @@
 // The label at the top of each side of each piece, which says where it goes.
 import ./galley { indent, right_margin }
 import ./lettering { fits_one_line, shorten }
-import ./paper { Paper }
+import ./paper { Holder, Paper }
 import ./plan { Part }
 import ./survey { Survey }
 
@@ -10,10 +10,44 @@ pub const code_width = 44
 // Only the parts that hold answers have a letter.
 pub data Label { letter: Text = "", title: Text, detail: Text }
 
+// Whether the label sends a piece to this holder, by the name that the survey has for them.
+pub spec fn Label.names(self, holder: Holder, survey: Survey) -> Bool {
+  match holder {
+    :custodian(id) => survey.custodian(id) is some(custodian)
+      and @title == "{survey.say(:kept_by)}: {custodian.name}"
+    :consent_keeper => @title == survey.say(:consent_title)
+      and if survey.custodian(survey.consent_keeper) is some(keeper) {
+        @detail == "{survey.say(:kept_by)}: {keeper.name}"
+      }
+    :participant => @title == survey.say(:copy_title)
+  }
+}
+
+pub spec fn Label.is_for(self, part: Part, index: Int, survey: Survey) -> Bool {
+  @letter == letter_for(index)
+    and @names(:custodian(part.care.custodian.id), survey)
+    and @detail == "{survey.say(:how_long)}: {part.care.keeping}"
+}
+
 // Parts are lettered like a spreadsheet's columns, so Z is followed by AA.
 pub fn letter_for(index: Int) -> Text {
   last = "{Char(u8(65 + index % 26))}"
   if index < 26 { last } else { "{letter_for(index / 26 - 1)}{last}" }
+}
+
+// A label for each column: the consent page, then each part, and then the copy.
+pub fn labels_of(survey: Survey, parts: [Part]) -> List<Label> {
+  proved require every part in parts {
+    survey.custodian(part.care.custodian.id) == part.care.custodian
+  }
+
+  claim result.size == parts.size + 2
+  claim result[0].names(:consent_keeper, survey)
+    and result[parts.size + 1].names(:participant, survey)
+  claim every at, part in parts { result[at + 1].is_for(part, at, survey) }
+
+  part_labels = List.filled_by(parts.size, at => label_for(parts[at], at, survey))
+  [consent_label(survey)] + part_labels + [copy_label(survey)]
 }
 
 pub fn label_for(part: Part, index: Int, survey: Survey) -> Label {
@@ -29,7 +63,7 @@ pub fn consent_label(survey: Survey) -> Label {
   Label { title: survey.say(:consent_title), detail: "{survey.say(:kept_by)}: {keeper}" }
 }
 
-pub fn copy_label(survey: Survey) -> Label {
+fn copy_label(survey: Survey) -> Label {
   Label { title: survey.say(:copy_title), detail: survey.say(:take_home) }
 }
 

@@ -28,11 +28,20 @@ pub fn Column.is_unmixed(self) -> Bool { @rows.all(row => row.holder == @holder)
 
 pub spec fn Piece.rows(self) -> [Row] { @front + @back }
 
+// This piece's rows, if it's from that column.
+pub spec fn Piece.rows_from(self, column: Int) -> [Row] {
+  if @column == column { @rows() } else { [] }
+}
+
 pub fn pieces_of(column: Column, index: Int, paper: Paper, sides: Sides) -> List<Piece> {
   proved require column.is_unmixed()
   claim result.flat_map(piece => piece.rows()) == column.rows
   claim every piece in result {
-    piece.holder == column.holder and piece.height <= paper.height
+    piece.column == index and piece.holder == column.holder and piece.height <= paper.height
+  }
+
+  claim every piece in result {
+    if column.stands_alone { piece.height == paper.height }
   }
 
   claim every piece in result {
@@ -92,6 +101,7 @@ fn count_for_face(rows: [Row], room: Int) -> Int {
 // Shares the rows between the two sides, so that the piece takes as little of a sheet as it can.
 fn Piece.balance(edit self) {
   claim @rows() == old @rows() and @holder == old @holder and @height <= old @height
+  claim @column == old @column
 
   rows = @front + @back
   for turn in reverse 1..rows.size {
@@ -105,7 +115,7 @@ fn Piece.balance(edit self) {
 // over.
 pub fn Piece.flatten_within(edit self, spare: Int) {
   proved require spare >= 0
-  claim @rows() == old @rows() and @holder == old @holder
+  claim @rows() == old @rows() and @holder == old @holder and @column == old @column
   claim old @height <= @height <= old @height + spare
   claim if (old @back).is_empty() { @back.is_empty() }
 

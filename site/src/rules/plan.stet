@@ -26,6 +26,7 @@ pub fn Section.care(self) -> Care {
 // Returns none for a block that asks nothing, or that doesn't yet say why, for whom or how long.
 pub fn section_of(survey: Survey, block: Block) -> Section? {
   claim if result is some(section) { section.block == block }
+  claim if result is some(section) { survey.custodian(section.custodian.id) == section.custodian }
 
   purpose = try survey.purpose(block.purpose)
   custodian = try survey.custodian(block.custodian)

@@ -15,21 +15,92 @@ pub type Sheet { pub readonly paper: Paper, pub readonly strips: List<Strip> }
 
 pub spec fn Sheet.rows(self) -> [Row] { @strips.flat_map(strip => strip.piece.rows()) }
 
+// One column's rows, in the order that they're read: sheet by sheet, and front before back.
+pub spec fn rows_from(sheets: [Sheet], column: Int) -> [Row] {
+  sheets.flat_map(sheet => sheet.strips.flat_map(strip => strip.piece.rows_from(column)))
+}
+
 pub fn lay_out(columns: [Column], paper: Paper, sides: Sides) -> List<Sheet> {
   proved require every column in columns { column.is_unmixed() }
 
   // Nothing is dropped, repeated or put out of order.
   claim result.flat_map(sheet => sheet.rows()) == columns.flat_map(column => column.rows)
+  claim every index, column in columns { rows_from(result, index) == column.rows }
+
+  // Each piece knows which column it's from, and so which label it gets.
+  claim every sheet in result {
+    sheet.paper == paper and every strip in sheet.strips {
+      0 <= strip.piece.column < columns.size
+        and strip.piece.holder == columns[strip.piece.column].holder
+    }
+  }
+
+  claim every sheet in result {
+    every strip in sheet.strips {
+      if columns[strip.piece.column].stands_alone { sheet.strips.size == 1 }
+    }
+  }
+
+  claim every sheet in result {
+    every strip in sheet.strips {
+      if sides is :fronts_only { strip.piece.back.is_empty() }
+    }
+  }
 
   var all = List<Piece>()
-  for index, column in columns { all.append(pieces_of(column, index, paper, sides)) }
-  share_sheets(all, paper)
+  for index, column in columns {
+    invariant every other: Int {
+      all.flat_map(piece => piece.rows_from(other))
+        == if 0 <= other < index { columns[other].rows } else { [] }
+    }
+
+    invariant every piece in all {
+      0 <= piece.column < index
+        and piece.holder == columns[piece.column].holder
+        and (if columns[piece.column].stands_alone { piece.height == paper.height })
+        and (if sides is :fronts_only { piece.back.is_empty() })
+    }
+
+    all.append(pieces_of(column, index, paper, sides))
+  }
+
+  sheets = share_sheets(all, paper)
+  prove every sheet in sheets {
+    every strip in sheet.strips {
+      if strip.piece.height >= paper.height { sheet.strips.size == 1 }
+    }
+  } by {
+    full_piece_is_alone(sheet)
+  }
+
+  sheets
+}
+
+proof fn full_piece_is_alone(sheet: Sheet) {
+  claim every strip in sheet.strips {
+    if strip.piece.height >= sheet.paper.height { sheet.strips.size == 1 }
+  }
+
+  prove if sheet.strips.size > 1 {
+    every strip in sheet.strips { strip.piece.height < sheet.paper.height }
+  } by {
+    prove sheet.strips[0].bottom() <= sheet.strips[1].top
+  }
 }
 
 // Starts a new sheet whenever the next piece doesn't fit, so that the parts stay in order.
 fn share_sheets(all: [Piece], paper: Paper) -> List<Sheet> {
   proved require every piece in all { piece.height <= paper.height }
   claim result.flat_map(sheet => sheet.rows()) == all.flat_map(piece => piece.rows())
+  claim every column: Int {
+    rows_from(result, column) == all.flat_map(piece => piece.rows_from(column))
+  }
+
+  claim every sheet in result {
+    sheet.paper == paper and every strip in sheet.strips {
+      any piece in all { is_placed(piece, strip) }
+    }
+  }
 
   var sheets = List<Sheet>(), start = 0, used = 0
   for at, next in all {
@@ -37,6 +108,9 @@ fn share_sheets(all: [Piece], paper: Paper) -> List<Sheet> {
       and 0 <= used <= paper.height
       and used == total_height(all[start..at])
     invariant sheets.flat_map(sheet => sheet.rows()) == all[..start].flat_map(piece => piece.rows())
+    invariant every column: Int {
+      rows_from(sheets, column) == all[..start].flat_map(piece => piece.rows_from(column))
+    }
 
     if next.height > paper.height - used {
       sheets.push(Sheet(all[start..at], paper))
@@ -50,12 +124,27 @@ fn share_sheets(all: [Piece], paper: Paper) -> List<Sheet> {
   sheets
 }
 
+// Placing a piece may make it taller, or bring its back to the front, and changes nothing else.
+spec fn is_placed(piece: Piece, strip: Strip) -> Bool {
+  strip.piece.column == piece.column
+    and strip.piece.holder == piece.holder
+    and strip.piece.rows() == piece.rows()
+    and strip.piece.height >= piece.height
+    and (if piece.back.is_empty() { strip.piece.back.is_empty() })
+}
+
 spec fn total_height(group: [Piece]) -> Int { group.sum(piece => piece.height) }
 
 // Spare room goes first to pieces that it would save turning over, and then to the last one.
 fn Sheet.new(group: [Piece], paper: Paper) -> Sheet {
   proved require total_height(group) <= paper.height
   claim result.rows() == group.flat_map(piece => piece.rows())
+  claim result.paper == paper and result.strips.size == group.size
+  claim every at, piece in group { is_placed(piece, result.strips[at]) }
+  claim every column: Int {
+    result.strips.flat_map(strip => strip.piece.rows_from(column))
+      == group.flat_map(piece => piece.rows_from(column))
+  }
 
   var strips = List<Strip>(), top = 0
   for at, given in group {

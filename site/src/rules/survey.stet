@@ -74,10 +74,26 @@ pub fn Question.option_list(self) -> List<Text> {
 }
 
 pub fn Survey.custodian(self, id: Int?) -> Custodian? {
+  claim if result is some(found) {
+    @custodians.has(found) and id == found.id and has_words(found.name)
+  }
+
+  claim if result is none {
+    every it in @custodians { id != it.id or not has_words(it.name) }
+  }
+
   @custodians.first_where(custodian => id == custodian.id and has_words(custodian.name))
 }
 
 pub fn Survey.purpose(self, id: Int?) -> Purpose? {
+  claim if result is some(found) {
+    @purposes.has(found) and id == found.id and has_words(found.words)
+  }
+
+  claim if result is none {
+    every it in @purposes { id != it.id or not has_words(it.words) }
+  }
+
   @purposes.first_where(purpose => id == purpose.id and has_words(purpose.words))
 }
 
