@@ -11,7 +11,7 @@ fn two_purposes() -> Survey {
   survey
 }
 
-const choices: List<Text> = [
+const both_choices: List<Text> = [
   "___",
   "(1) [ ] Yes [ ] No Purpose 3",
   "Part A: Block 1 (A1)",
@@ -31,14 +31,14 @@ test "each purpose has its own choice, with what's asked for it, who keeps that 
   survey = two_purposes()
   sections = sections_of(survey)
   lines = read_rows(consent_page(survey, purposes_in_use(sections), parts_of(sections)).rows)
-  expect lines[0] == "A survey" and lines[4..] == choices
+  expect lines[0] == "A survey" and lines[4..] == both_choices
 }
 
 test "the participant's copy has the same choices, and says how to reach each custodian" {
   survey = two_purposes()
   sections = sections_of(survey)
   lines = read_rows(participant_copy(survey, purposes_in_use(sections), parts_of(sections)).rows)
-  expect lines[2..2 + choices.size] == choices
+  expect lines[2..2 + both_choices.size] == both_choices
   expect lines[lines.size - 4..]
     == ["Custodian 2 (Part A)", "Ring 555", "Custodian 3 (Part B)", "Custodian 1 (Consent page)"]
 }
@@ -49,4 +49,12 @@ test "long words for Yes and No go below the purpose, and aren't cut short" {
   sections = sections_of(survey)
   lines = read_rows(consent_page(survey, purposes_in_use(sections), parts_of(sections)).rows)
   expect lines[5..7] == ["(1) Purpose 3", "[ ] Yes, I agree to this use of my answers [ ] No"]
+}
+
+test "a Yes that's too long for one line is wrapped, and each box still has its own words" {
+  var survey = two_purposes()
+  survey.own_wording[:yes] = "{"m".repeat(30)} {"w".repeat(40)}"
+  sections = sections_of(survey)
+  lines = read_rows(consent_page(survey, purposes_in_use(sections), parts_of(sections)).rows)
+  expect lines[5..9] == ["(1) Purpose 3", "[ ] {"m".repeat(30)}", "w".repeat(40), "[ ] No"]
 }

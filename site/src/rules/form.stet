@@ -1,11 +1,12 @@
 // The whole form that a survey makes: its consent page, its parts and the participant's copy.
 import ./answers { column_for }
-import ./consent { consent_page, participant_copy }
+import ./consent { choices, consent_page, participant_copy }
 import ./labels { Label, labels_of }
 import ./pieces { Column, Piece }
 import ./plan { Part, has_no_repeats, parts_of, purposes_in_use, sections_of }
 import ./problems { problems_of }
 import ./sheets { Sheet, lay_out, rows_from }
+import ./signs { signs_on }
 import ./survey { Block, Custodian, Purpose, Survey, has_words }
 
 // There's a label for each column: the consent page, then each part, and then the copy.
@@ -57,6 +58,11 @@ pub fn Form.new(survey: Survey) -> Form {
       == column_for(part, result.labels[at + 1], result.purposes, survey).rows
   }
 
+  // The consent page and the copy each give every purpose its own Yes and No, and offer no other.
+  claim signs_on(rows_from(result.sheets, 0)) == choices(survey, result.purposes)
+  claim signs_on(rows_from(result.sheets, result.parts.size + 1))
+    == choices(survey, result.purposes)
+
   // The sheets are of the chosen paper, and nothing is put on a side that won't be printed.
   claim every sheet in result.sheets {
     sheet.paper == survey.paper
@@ -97,12 +103,12 @@ fn columns_of(survey: Survey, purposes: [Purpose], parts: [Part], labels: [Label
     result[at].holder == :custodian(parts[at - 1].care.custodian.id)
   }
 
-  claim result[0] == consent_page(survey, purposes, parts)
+  claim signs_on(result[0].rows) == choices(survey, purposes)
   claim every at, part in parts {
     result[at + 1] == column_for(part, labels[at + 1], purposes, survey)
   }
 
-  claim result[parts.size + 1] == participant_copy(survey, purposes, parts)
+  claim signs_on(result[parts.size + 1].rows) == choices(survey, purposes)
   claim every column in result { column.is_unmixed() }
   claim every column in result {
     column.stands_alone or (column.holder is :custodian(_) and not survey.has_whole_sheets)

@@ -59,6 +59,21 @@ test "read as paper, any form keeps its custodians apart and asks consent for ju
   }
 }
 
+test "forty purposes each get a Yes and a No, though that takes several sheets" {
+  survey = Survey {
+    ..survey_of(List.filled_by(40, i => block(i, i, 1 + i % 3))),
+    purposes: List.filled_by(40, id => Purpose { id, words: "Purpose {id}" }),
+    sides: each(Sides.long_edge, Sides.fronts_only),
+  }
+
+  form = Form(survey)
+  for holder in [Holder.consent_keeper, Holder.participant] {
+    expect lines_held_by(form, holder).filter(line => line.contains("[ ]"))
+      == List.filled_by(40, i => "({i + 1}) [ ] Yes [ ] No Purpose {i}")
+    expect form.sheets.count(sheet => sheet.strips[0].piece.holder == holder) >= 2
+  }
+}
+
 test "the consent page and the copy each have a sheet to themselves" {
   form = Form(survey_of([block(1, 1, 1), block(2, 1, 2)]))
   expect form.sheets.map(sheet => sheet.strips.map(strip => strip.piece.column))

@@ -26,11 +26,14 @@ pub fn Sides.prints(self, side: Side) -> Bool { side is :front or self is not :f
 // answers.
 pub type Holder = consent_keeper | custodian(id: Int) | participant
 
-// Each style has a size and a line's height, and says whether it's bold.
+// Each style has a size and a line's height, and says whether it's bold. `strong` is kept for
+// what's asked, and `option` for the words beside a box, so that a claim can pick those out.
 pub table Style | size: F64 | leading: Int | is_bold: Bool {
   title         | 7.5       | 10           | true
   heading       | 4.8       | 7            | true
+  subheading    | 3.8       | 5            | true
   strong        | 3.8       | 5            | true
+  option        | 3.8       | 5            | false
   body          | 3.8       | 5            | false
   note          | 3.2       | 4            | false
 }
