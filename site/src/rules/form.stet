@@ -1,5 +1,5 @@
 // The whole form that a survey makes: its consent page, its parts and the participant's copy.
-import ./answers { column_for }
+import ./answers { column_for, questions_of }
 import ./consent { choices, consent_page, participant_copy }
 import ./labels { Label, labels_of }
 import ./pieces { Column, Piece }
@@ -58,6 +58,12 @@ pub fn Form.new(survey: Survey) -> Form {
       == column_for(part, result.labels[at + 1], result.purposes, survey).rows
   }
 
+  // Those pieces ask the questions of that part's blocks, and no others.
+  claim every at, part in result.parts {
+    signs_on(rows_from(result.sheets, at + 1))
+      == questions_of(part.sections, result.purposes, survey)
+  }
+
   // The consent page and the copy each give every purpose its own Yes and No, and offer no other.
   claim signs_on(rows_from(result.sheets, 0)) == choices(survey, result.purposes)
   claim signs_on(rows_from(result.sheets, result.parts.size + 1))
@@ -106,6 +112,10 @@ fn columns_of(survey: Survey, purposes: [Purpose], parts: [Part], labels: [Label
   claim signs_on(result[0].rows) == choices(survey, purposes)
   claim every at, part in parts {
     result[at + 1] == column_for(part, labels[at + 1], purposes, survey)
+  }
+
+  claim every at, part in parts {
+    signs_on(result[at + 1].rows) == questions_of(part.sections, purposes, survey)
   }
 
   claim signs_on(result[parts.size + 1].rows) == choices(survey, purposes)

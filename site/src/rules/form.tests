@@ -1,5 +1,6 @@
 import ./fixtures { block, read_rows, survey_of }
 import ./paper { Holder, Paper, Sides }
+import ./plan { distinct }
 import ./survey { Kind, LineCount, Question }
 
 type Choice = Int where 1 <= it <= 4
@@ -71,6 +72,29 @@ test "forty purposes each get a Yes and a No, though that takes several sheets" 
     expect lines_held_by(form, holder).filter(line => line.contains("[ ]"))
       == List.filled_by(40, i => "({i + 1}) [ ] Yes [ ] No Purpose {i}")
     expect form.sheets.count(sheet => sheet.strips[0].piece.holder == holder) >= 2
+  }
+}
+
+test "with thirty custodians, each piece has just the questions of the one that its label names" {
+  questions = List.filled_by(30, i => List.filled_by(1 + 2 * i, id => Question {
+    id,
+    prompt: "For {i}, question {id}",
+  }))
+
+  form = Form(Survey {
+    ..survey_of(List.filled_by(30, i => Block { ..block(i, 1, i), questions: questions[i] })),
+    custodians: List.filled_by(30, id => Custodian { id, name: "Custodian {id}" }),
+  })
+
+  expect distinct(form.labels[1..31].map(label => label.letter)).size == 30
+  pieces = form.sheets.flat_map(sheet => sheet.strips.map(strip => strip.piece))
+  for i in 0..30 {
+    letter = form.labels[i + 1].letter
+    lines = pieces
+      .filter(piece => form.labels[piece.column].title == "Kept by: Custodian {i}")
+      .flat_map(piece => read_rows(piece.front + piece.back))
+    expect lines.filter(line => line.contains("question"))
+      == List.filled_by(1 + 2 * i, id => "{letter}{id + 1} (1) For {i}, question {id}")
   }
 }
 

@@ -80,7 +80,7 @@ pub fn Galley.offer(edit self, options: [Text]) {
 }
 
 pub spec fn offered(options: [Text], right_edge: Int) -> [Sign] {
-  if indent + boxes_width(options) <= right_edge {
+  if options.size <= Size.max_items() and indent + boxes_width(options) <= right_edge {
     side_by_side(options)
   } else {
     stacked(options, right_edge)

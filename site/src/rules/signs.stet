@@ -4,7 +4,7 @@ import ./lettering { wrap }
 import ./paper { Mark, Row, Style }
 
 // `words` is one line of a question, of a purpose to consent to, or of what a box is for.
-pub type Sign = number(Int) | box | words(Text)
+pub spec type Sign = number(Int) | box | words(Text)
 
 pub spec fn is_not_words(sign: Sign) -> Bool { sign is not :words(_) }
 
