@@ -3,7 +3,7 @@ import ./answers { column_for, questions_of }
 import ./consent { choices, consent_page, participant_copy }
 import ./labels { Label, labels_of }
 import ./pieces { Column, Piece }
-import ./plan { Part, has_no_repeats, parts_of, purposes_in_use, sections_of }
+import ./plan { Part, blocks_for, has_no_repeats, parts_of, purposes_in_use, sections_of }
 import ./problems { problems_of }
 import ./sheets { Sheet, lay_out, rows_from }
 import ./signs { signs_on }
@@ -24,7 +24,7 @@ pub fn Form.new(survey: Survey) -> Form {
   // Nobody is asked to consent to a purpose twice, or to one that no question is asked for.
   claim has_no_repeats(result.purposes)
   claim every purpose in result.purposes {
-    any block in survey.blocks { is_asked_for(block, purpose) }
+    survey.purposes.has(purpose) and any block in survey.blocks { is_asked_for(block, purpose) }
   }
 
   // No question on the form lacks a purpose that's on the consent page.
@@ -38,6 +38,14 @@ pub fn Form.new(survey: Survey) -> Form {
       any part in result.parts { is_in(block, part) }
     }
   }
+
+  // A part has exactly the blocks that are ready and that name its custodian and its keeping
+  // period, in the organizers' order, and no other part has those.
+  claim every part in result.parts {
+    part.sections.map(section => section.block) == blocks_for(part.care, survey)
+  }
+
+  claim has_no_repeats(result.parts.map(part => part.care))
 
   claim identical(result.survey, survey) and result.labels.size == result.parts.size + 2
 
@@ -85,6 +93,10 @@ pub fn Form.new(survey: Survey) -> Form {
 
   sections = sections_of(survey)
   (purposes, parts) = (purposes_in_use(sections), parts_of(sections))
+  prove every section in sections {
+    any part in parts { is_in(section.block, part) }
+  }
+
   labels = labels_of(survey, parts)
   columns = columns_of(survey, purposes, parts, labels)
   prove every at in 1..=parts.size { labels[at].is_for(parts[at - 1], at - 1, survey) }

@@ -23,9 +23,20 @@ pub fn Section.care(self) -> Care {
   Care { custodian: @custodian, keeping: unicode.trim(@block.keeping) }
 }
 
+pub spec fn is_ready(survey: Survey, block: Block) -> Bool {
+  survey.purpose(block.purpose) is not none
+    and survey.custodian(block.custodian) is not none
+    and has_words(block.keeping)
+    and not block.questions.is_empty()
+}
+
 // Returns none for a block that asks nothing, or that doesn't yet say why, for whom or how long.
 pub fn section_of(survey: Survey, block: Block) -> Section? {
-  claim if result is some(section) { section.block == block }
+  claim (result is not none) == is_ready(survey, block)
+  claim if result is some(section) {
+    section.block == block and survey.purposes.has(section.purpose)
+  }
+
   claim if result is some(section) { survey.custodian(section.custodian.id) == section.custodian }
 
   purpose = try survey.purpose(block.purpose)
@@ -34,8 +45,51 @@ pub fn section_of(survey: Survey, block: Block) -> Section? {
   Section { block, purpose, custodian }
 }
 
+// The blocks that are ready, and that name this custodian and this keeping period.
+pub spec fn blocks_for(care: Care, survey: Survey) -> [Block] {
+  survey.blocks.filter(block => belongs_in(block, care, survey))
+}
+
+spec fn belongs_in(block: Block, care: Care, survey: Survey) -> Bool {
+  is_ready(survey, block)
+    and survey.custodian(block.custodian) == care.custodian
+    and unicode.trim(block.keeping) == care.keeping
+}
+
 pub fn sections_of(survey: Survey) -> List<Section> {
-  survey.blocks.filter_map(block => section_of(survey, block))
+  claim every block in survey.blocks {
+    if is_ready(survey, block) {
+      any section in result { section.block == block }
+    }
+  }
+
+  claim every section in result {
+    survey.blocks.has(section.block)
+      and survey.purposes.has(section.purpose)
+      and survey.custodian(section.custodian.id) == section.custodian
+  }
+
+  claim every care: Care {
+    result.filter(it => it.care() == care).map(it => it.block) == blocks_for(care, survey)
+  }
+
+  var sections = List<Section>()
+  for at, block in survey.blocks {
+    invariant every care: Care {
+      sections.filter(it => it.care() == care).map(it => it.block)
+        == survey.blocks[..at].filter(it => belongs_in(it, care, survey))
+    }
+
+    invariant every done in survey.blocks[..at] {
+      if is_ready(survey, done) {
+        any section in sections { section.block == done }
+      }
+    }
+
+    if section_of(survey, block) is some(section) { sections.push(section) }
+  }
+
+  sections
 }
 
 // The purposes for the consent page, in the order of their first use.

@@ -1,7 +1,7 @@
 // What has to be mended before a survey may be printed.
 import unicode
 import ./consent { custodians_of }
-import ./plan { parts_of, purposes_in_use, section_of, sections_of }
+import ./plan { is_ready, parts_of, purposes_in_use, section_of, sections_of }
 import ./survey { Block, Survey, has_words }
 
 pub table Gap | wanted: Str {
@@ -22,8 +22,18 @@ pub type Problem =
   | twin_custodians(name: Text)
   | twin_purposes(words: Text)
 
+spec fn is_finished(survey: Survey, block: Block) -> Bool {
+  opaque
+
+  is_ready(survey, block) and has_words(block.title) and every question in block.questions {
+    has_words(question.prompt)
+      and (question.kind is :written | :drawing or not question.option_list().is_empty())
+  }
+}
+
 pub fn gaps_in(survey: Survey, block: Block) -> List<Gap> {
   claim if result.is_empty() { section_of(survey, block) is not none }
+  claim result.is_empty() == is_finished(survey, block)
 
   var gaps = List<Gap>()
   if not has_words(block.title) { gaps.push(:title) }
@@ -44,10 +54,23 @@ pub fn problems_of(survey: Survey) -> List<Problem> {
     every block in survey.blocks { section_of(survey, block) is not none }
   }
 
+  // Nothing else stops a survey from being printed. Finding twins is only tested.
+  claim result.is_empty()
+    == (has_words(survey.title)
+      and not survey.blocks.is_empty()
+      and (every block in survey.blocks { is_finished(survey, block) })
+      and survey.custodian(survey.consent_keeper) is not none
+      and twins_in(survey).is_empty())
+
   var problems = List<Problem>()
   if not has_words(survey.title) { problems.push(:no_title) }
   if survey.blocks.is_empty() { problems.push(:no_blocks) }
-  for block in survey.blocks {
+  for at, block in survey.blocks {
+    invariant problems.is_empty()
+      == (has_words(survey.title)
+        and not survey.blocks.is_empty()
+        and every earlier in survey.blocks[..at] { is_finished(survey, earlier) })
+
     if not gaps_in(survey, block).is_empty() { problems.push(:unfinished(block)) }
   }
 

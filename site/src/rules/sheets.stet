@@ -172,6 +172,10 @@ pub fn Face.rows(self) -> read List<Row> {
 // A printer that flips on the short edge puts the top of one side behind the bottom of the other,
 // so its backs are drawn upside down.
 pub fn Sheet.faces(self, side: Side, sides: Sides) -> List<Face> {
+  // Every piece has a face, which shows the rows for that side.
+  claim result.map(face => face.rows())
+    == @strips.map(strip => if side is :front { strip.piece.front } else { strip.piece.back })
+
   is_upside_down = side is :back and sides is :short_edge
   @strips.map(strip => Face {
     piece: strip.piece,
