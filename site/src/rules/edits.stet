@@ -3,7 +3,15 @@ import unicode
 import ./plan { distinct }
 import ./survey { Block, Custodian, Kind, LineCount, Purpose, Question, Survey, has_words }
 
-pub fn unused_id(ids: [Int]) -> Int { (ids.max() else 0) + 1 }
+// It takes the lowest, since one more than the highest could be too large to be read back.
+pub fn unused_id(ids: [Int]) -> Int {
+  claim result >= 1 and not ids.has(result)
+  claim every lower in 1..result { ids.has(lower) }
+
+  var id = 1
+  while ids.has(id) { id += 1 }
+  id
+}
 
 pub fn next_block_id(survey: Survey) -> Int { unused_id(survey.blocks.map(block => block.id)) }
 
@@ -46,8 +54,18 @@ pub fn change_question(edit block: Block, id: Int, make_change: fn(edit Question
   if edit block.questions.first_where(it => it.id == id) is some(found) { make_change(edit found) }
 }
 
-pub fn next_purpose_id(survey: Survey) -> Int { unused_id(survey.purposes.map(it => it.id)) }
-pub fn next_custodian_id(survey: Survey) -> Int { unused_id(survey.custodians.map(it => it.id)) }
+// Two purposes or two custodians with one id would be taken for one.
+pub fn next_purpose_id(survey: Survey) -> Int {
+  claim every purpose in survey.purposes { purpose.id != result }
+
+  unused_id(survey.purposes.map(it => it.id))
+}
+
+pub fn next_custodian_id(survey: Survey) -> Int {
+  claim every custodian in survey.custodians { custodian.id != result }
+
+  unused_id(survey.custodians.map(it => it.id))
+}
 
 pub fn change_purpose(edit survey: Survey, id: Int, make_change: fn(edit Purpose)) {
   if edit survey.purposes.first_where(it => it.id == id) is some(found) { make_change(edit found) }

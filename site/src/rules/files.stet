@@ -4,7 +4,7 @@ import ./survey { Survey }
 
 const format_name = "forms-that-come-apart"
 
-// This leaves room for a new id to be one more than the largest.
+// The page never gives out an id that's near this.
 const largest_id = 1_000_000_000
 
 data SurveyFile { format: Text, survey: Survey }
