@@ -82,6 +82,16 @@ pub fn change_custodian(edit survey: Survey, id: Int, make_change: fn(edit Custo
 pub fn remove_purpose(edit survey: Survey, id: Int) {
   claim every block in survey.blocks { block.purpose != id }
 
+  // Nothing else changes, so no question comes to be asked for another purpose.
+  claim survey.purposes == (old survey.purposes).filter(purpose => purpose.id != id)
+  claim survey.blocks == (old survey.blocks).map(block => if block.purpose == id {
+    Block { ..block, purpose: none }
+  } else {
+    block
+  })
+
+  claim survey == Survey { ..old survey, purposes: survey.purposes, blocks: survey.blocks }
+
   survey.purposes.retain(purpose => purpose.id != id)
   for edit block in survey.blocks {
     if block.purpose == id { block.purpose = none }
@@ -90,6 +100,21 @@ pub fn remove_purpose(edit survey: Survey, id: Int) {
 
 pub fn remove_custodian(edit survey: Survey, id: Int) {
   claim survey.consent_keeper != id and (every block in survey.blocks { block.custodian != id })
+
+  // Nothing else changes, so no answers pass to another custodian.
+  claim survey.custodians == (old survey.custodians).filter(custodian => custodian.id != id)
+  claim survey.blocks == (old survey.blocks).map(block => if block.custodian == id {
+    Block { ..block, custodian: none }
+  } else {
+    block
+  })
+
+  claim survey == Survey {
+    ..old survey,
+    custodians: survey.custodians,
+    blocks: survey.blocks,
+    consent_keeper: if old survey.consent_keeper == id { none } else { old survey.consent_keeper },
+  }
 
   survey.custodians.retain(custodian => custodian.id != id)
   if survey.consent_keeper == id { survey.consent_keeper = none }

@@ -1,5 +1,6 @@
 // A survey as a file, to keep or to pass to another organizer. It has no answers and no codes.
 import json { Json }
+import ./plan { has_no_repeats }
 import ./survey { Survey }
 
 const format_name = "forms-that-come-apart"
@@ -15,13 +16,29 @@ pub fn file_text(survey: Survey) -> Text {
   json.pretty(json.encode(SurveyFile { format: format_name, survey }))
 }
 
+// Each id that a survey uses names exactly one custodian or purpose.
+spec fn is_unambiguous(survey: Survey) -> Bool {
+  (custodians, purposes) = (survey.custodians.map(it => it.id), survey.purposes.map(it => it.id))
+  has_no_repeats(custodians)
+    and has_no_repeats(purposes)
+    and (if survey.consent_keeper is some(id) { custodians.has(id) })
+    and every block in survey.blocks {
+      (if block.custodian is some(id) { custodians.has(id) })
+        and (if block.purpose is some(id) { purposes.has(id) })
+    }
+}
+
 pub fn read_file(text: Str) -> Survey? {
+  claim if result is some(survey) { is_unambiguous(survey) }
+
   file = try json.try_decode<SurveyFile>(text)
   if file.format == format_name and has_sound_ids(file.survey) { file.survey } else { none }
 }
 
 // Reads what the page keeps in the browser, which someone may have changed by hand.
 pub fn read_stored(text: Str) -> Survey? {
+  claim if result is some(survey) { is_unambiguous(survey) }
+
   survey = try json.try_decode<Survey>(text)
   if has_sound_ids(survey) { survey } else { none }
 }
