@@ -1,7 +1,9 @@
 import ./fixtures { block, read_rows, survey_of }
-import ./paper { Holder, Paper, Sides }
+import ./lettering { width_of }
+import ./paper { Holder, Mark, Paper, Row, Sides }
 import ./plan { distinct }
 import ./survey { Kind, LineCount, Question }
+import ./wording { Phrase }
 
 type Choice = Int where 1 <= it <= 4
 
@@ -57,6 +59,97 @@ test "read as paper, any form keeps its custodians apart and asks consent for ju
       choices = lines_held_by(form, holder).filter(line => line.ends_with("[ ] No Purpose {id}"))
       expect choices.size == if is_used { 1 } else { 0 }
     }
+  }
+}
+
+// For the purpose with these words, each custodian and keeping period that's listed below it.
+fn uses_listed(lines: [Text], words: Str) -> List<Text> {
+  start = lines.find_where(line => line.ends_with("[ ] No {words}")) else return []
+  below = lines[start + 1..]
+  below[..below.find("___") else below.size]
+    .filter(line => line.starts_with("Kept by") or line.starts_with("How long"))
+    .chunks(2)
+    .map(pair => pair.join(". "))
+}
+
+test "below each choice is every custodian and keeping period for that purpose, and no other" (
+  picks: List<(Choice, Choice, Bool)>,
+) {
+  sketches = picks.map(((purpose, custodian, is_kept_long)) => Sketch {
+    purpose,
+    custodian,
+    is_kept_long,
+    questions: [(:written, 1)],
+  })
+
+  form = Form(sketched(sketches, :a4, :long_edge))
+  for id in 1..=3 {
+    uses = sketches
+      .filter(it => it.purpose == id and it.custodian < 4)
+      .map(
+        it => "Kept by: Custodian {it.custodian}. How long: {if it.is_kept_long { "Always" } else { "A year" }}"
+      )
+
+    for holder in [Holder.consent_keeper, Holder.participant] {
+      expect uses_listed(lines_held_by(form, holder), "Purpose {id}").sorted()
+        == distinct(uses).sorted()
+    }
+  }
+}
+
+// A mark's left, right and bottom edges, in millimetres.
+fn edges_of(mark: Mark) -> (Int, Int, Int) {
+  match mark {
+    :words(x, y, style, text) => (x, x + width_of(text, style), y)
+    :tick_box(x, y) => (x, x + 4, y + 5)
+    :writing_line(x, y, width) => (x, x + width, y)
+    :frame(x, y, width, height) => (x, x + width, y + height)
+    :purpose_number(x, y, _) => (x, x + 5, y + 5)
+  }
+}
+
+// Some short words, and then one that may be longer than a line.
+fn long_text(length: u8) -> Text { "W{"ā mi".repeat(length % 50)}{"m".repeat(length / 3)}" }
+
+fn expect_to_fit(row: Row, paper: Paper) {
+  var free_from = 18
+  for (left, right, bottom) in row.marks.map(edges_of).sorted() {
+    expect free_from <= left and right <= paper.width - 14 and bottom <= row.height
+    free_from = right
+  }
+}
+
+test "however long the words are, each mark stays in its row and its margins, and covers no other" (
+  lengths: (u8, u8, u8, u8),
+  paper: Paper,
+) {
+  (long, option) = (long_text(lengths.0), long_text(lengths.1))
+  (yes, phrase) = (long_text(lengths.2), long_text(lengths.3))
+  questions = Kind.all.map(kind => Question {
+    id: Int(kind),
+    prompt: long,
+    kind,
+    lines: 12,
+    options: "{option}\nb\n{option}",
+  })
+
+  var survey = Survey {
+    ..survey_of([Block { ..block(1, 1, 1, keeping: long), title: long, questions }]),
+    title: long,
+    introduction: long,
+    custodians: [Custodian { id: 1, name: long, contact: long }],
+    purposes: [Purpose { id: 1, words: long }],
+    paper,
+  }
+
+  for it in Phrase.all {
+    survey.own_wording[it] = if it is :yes | :no { yes } else { phrase }
+  }
+
+  form = Form(survey)
+  expect form.parts.size == 1
+  for strip in form.sheets.flat_map(sheet => sheet.strips) {
+    for row in strip.piece.front + strip.piece.back { expect_to_fit(row, paper) }
   }
 }
 

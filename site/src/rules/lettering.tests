@@ -13,3 +13,24 @@ test "wrapping loses no letter, and no line is too wide" (lengths: List<u8>, sty
   expect lines.join("").replace(" ", "") == text.replace(" ", "")
   expect lines.all(line => width_of(line, style) <= 60)
 }
+
+fn ink_of(text: Str) -> Text {
+  var ink = ""
+  for c in text.chars {
+    if not c.is_space() and c != '\u{feff}' { ink.push_char(c) }
+  }
+
+  ink
+}
+
+// The proofs of what a form asks stop at `wrap`, so this tries it on any text and any width.
+test "wrapping keeps all but the spaces of any text, in order" (
+  texts: List<Text>,
+  style: Style,
+  width: u8,
+) {
+  odd = "\u{feff}Whānau\r\n\u{a0}wha\u{304}nau\t家族\u{2028}👩‍👩‍👧 \u{304}"
+  for text in [texts.join(""), texts.join(odd), "{"a line\n".repeat(30)}{texts.join(" ")}"] {
+    expect ink_of(wrap(text, style, width).join("")) == ink_of(text)
+  }
+}
