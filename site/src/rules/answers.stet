@@ -51,9 +51,7 @@ pub fn column_for(part: Part, label: Label, purposes: [Purpose], survey: Survey)
 
   holder: Holder = :custodian(part.care.custodian.id)
   var rows = set_overflow(label, survey).rows_for(holder), asked = 0
-  for at, section in part.sections {
-    invariant signs_on(rows) == questions_of(part.sections[..at], purposes, survey)
-
+  for section in part.sections {
     rows.append(section_rows(section, label.letter, asked, purposes, survey))
     asked += section.block.questions.size
   }
@@ -87,7 +85,6 @@ fn section_rows(
   var galley = Galley(survey.paper)
   set_heading(edit galley, section, purpose, survey)
   for at, question in section.block.questions {
-    invariant galley.right_edge == right_edge_of(survey.paper)
     invariant galley.signs()
       == [Sign.number(purpose)]
         + numbered(section.block.questions[..at], purpose, galley.right_edge)

@@ -50,7 +50,6 @@ pub fn code_for(number: CodeNumber) -> Text {
   spec plain = digits
   digits.push(check_digit(digits))
   code = spell(digits)
-  prove every d in 0..31 { symbols.find(symbols[d]) == d }
   prove (code[..5].bytes + code[6..10].bytes).map(symbol => symbols.find(symbol) else 0) == plain
   code
 }

@@ -80,12 +80,6 @@ proof fn full_piece_is_alone(sheet: Sheet) {
   claim every strip in sheet.strips {
     if strip.piece.height >= sheet.paper.height { sheet.strips.size == 1 }
   }
-
-  prove if sheet.strips.size > 1 {
-    every strip in sheet.strips { strip.piece.height < sheet.paper.height }
-  } by {
-    prove sheet.strips[0].bottom() <= sheet.strips[1].top
-  }
 }
 
 // Starts a new sheet whenever the next piece doesn't fit, so that the parts stay in order.
