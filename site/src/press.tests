@@ -41,15 +41,24 @@ SameSeed is Random {
   fn bytes(self, n: Int) -> List<u8> { List.filled(n, u8(7)) }
 }
 
-test "a tab that draws the very codes that another has printed draws again" {
-  with Random = SameSeed {} {
-    (first, second) = (open_print_tab(), open_print_tab())
-    elsewhere = open_tab("/", browser: "laptop")
-    elsewhere.click("Print")
+// Prints two forms in a new browser that has this register. Returns their codes, and the register.
+fn print_after(stored: Str, browser: Str) -> (List<Text>, Text) {
+  tab = open_tab("/", browser: browser)
+  tab.click("Print")
+  tab.store(:unsent, "register", stored)
+  codes = print(tab, 2).map(form => form[0])
+  (codes, tab.stored(:unsent, "register") else "")
+}
 
-    printed = print(first, 2)
-    expect print(elsewhere, 2) == printed  // It has a register of its own.
-    expect distinct(printed + print(second, 2)).size == 4
+test "a page that draws codes that the register already has draws again" {
+  with Random = SameSeed {} {
+    (codes, stored) = print_after(`{}`, "first")
+
+    // If the register has only other codes, the same two come out, so the draws do repeat.
+    expect print_after(stored.replace(codes[0], "a").replace(codes[1], "b"), "second").0 == codes
+
+    (again, _) = print_after(stored.replace(codes[0], "a"), "third")
+    expect distinct(codes + again).size == 4
   }
 }
 

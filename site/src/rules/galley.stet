@@ -79,6 +79,7 @@ pub fn Galley.offer(edit self, options: [Text]) {
   }
 }
 
+// The first test only keeps a proof's list within the size of a real one.
 pub spec fn offered(options: [Text], right_edge: Int) -> [Sign] {
   if options.size <= Size.max_items() and indent + boxes_width(options) <= right_edge {
     side_by_side(options)

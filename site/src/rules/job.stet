@@ -10,14 +10,14 @@ pub type Job { pub readonly form: Form, pub readonly codes: List<Text> }
   claim @codes == [no_code] or problems_of(@form.survey).is_empty()
 
 pub fn Job.sample(form: Form) -> Job {
-  claim result.codes == [no_code]
+  claim identical(result.form, form) and result.codes == [no_code]
 
   Job { form, codes: [no_code] }
 }
 
 pub fn Job.with_codes(form: Form, codes: [Text]) -> Job {
   proved require problems_of(form.survey).is_empty()
-  claim result.codes == codes
+  claim identical(result.form, form) and result.codes == codes
 
   Job { form, codes }
 }
