@@ -61,3 +61,18 @@ test "an unfinished survey prints only a sample, even if the order gets past the
   expect tab.count(css(".printout article:not(.sample)")) == 10
   expect tab.stored(:unsent, "register") is not none
 }
+
+test "forms whose Yes and No read the same can't be printed, and the problem leads to the wording" {
+  tab = open_tab("/")
+  tab.click("Wording")
+  tab.type("Yes", "Āe")
+  tab.type("No", "Āe")
+  tab.click("Print")
+  expect tab.is_disabled("Print forms")
+
+  tab.click("The boxes for Yes and No both say “Āe”.")
+  expect tab.is_focused("No")
+  tab.type("No", "Kāo")
+  tab.click("Print")
+  expect tab.is_enabled("Print forms")
+}
