@@ -54,6 +54,9 @@ pub fn problems_of(survey: Survey) -> List<Problem> {
     every block in survey.blocks { section_of(survey, block) is not none }
   }
 
+  // Whatever the wording, a participant can tell the box that agrees from the box that refuses.
+  claim if result.is_empty() { survey.say(:yes) != survey.say(:no) }
+
   // Nothing else stops a survey from being printed. Finding twins is only tested.
   claim result.is_empty()
     == (has_words(survey.title)
