@@ -31,6 +31,7 @@ pub view OwnWords() {
     <label class="phrase">
       {phrase.usual}
       <textarea
+        id="phrase-{phrase.name}"
         rows="1"
         value={draft.survey.own_wording.get(phrase) else ""}
         on.input={reword(phrase, value)}

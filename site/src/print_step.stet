@@ -91,6 +91,7 @@ fn go_to_mend(problem: Problem) {
     :no_consent_keeper => navigation.go_to(:custodians, focus: "consent-keeper")
     :twin_custodians(_) => navigation.go_to(:custodians, focus: "add-custodian")
     :twin_purposes(_) => navigation.go_to(:purposes, focus: "add-purpose")
+    :twin_answers => navigation.go_to(:wording, focus: "phrase-no")
     :unfinished(block) => {
       navigation.show_block(block.id)
       Window.focus("block-title")

@@ -21,6 +21,7 @@ pub type Problem =
   | unfinished(block: Block)
   | twin_custodians(name: Text)
   | twin_purposes(words: Text)
+  | twin_answers
 
 spec fn is_finished(survey: Survey, block: Block) -> Bool {
   opaque
@@ -57,7 +58,7 @@ pub fn problems_of(survey: Survey) -> List<Problem> {
   // Whatever the wording, a participant can tell the box that agrees from the box that refuses.
   claim if result.is_empty() { survey.say(:yes) != survey.say(:no) }
 
-  // Nothing else stops a survey from being printed. Finding twins is only tested.
+  // Nothing else stops a survey from being printed. What reads the same is only tested.
   claim result.is_empty()
     == (has_words(survey.title)
       and not survey.blocks.is_empty()
@@ -81,20 +82,25 @@ pub fn problems_of(survey: Survey) -> List<Problem> {
   problems + twins_in(survey)
 }
 
-// Nobody who reads the paper could tell two custodians, or two purposes, that have the same words.
+// Twins are two custodians, two purposes, or a Yes and a No, that a reader couldn't tell apart.
 fn twins_in(survey: Survey) -> List<Problem> {
   sections = sections_of(survey)
   names = custodians_of(survey, parts_of(sections)).map(custodian => custodian.name)
   purposes = purposes_in_use(sections).map(purpose => purpose.words)
-  repeats(names).map(name => Problem.twin_custodians(name))
+  var twins = repeats(names).map(name => Problem.twin_custodians(name))
     + repeats(purposes).map(words => Problem.twin_purposes(words))
+  if as_read(survey.say(:yes)) == as_read(survey.say(:no)) { twins.push(:twin_answers) }
+  twins
 }
 
-// Each text that's there more than once, ignoring case and spacing.
+// Two texts read the same if this is the same for both.
+fn as_read(text: Str) -> Text { unicode.name_key(unicode.words(text).join(" ")) }
+
+// Each text that reads the same as an earlier one.
 fn repeats(texts: [Text]) -> List<Text> {
   var counts = Map<Text, Int>(), repeated = List<Text>()
   for text in texts {
-    edit count = counts.get_or_insert(unicode.name_key(unicode.words(text).join(" ")), 0)
+    edit count = counts.get_or_insert(as_read(text), 0)
     count += 1
     if count == 2 { repeated.push(unicode.trim(text)) }
   }
@@ -110,6 +116,7 @@ pub fn Problem.explain(self, survey: Survey) -> Text {
     :unfinished(block) => "“{block.name()}” needs {list_gaps(gaps_in(survey, block))}."
     :twin_custodians(name) => "Two custodians are both called “{name}”."
     :twin_purposes(words) => "Two purposes both say “{words}”."
+    :twin_answers => "The boxes for Yes and No both say “{survey.say(:no)}”."
   }
 }
 

@@ -29,3 +29,9 @@ test "twins are a problem only if both are on the form" {
   expect explained(survey)
     == ["Two custodians are both called “Custodian 1”.", "Two purposes both say “purpose  1”."]
 }
+
+test "a Yes that reads like the usual No is a problem too" {
+  var survey = survey_of([block(1, 1, 1)])
+  survey.own_wording[:yes] = " NO"
+  expect explained(survey) == ["The boxes for Yes and No both say “No”."]
+}
