@@ -35,3 +35,15 @@ test "a Yes that reads like the usual No is a problem too" {
   survey.own_wording[:yes] = " NO"
   expect explained(survey) == ["The boxes for Yes and No both say “No”."]
 }
+
+test "a character that can't be seen makes neither a second name nor an option" {
+  var survey = survey_of([block(1, 1, 1), block(2, 2, 2)])
+  survey.custodians[0].name = "Te Rū\u{ad}nanga\u{200b}"
+  survey.custodians[1].name = "Te Rūnanga"
+  survey.blocks[0].questions[0].kind = :tick_one
+  survey.blocks[0].questions[0].options = "\u{200b}"
+  expect explained(survey) == [
+    "“Block 1” needs something to tick for each question that has boxes.",
+    "Two custodians are both called “Te Rūnanga”.",
+  ]
+}
