@@ -47,3 +47,58 @@ test "a character that can't be seen makes neither a second name nor an option" 
     "Two custodians are both called “Te Rūnanga”.",
   ]
 }
+
+// Ways that a keyboard, or copying and pasting, changes a text without changing what it says.
+type Retyping =
+  | capitals
+  | loose_macrons
+  | curly_quotes
+  | long_dash
+  | ligature
+  | more_space
+  | hidden(at: u8, which: u8)
+
+const invisibles: List<Char> = ['\u{ad}', '\u{200b}', '\u{200e}', '\u{2060}', '\u{fe0f}']
+
+fn retyped(text: Str, retypings: [Retyping]) -> Text {
+  var typed = Text(text)
+  for retyping in retypings {
+    typed = match retyping {
+      :capitals => unicode.upper(typed)
+      :loose_macrons => unicode.nfd(typed)
+      :curly_quotes => typed.replace("'", "’").replace("\"", "“")
+      :long_dash => typed.replace("-", "–")
+      :ligature => typed.replace("fi", "ﬁ")
+      :more_space => " {typed.replace(" ", " \u{a0}")}\n"
+      :hidden(at, which) => {
+        before = typed.first_bytes(at % (typed.size + 1))
+        "{before}{invisibles[which % invisibles.size]}{typed[before.size..]}"
+      }
+    }
+  }
+
+  typed
+}
+
+test "a text reads the same however it was typed, but a macron makes another word" (
+  retypings: List<Retyping>,
+) {
+  plain = `Tāne's "fish-pass" team`
+  for (other, twins) in [(plain, 3), (`Tane's "fish-pass" team`, 0)] {
+    // The first custodian keeps only the consent page.
+    var survey = survey_of([block(1, 1, 2), block(2, 2, 2)])
+    typed = retyped(other, retypings)
+    survey.custodians[0].name = plain
+    survey.custodians[1].name = typed
+    survey.purposes[0].words = plain
+    survey.purposes[1].words = typed
+    survey.own_wording[:yes] = plain
+    survey.own_wording[:no] = typed
+    expect problems_of(survey).size == twins
+  }
+}
+
+test "each line that shows something is an option, and no other is" (retypings: List<Retyping>) {
+  options = ["Āe", "", "?", " ", "☺"].map(line => retyped(line, retypings)).join("\n")
+  expect Question { id: 1, options }.option_list().size == 3
+}
