@@ -2,7 +2,7 @@
 import unicode
 import ./consent { custodians_of }
 import ./plan { is_ready, parts_of, purposes_in_use, section_of, sections_of }
-import ./survey { Block, Survey, has_words }
+import ./survey { Block, Survey, as_read, has_words }
 
 pub table Gap | wanted: Str {
   title       | "a title"
@@ -92,9 +92,6 @@ fn twins_in(survey: Survey) -> List<Problem> {
   if as_read(survey.say(:yes)) == as_read(survey.say(:no)) { twins.push(:twin_answers) }
   twins
 }
-
-// Two texts read the same if this is the same for both.
-fn as_read(text: Str) -> Text { unicode.name_key(unicode.words(text).join(" ")) }
 
 // Each text that reads the same as an earlier one.
 fn repeats(texts: [Text]) -> List<Text> {

@@ -60,6 +60,23 @@ pub fn has_words(text: Str) -> Bool {
   false
 }
 
+// What a reader gets from a text, so two read the same if this is the same for both. It drops case,
+// spacing, invisible characters and the shapes of quotes and dashes. It keeps macrons.
+pub fn as_read(text: Str) -> Text {
+  var seen = ""
+  for c in unicode.nfkd(text).chars {
+    match c {
+      '‘' | '’' | 'ʻ' | 'ʼ' => seen.add("'")
+      '“' | '”' => seen.add(`"`)
+      '‐'..='—' => seen.add("-")
+      '\u{feff}' => seen.add(" ")  // Wrapping prints this as a space.
+      else => if not unicode.is_default_ignorable(c) { seen.push_char(c) }
+    }
+  }
+
+  unicode.name_key(unicode.words(seen).join(" "))
+}
+
 pub fn Block.name(self) -> Str {
   if has_words(@title) { unicode.trim(@title) } else { "Untitled block" }
 }
@@ -70,7 +87,9 @@ pub fn Question.has_boxes(self) -> Bool { @kind is :tick_one | :tick_any }
 
 // The options are typed one to a line.
 pub fn Question.option_list(self) -> List<Text> {
-  @options.lines().map(line => Text(unicode.trim(line))).filter(line => not line.is_empty())
+  @options.lines()
+    .map(line => Text(unicode.trim(line)))
+    .filter(line => not as_read(line).is_empty())
 }
 
 pub fn Survey.custodian(self, id: Int?) -> Custodian? {
