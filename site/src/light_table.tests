@@ -1,4 +1,6 @@
+import json
 import test_tabs { BrowserTab, css, open_tab }
+import ./rules/fixtures { block, survey_of }
 
 with test_tabs
 
@@ -45,4 +47,15 @@ test "fronts only, and whole sheets, are safe even on the wrong edge" {
   tab.type("Sides", "Both sides, flipped on the long edge")
   tab.click("Give each part whole sheets, with no cutting")
   expect tab.is_visible(all_clear)
+}
+
+test "a wrong flip that would put one custodian's label behind another's answers isn't all clear" {
+  tab = open_tab("/")
+  tab.store(:unsent, "survey", json.encode(survey_of([block(1, 1, 1), block(2, 1, 2)])))
+  tab.click("Against the light")
+  expect tab.texts(css(".through .pointer")) == List.filled(2, "Nothing goes on this side")
+  expect tab.is_visible(all_clear)
+  tab.click(wrong_edge)
+  expect tab.is_visible("That would mix custodians on 1 sheet, so print a sample first.")
+  expect backs(tab) == ["Behind it: Part B", "Behind it: Part A, Part B"]
 }
