@@ -211,11 +211,23 @@ pub fn Sheet.behind(self, strip: Strip, sides: Sides, flip: Flip) -> List<Showin
 
 // The stretches where one holder's rows would be behind another's.
 pub fn Sheet.clashes(self, sides: Sides, flip: Flip) -> List<Span> {
+  // It's all clear exactly when no strip has anything of another holder's on its back.
+  claim result.is_empty()
+    == (not sides.prints(:back) or every strip in @strips {
+      every back in @faces(:back, sides) {
+        back.piece.holder == strip.piece.holder or misses(back.lands_on(@paper, flip), strip)
+      }
+    })
+
   @strips.flat_map(
     strip => @behind(strip, sides, flip)
       .filter(showing => showing.piece.holder != strip.piece.holder)
       .map(showing => showing.span)
   )
+}
+
+spec fn misses(span: Span, strip: Strip) -> Bool {
+  span.bottom <= strip.top or strip.bottom() <= span.top
 }
 
 // Cut a strip from a printed sheet, and look at either side of it. The only face there is that
