@@ -192,16 +192,27 @@ pub fn Face.lands_on(self, paper: Paper, flip: Flip) -> Span {
   }
 }
 
-// A back that has something on it, and the stretch of a strip that it's behind.
+// A printed back, and the stretch of a strip that it's behind. Even one with no rows has a label.
 pub data Showing { piece: Piece, span: Span }
 
 // Holds a printed sheet up to the light, and finds what shows through one of its strips.
 pub fn Sheet.behind(self, strip: Strip, sides: Sides, flip: Flip) -> List<Showing> {
+  claim (every showing in result { showing.piece.holder == strip.piece.holder })
+    == (not sides.prints(:back) or every back in @faces(:back, sides) {
+      back.piece.holder == strip.piece.holder or misses(back.lands_on(@paper, flip), strip)
+    })
+
   var found = List<Showing>()
-  for back in @faces(:back, sides) {
+  backs = @faces(:back, sides)
+  for at, back in backs {
+    invariant (every showing in found { showing.piece.holder == strip.piece.holder })
+      == (not sides.prints(:back) or every done in backs[..at] {
+        done.piece.holder == strip.piece.holder or misses(done.lands_on(@paper, flip), strip)
+      })
+
     landed = back.lands_on(@paper, flip)
     span = Span { top: max(strip.top, landed.top), bottom: min(strip.bottom(), landed.bottom) }
-    if span.top < span.bottom and not back.rows().is_empty() {
+    if span.top < span.bottom and sides.prints(:back) {
       found.push(Showing { piece: back.piece, span })
     }
   }
@@ -209,7 +220,7 @@ pub fn Sheet.behind(self, strip: Strip, sides: Sides, flip: Flip) -> List<Showin
   found
 }
 
-// The stretches where one holder's rows would be behind another's.
+// The stretches where one holder's back would be behind another's front.
 pub fn Sheet.clashes(self, sides: Sides, flip: Flip) -> List<Span> {
   // It's all clear exactly when no strip has anything of another holder's on its back.
   claim result.is_empty()
