@@ -1,5 +1,5 @@
 import json
-import test_tabs { BrowserTab, open_tab }
+import test_tabs { BrowserTab, css, open_tab }
 import ./reading { on_sheet }
 import ./rules/fixtures { block, survey_of }
 import ./rules/survey { Block, Question }
@@ -24,4 +24,25 @@ test "a part's second sheet says in full who keeps it, and for how long" {
   tab = open_long_part(name, keeping)
   expect tab.texts(on_sheet(4, "front", ".label text")).join(" ")
     == "B Kept by: {name} How long: {keeping}"
+}
+
+// Two hundred of the widest letter are still far more than a name or a period needs.
+type Length = Int where 0 <= it <= 200
+
+fn words_of(length: Length, has_spaces: Bool, ending: Str) -> Text {
+  "{(if has_spaces { "Whānau " } else { "W" }).repeat(length).first_bytes(length)}{ending}"
+}
+
+test "every side of every piece has its whole label" (lengths: (Length, Length), has_spaces: Bool) {
+  set_time_limit(2m)
+  name = words_of(lengths.0, has_spaces, "north")
+  keeping = words_of(lengths.1, has_spaces, "shredded")
+  tab = open_long_part(name, keeping)
+  sides_of_b = tab.texts(css(".letter")).count(letter => letter == "B")
+  whole = "Consent page Kept by: {name}".repeat(2)
+    + "A Kept by: Custodian 2 How long: A year".repeat(2)
+    + "B Kept by: {name} How long: {keeping}".repeat(sides_of_b)
+    + "Your copy Take this page home with you".repeat(2)
+  expect sides_of_b >= 4
+  expect tab.texts(css(".label text")).join("").replace(" ", "") == whole.replace(" ", "")
 }
