@@ -7,7 +7,6 @@ import ./rules/job { no_code }
 import ./rules/labels { Label, code_width }
 import ./rules/lettering { shorten }
 import ./rules/paper { Mark, Row, Side, Style }
-import ./rules/pieces { head_room }
 import ./rules/sheets { Face }
 
 const note_width = 80
@@ -48,8 +47,8 @@ pub view PieceFace(form: Form, index: Int, face: Face, code: Str) {
     data-hue={holder_hue(form.survey, face.piece.holder)}
   >
     <rect class="band" x="8" y="9" width="3" height={height - 18} rx="1.5"/>
-    <FaceLabel form={form} label={label.shortened(form.survey.paper)} code={code}/>
-    for at, top in tops_of(rows) key at {
+    <FaceLabel form={form} label={label} code={code}/>
+    for at, top in tops_of(rows, face.piece.head_room) key at {
       <g class="line" transform="translate(0 {top})">
         for place, mark in rows[at].marks key place { <Drawn mark={mark}/> }
       </g>
@@ -60,7 +59,7 @@ pub view PieceFace(form: Form, index: Int, face: Face, code: Str) {
   </svg>
 }
 
-fn tops_of(rows: [Row]) -> List<Int> {
+fn tops_of(rows: [Row], head_room: Int) -> List<Int> {
   var tops = List<Int>(), top = head_room
   for row in rows {
     tops.push(top)
@@ -81,14 +80,22 @@ view FaceLabel(form: Form, label: Label, code: Str) {
   right_edge = form.survey.paper.width - right_margin
   middle = right_edge - code_width / 2
   from = if label.letter.is_empty() { left_edge } else { indent }
+  lines = label.lines(form.survey.paper)
+  title_height = lines.title.size * Style.strong.leading
 
   <g class="label">
     if not label.letter.is_empty() {
       <rect class="band" x={left_edge} y="11" width="9" height="9" rx="1.5"/>
       <text class="letter" x={F64(left_edge) + 4.5} y="17.4" font-size="5.2">{label.letter}</text>
     }
-    <text class="bold tinted" x={from} y="14.6" font-size={Style.strong.size}>{label.title}</text>
-    <text class="detail" x={from} y="19.4" font-size={Style.note.size}>{label.detail}</text>
+    for at, line in lines.title key at {
+      y = 14.6 + F64(at * Style.strong.leading)
+      <text class="bold tinted" x={from} y={y} font-size={Style.strong.size}>{line}</text>
+    }
+    for at, line in lines.detail key at {
+      y = 14.4 + F64(title_height + at * Style.note.leading)
+      <text class="detail" x={from} y={y} font-size={Style.note.size}>{line}</text>
+    }
   </g>
   <rect class="code-box" x={right_edge - code_width} y="9" width={code_width} height="13" rx="1.5"/>
   <text class="code-name" x={middle} y="13" font-size="2.6">

@@ -46,3 +46,13 @@ test "every side of every piece has its whole label" (lengths: (Length, Length),
   expect sides_of_b >= 4
   expect tab.texts(css(".label text")).join("").replace(" ", "") == whole.replace(" ", "")
 }
+
+test "a label stays clear of the code and of the first row, even one that has to be cut short" {
+  tab = open_long_part("Whānau ".repeat(each(1, 30, 200)), "Always ".repeat(each(1, 30, 200)))
+  for sheet in 1..=3 {
+    label = tab.bounding_boxes(on_sheet(sheet, "front", ".label"))[0]
+    code = tab.bounding_boxes(on_sheet(sheet, "front", ".code-box"))[0]
+    row = tab.bounding_boxes(on_sheet(sheet, "front", ".words"))[0]
+    expect label.x + label.width < code.x and label.y + label.height < row.y
+  }
+}

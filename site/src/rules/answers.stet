@@ -47,6 +47,7 @@ spec fn question_signs(question: Question, right_edge: Int) -> [Sign] {
 pub fn column_for(part: Part, label: Label, purposes: [Purpose], survey: Survey) -> Column {
   claim result.holder == :custodian(part.care.custodian.id) and result.is_unmixed()
   claim result.stands_alone == survey.has_whole_sheets
+  claim result.head_room == label.head_room(survey.paper)
   claim signs_on(result.rows) == questions_of(part.sections, purposes, survey)
 
   holder: Holder = :custodian(part.care.custodian.id)
@@ -56,7 +57,8 @@ pub fn column_for(part: Part, label: Label, purposes: [Purpose], survey: Survey)
     asked += section.block.questions.size
   }
 
-  Column { holder, rows, stands_alone: survey.has_whole_sheets }
+  head_room = label.head_room(survey.paper)
+  Column { holder, rows, stands_alone: survey.has_whole_sheets, head_room }
 }
 
 fn set_overflow(label: Label, survey: Survey) -> Galley {

@@ -35,6 +35,8 @@ test "options that don't fit on one line go one below another" {
 }
 
 test "a keeping period that's too long for the label is written out in full" {
-  keeping = "For as long as the whānau agrees at its yearly hui that it should be kept here"
-  expect first_part(survey_of([block(1, 1, 1, keeping: keeping)]))[0] == "How long: {keeping}"
+  sentence = "For as long as the whānau agrees at its yearly hui that it should be kept here."
+  keeping = List.filled(12, sentence).join(" ")
+  lines = first_part(survey_of([block(1, 1, 1, keeping: keeping)]))
+  expect lines.join(" ").starts_with("How long: {keeping} Block 1")
 }

@@ -2,7 +2,7 @@
 import ./galley {
   Galley, boxes_at, boxes_width, indent, left_edge, offered, right_edge_of, side_by_side,
 }
-import ./labels { consent_label, letter_for }
+import ./labels { consent_label, copy_label, letter_for }
 import ./paper { Mark }
 import ./pieces { Column }
 import ./plan { Part, distinct }
@@ -39,6 +39,7 @@ spec fn choice(survey: Survey, purpose: Purpose, number: Int) -> [Sign] {
 
 pub fn consent_page(survey: Survey, purposes: [Purpose], parts: [Part]) -> Column {
   claim result.holder is :consent_keeper and result.is_unmixed() and result.stands_alone
+  claim result.head_room == consent_label(survey).head_room(survey.paper)
   claim signs_on(result.rows) == choices(survey, purposes)
 
   var galley = Galley(survey.paper)
@@ -47,11 +48,17 @@ pub fn consent_page(survey: Survey, purposes: [Purpose], parts: [Part]) -> Colum
   set_paragraph(edit galley, survey.say(:comes_apart))
   set_paragraph(edit galley, survey.say(:separate_choices))
   set_choices(edit galley, survey, purposes, parts)
-  Column { holder: :consent_keeper, rows: galley.rows_for(:consent_keeper), stands_alone: true }
+  Column {
+    holder: :consent_keeper,
+    rows: galley.rows_for(:consent_keeper),
+    stands_alone: true,
+    head_room: consent_label(survey).head_room(survey.paper),
+  }
 }
 
 pub fn participant_copy(survey: Survey, purposes: [Purpose], parts: [Part]) -> Column {
   claim result.holder is :participant and result.is_unmixed() and result.stands_alone
+  claim result.head_room == copy_label(survey).head_room(survey.paper)
   claim signs_on(result.rows) == choices(survey, purposes)
 
   var galley = Galley(survey.paper)
@@ -59,7 +66,12 @@ pub fn participant_copy(survey: Survey, purposes: [Purpose], parts: [Part]) -> C
   set_paragraph(edit galley, survey.say(:own_record))
   set_choices(edit galley, survey, purposes, parts)
   set_custodians(edit galley, survey, parts)
-  Column { holder: :participant, rows: galley.rows_for(:participant), stands_alone: true }
+  Column {
+    holder: :participant,
+    rows: galley.rows_for(:participant),
+    stands_alone: true,
+    head_room: copy_label(survey).head_room(survey.paper),
+  }
 }
 
 fn set_opening(edit galley: Galley, survey: Survey) {

@@ -1,7 +1,7 @@
 // The whole form that a survey makes: its consent page, its parts and the participant's copy.
 import ./answers { column_for, questions_of }
 import ./consent { choices, consent_page, participant_copy }
-import ./labels { Label, labels_of }
+import ./labels { Label, consent_label, copy_label, labels_of }
 import ./pieces { Column, Piece }
 import ./plan { Part, blocks_for, has_no_repeats, parts_of, purposes_in_use, sections_of }
 import ./problems { problems_of }
@@ -49,11 +49,12 @@ pub fn Form.new(survey: Survey) -> Form {
 
   claim identical(result.survey, survey) and result.labels.size == result.parts.size + 2
 
-  // The label on each piece names whoever its rows are for.
+  // The label on each piece names whoever its rows are for, and has room above them.
   claim every sheet in result.sheets {
     every strip in sheet.strips {
       result.labels.get(strip.piece.column) is some(label)
         and label.names(strip.piece.holder, survey)
+        and strip.piece.head_room == label.head_room(survey.paper)
     }
   }
 
@@ -115,7 +116,9 @@ spec fn is_in(block: Block, part: Part) -> Bool {
 
 fn columns_of(survey: Survey, purposes: [Purpose], parts: [Part], labels: [Label]) -> List<Column> {
   proved require labels.size == parts.size + 2
+  proved require labels[0] == consent_label(survey) and labels[parts.size + 1] == copy_label(survey)
   claim result.size == labels.size
+  claim every at, column in result { column.head_room == labels[at].head_room(survey.paper) }
   claim result[0].holder is :consent_keeper and result[parts.size + 1].holder is :participant
   claim every at in 1..=parts.size {
     result[at].holder == :custodian(parts[at - 1].care.custodian.id)

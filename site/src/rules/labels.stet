@@ -1,11 +1,15 @@
 // The label at the top of each side of each piece, which says where it goes.
 import ./galley { indent, right_margin }
-import ./lettering { fits_one_line, shorten }
-import ./paper { Holder, Paper }
+import ./lettering { first_lines, wrap }
+import ./paper { Holder, Paper, Style }
+import ./pieces { HeadRoom, least_head_room }
 import ./plan { Part }
 import ./survey { Survey }
 
 pub const code_width = 44
+
+// A title and a detail each get this many, which still leaves room on a side for the tallest row.
+const most_label_lines = 10
 
 // Only the parts that hold answers have a letter.
 pub data Label { letter: Text = "", title: Text, detail: Text }
@@ -63,23 +67,35 @@ pub fn consent_label(survey: Survey) -> Label {
   Label { title: survey.say(:consent_title), detail: "{survey.say(:kept_by)}: {keeper}" }
 }
 
-fn copy_label(survey: Survey) -> Label {
+pub fn copy_label(survey: Survey) -> Label {
   Label { title: survey.say(:copy_title), detail: survey.say(:take_home) }
 }
 
 fn label_width(paper: Paper) -> Int { paper.width - right_margin - code_width - indent - 3 }
 
-// A label has one line for its title and one for its detail.
-pub fn Label.shortened(self, paper: Paper) -> Label {
-  width = label_width(paper)
-  Label { ..self, title: shorten(@title, :strong, width), detail: shorten(@detail, :note, width) }
+// A label as it's printed. Every side of a piece has all of it, since a part's sheets are loose.
+pub data LabelLines { title: List<Text>, detail: List<Text> }
+
+pub fn Label.lines(self, paper: Paper) -> LabelLines {
+  LabelLines {
+    title: first_lines(@title, :strong, label_width(paper), most_label_lines),
+    detail: first_lines(@detail, :note, label_width(paper), most_label_lines),
+  }
+}
+
+// The least head room has space for one line of the title, and one of the detail.
+pub fn Label.head_room(self, paper: Paper) -> HeadRoom {
+  lines = @lines(paper)
+  least_head_room
+    + (lines.title.size - 1) * Style.strong.leading
+    + (lines.detail.size - 1) * Style.note.leading
 }
 
 // Whatever was cut short, to be written in full below the label.
 pub fn Label.overflow(self, paper: Paper) -> List<Text> {
   var lines = List<Text>()
-  if not fits_one_line(@title, :strong, label_width(paper)) { lines.push(@title) }
-  if not fits_one_line(@detail, :note, label_width(paper)) { lines.push(@detail) }
+  if wrap(@title, :strong, label_width(paper)).size > most_label_lines { lines.push(@title) }
+  if wrap(@detail, :note, label_width(paper)).size > most_label_lines { lines.push(@detail) }
   lines
 }
 

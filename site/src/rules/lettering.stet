@@ -74,12 +74,17 @@ fn break_word(word: Str, style: Style, width: Int) -> List<Text> {
   bits + [bit]
 }
 
-pub fn fits_one_line(text: Str, style: Style, width: Int) -> Bool {
-  wrap(text, style, width).size <= 1
-}
+fn fits_one_line(text: Str, style: Style, width: Int) -> Bool { wrap(text, style, width).size <= 1 }
 
 // One line, which ends in an ellipsis if there was more.
 pub fn shorten(text: Str, style: Style, width: Int) -> Text {
   if fits_one_line(text, style, width) { return unicode.words(text).join(" ") }
   "{wrap(text, style, width - width_of("…", style))[0]}…"
+}
+
+// Wraps text to at most `count` lines. The last ends in an ellipsis if there was more.
+pub fn first_lines(text: Str, style: Style, width: Int, count: Int) -> List<Text> {
+  lines = wrap(text, style, width)
+  if lines.size <= count { return lines }
+  lines[..count - 1] + [shorten(lines[count - 1..].join("\n"), style, width)]
 }

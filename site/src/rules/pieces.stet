@@ -4,13 +4,14 @@ import ./paper { Holder, Paper, Row, Sides, height_of, tallest_row }
 
 // The room above a face's rows, for its label and its code, and below them. Each includes a margin
 // for a printer that's a little off, or a cut that wanders.
-pub const head_room = 27
+pub const least_head_room = 27
 pub const foot_room = 12
 
-const margins = head_room + foot_room
+// A long label needs more.
+pub type HeadRoom = Int where least_head_room <= it <= 120
 
 // All that's printed for one part. One that `stands_alone` shares no sheet with another.
-pub data Column { holder: Holder, rows: List<Row>, stands_alone: Bool }
+pub data Column { holder: Holder, rows: List<Row>, stands_alone: Bool, head_room: HeadRoom }
 
 // `column` is the index of the column that it's from.
 pub type Piece {
@@ -18,11 +19,13 @@ pub type Piece {
   pub readonly holder: Holder,
   pub readonly front: List<Row>,
   pub readonly back: List<Row>,
+  pub readonly head_room: HeadRoom,
   pub readonly height: Int,
 }
   // Both sides are for one holder, and neither runs over the piece's edge.
   claim every row in @front + @back { row.holder == @holder }
-  claim 0 <= height_of(@front) <= @height - margins and 0 <= height_of(@back) <= @height - margins
+  claim 0 <= height_of(@front) <= @height - @head_room - foot_room
+  claim 0 <= height_of(@back) <= @height - @head_room - foot_room
 
 pub fn Column.is_unmixed(self) -> Bool { @rows.all(row => row.holder == @holder) }
 
@@ -40,6 +43,7 @@ pub fn pieces_of(column: Column, index: Int, paper: Paper, sides: Sides) -> List
     piece.column == index and piece.holder == column.holder and piece.height <= paper.height
   }
 
+  claim every piece in result { piece.head_room == column.head_room }
   claim every piece in result {
     if column.stands_alone { piece.height == paper.height }
   }
@@ -48,7 +52,7 @@ pub fn pieces_of(column: Column, index: Int, paper: Paper, sides: Sides) -> List
     if sides is :fronts_only { piece.back.is_empty() }
   }
 
-  room = paper.height - margins
+  room = paper.height - column.head_room - foot_room
   var pieces = List<Piece>(), done = 0
   while done < column.rows.size {
     // The pieces so far hold exactly the rows that are done.
@@ -58,7 +62,8 @@ pub fn pieces_of(column: Column, index: Int, paper: Paper, sides: Sides) -> List
     rest = column.rows[done..]
     on_front = count_for_face(rest, room)
     on_back = if sides is :fronts_only { 0 } else { count_for_face(rest[on_front..], room) }
-    var piece = Piece(index, column.holder, rest[..on_front], rest[on_front..on_front + on_back])
+    (front, back) = (rest[..on_front], rest[on_front..on_front + on_back])
+    var piece = Piece(index, column.holder, column.head_room, front, back)
     done += on_front + on_back
 
     if column.stands_alone or done < column.rows.size {
@@ -74,10 +79,11 @@ pub fn pieces_of(column: Column, index: Int, paper: Paper, sides: Sides) -> List
 }
 
 // The shortest piece that holds these rows.
-fn Piece.new(column: Int, holder: Holder, front: [Row], back: [Row]) -> Piece {
+fn Piece.new(column: Int, holder: Holder, head_room: HeadRoom, front: [Row], back: [Row]) -> Piece {
   proved require every row in front + back { row.holder == holder }
 
-  Piece { column, holder, front, back, height: margins + max(height_of(front), height_of(back)) }
+  height = head_room + max(height_of(front), height_of(back)) + foot_room
+  Piece { column, holder, front, back, head_room, height }
 }
 
 // How many rows go on a face. A question is only split if it's too long for a whole one.
@@ -101,12 +107,12 @@ fn count_for_face(rows: [Row], room: Int) -> Int {
 // Shares the rows between the two sides, so that the piece takes as little of a sheet as it can.
 fn Piece.balance(edit self) {
   claim @rows() == old @rows() and @holder == old @holder and @height <= old @height
-  claim @column == old @column
+  claim @column == old @column and @head_room == old @head_room
 
   rows = @front + @back
   for turn in reverse 1..rows.size {
     if not rows[turn].leads { continue }
-    other = Piece(@column, @holder, rows[..turn], rows[turn..])
+    other = Piece(@column, @holder, @head_room, rows[..turn], rows[turn..])
     if other.height < @height { self = other }
   }
 }
@@ -116,10 +122,10 @@ fn Piece.balance(edit self) {
 pub fn Piece.flatten_within(edit self, spare: Int) {
   proved require spare >= 0
   claim @rows() == old @rows() and @holder == old @holder and @column == old @column
-  claim old @height <= @height <= old @height + spare
+  claim old @height <= @height <= old @height + spare and @head_room == old @head_room
   claim if (old @back).is_empty() { @back.is_empty() }
 
-  flat = Piece(@column, @holder, @front + @back, [])
+  flat = Piece(@column, @holder, @head_room, @front + @back, [])
   if @height <= flat.height <= @height + spare { self = flat }
 }
 

@@ -5,7 +5,7 @@ fn column_of(heights: [Int], follows: [Int] = [], stands_alone: Bool = false) ->
     leads: not follows.has(i),
   })
 
-  Column { holder: :custodian(1), rows, stands_alone }
+  Column { holder: :custodian(1), rows, stands_alone, head_room: 27 }
 }
 
 // For each piece, the number of rows on its front and its back, and its height.

@@ -32,6 +32,7 @@ pub fn lay_out(columns: [Column], paper: Paper, sides: Sides) -> List<Sheet> {
     sheet.paper == paper and every strip in sheet.strips {
       0 <= strip.piece.column < columns.size
         and strip.piece.holder == columns[strip.piece.column].holder
+        and strip.piece.head_room == columns[strip.piece.column].head_room
     }
   }
 
@@ -57,6 +58,7 @@ pub fn lay_out(columns: [Column], paper: Paper, sides: Sides) -> List<Sheet> {
     invariant every piece in all {
       0 <= piece.column < index
         and piece.holder == columns[piece.column].holder
+        and piece.head_room == columns[piece.column].head_room
         and (if columns[piece.column].stands_alone { piece.height == paper.height })
         and (if sides is :fronts_only { piece.back.is_empty() })
     }
@@ -122,6 +124,7 @@ fn share_sheets(all: [Piece], paper: Paper) -> List<Sheet> {
 spec fn is_placed(piece: Piece, strip: Strip) -> Bool {
   strip.piece.column == piece.column
     and strip.piece.holder == piece.holder
+    and strip.piece.head_room == piece.head_room
     and strip.piece.rows() == piece.rows()
     and strip.piece.height >= piece.height
     and (if piece.back.is_empty() { strip.piece.back.is_empty() })

@@ -2,7 +2,7 @@ import ./paper { RowHeight }
 
 fn column(custodian: Int, heights: [RowHeight], stands_alone: Bool = false) -> Column {
   rows = heights.map(height => Row { holder: :custodian(custodian), height })
-  Column { holder: :custodian(custodian), rows, stands_alone }
+  Column { holder: :custodian(custodian), rows, stands_alone, head_room: 27 }
 }
 
 fn sheets_for(columns: [Column], sides: Sides = :long_edge, paper: Paper = :a4) -> List<Sheet> {
