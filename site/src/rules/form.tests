@@ -197,3 +197,22 @@ test "the consent page and the copy each have a sheet to themselves" {
     == [[0], [1, 2], [3]]
   expect form.labels.map(label => label.letter) == ["", "A", "B", ""] and form.cut_count() == 1
 }
+
+// The sides that a reader is sent to, and that have nothing on them but blank space.
+fn blank_sides(options: Int, prompt_lines: Int, paper: Paper, sides: Sides) -> Int {
+  question = Question {
+    id: 1,
+    prompt: "Which?\n".repeat(prompt_lines),
+    kind: :tick_any,
+    options: "Ngāti Mea\n".repeat(options),
+  }
+
+  survey = Survey { ..survey_of([Block { ..block(1, 1, 1), questions: [question] }]), paper, sides }
+  Form(survey).sheets
+    .flat_map(sheet => sheet.faces(:front, sides) + sheet.faces(:back, sides))
+    .count(face => not face.rows().is_empty() and read_rows(face.rows()).is_empty())
+}
+
+test "a question that just fills a side doesn't go on to an empty sheet" {
+  expect blank_sides(30, 1, :letter, :fronts_only) == 0
+}
