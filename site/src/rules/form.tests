@@ -216,3 +216,10 @@ fn blank_sides(options: Int, prompt_lines: Int, paper: Paper, sides: Sides) -> I
 test "a question that just fills a side doesn't go on to an empty sheet" {
   expect blank_sides(30, 1, :letter, :fronts_only) == 0
 }
+
+test "wherever a long question ends, nobody is sent on to an empty side" {
+  (paper, sides) = (each(Paper.a4, Paper.letter), each(Sides.long_edge, Sides.fronts_only))
+  for options in 1..=70 {
+    for lines in 1..=3 { expect blank_sides(options, lines, paper, sides) == 0 }
+  }
+}
