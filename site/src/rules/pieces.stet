@@ -86,18 +86,20 @@ fn Piece.new(column: Int, holder: Holder, head_room: HeadRoom, front: [Row], bac
   Piece { column, holder, front, back, head_room, height }
 }
 
-// How many rows go on a face. A question is only split if it's too long for a whole one.
+// How many rows go on a face. A question is only split if it's too long for a whole one, and then
+// above a row that has marks, so that the next face never gets just a gap.
 fn count_for_face(rows: [Row], room: Int) -> Int {
   proved require room >= tallest_row
   claim 0 <= result <= rows.size and height_of(rows[..result]) <= room
   claim rows.is_empty() or result > 0
 
-  var used = 0, last_lead = 0
+  var used = 0, last_lead = 0, last_marked = 0
   for at, row in rows {
     if row.leads { last_lead = at }
+    if not row.marks.is_empty() { last_marked = at }
     used += row.height
     if used > room {
-      return if last_lead > 0 { last_lead } else { at }
+      return if last_lead > 0 { last_lead } else if last_marked > 0 { last_marked } else { at }
     }
   }
 
