@@ -83,3 +83,11 @@ test "work that the browser has no room for can still be saved to a file" {
   choose(tab, "Save to a file")
   expect tab.downloads()[0].name == "Mine.json"
 }
+
+test "a survey with a long title is saved under a name that a disk accepts" {
+  tab = open_tab("/")
+  tab.paste("Survey title", "whānau ".repeat(40))
+  choose(tab, "Save to a file")
+  name = tab.downloads()[0].name
+  expect name.size <= 200 and name.starts_with("whānau-whānau") and name.ends_with(".json")
+}
