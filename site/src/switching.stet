@@ -1,13 +1,12 @@
 // Starts, opens and saves whole surveys.
 import browser
-import unicode
 import widgets/dialog
 import widgets/toasts
 import ./draft
 import ./example { example }
 import ./navigation
-import ./rules/files { file_text, read_file }
-import ./rules/survey { Survey, has_words }
+import ./rules/files { file_name, file_text, read_file }
+import ./rules/survey { Survey }
 
 // No real survey comes near this, and laying out a much larger one would freeze the page.
 const largest_file = 1_000_000
@@ -35,11 +34,7 @@ pub action open_file(file: File) {
 }
 
 pub fn save_file() {
-  title = unicode.split_where(draft.survey.title, c => not unicode.is_word_char(c))
-  name = title.filter(word => has_words(word)).join("-")
-  Files.download(
-    File([file_text(draft.survey)], "{if name.is_empty() { "survey" } else { name }}.json")
-  )
+  Files.download(File([file_text(draft.survey)], file_name(draft.survey)))
 }
 
 // Undo can bring the old survey back, but only until the page is closed, so this asks first.

@@ -1,7 +1,8 @@
 // A survey as a file, to keep or to pass to another organizer. It has no answers and no codes.
 import json { Json }
+import unicode
 import ./plan { has_no_repeats }
-import ./survey { Survey }
+import ./survey { Survey, has_words }
 
 const format_name = "forms-that-come-apart"
 
@@ -14,6 +15,15 @@ SurveyFile is Json { is_saved = true }
 
 pub fn file_text(survey: Survey) -> Text {
   json.pretty(json.encode(SurveyFile { format: format_name, survey }))
+}
+
+pub fn file_name(survey: Survey) -> Text {
+  // A disk allows 255 bytes, and a browser adds to a name while it downloads.
+  claim result.size <= 200 and result.ends_with(".json")
+
+  words = unicode.split_where(survey.title, c => not unicode.is_word_char(c))
+  name = words.filter(word => has_words(word)).join("-")
+  "{if name.is_empty() { "survey" } else { name }}.json"
 }
 
 // Each id that a survey uses names exactly one custodian or purpose.
