@@ -86,6 +86,7 @@ test "work that the browser has no room for can still be saved to a file" {
 
 test "a survey with a long title is saved under a name that a disk accepts" {
   tab = open_tab("/")
+  tab.type("Survey title", "")
   tab.paste("Survey title", "whānau ".repeat(40))
   choose(tab, "Save to a file")
   name = tab.downloads()[0].name

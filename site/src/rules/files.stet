@@ -23,7 +23,7 @@ pub fn file_name(survey: Survey) -> Text {
 
   words = unicode.split_where(survey.title, c => not unicode.is_word_char(c))
   name = words.filter(word => has_words(word)).join("-")
-  "{if name.is_empty() { "survey" } else { name }}.json"
+  "{if name.is_empty() { "survey" } else { name.first_bytes(195) }}.json"
 }
 
 // Each id that a survey uses names exactly one custodian or purpose.
