@@ -1,4 +1,5 @@
 // The survey that's being worked on. It's saved in the browser at each change.
+import router
 import storage
 import extra/undo
 import ./example { example }
@@ -24,10 +25,17 @@ live saved = storage.slot(
 
 pub live survey = @saved.value
 pub live is_lost = @saved.is_unreadable
+pub live is_unsaved = @saved.has_failed
 pub live form = Form(@survey)
 pub live problems = problems_of(@survey)
 pub live can_undo = @history.can_undo()
 pub live can_redo = @history.can_redo()
+
+task guard_unsaved_work {
+  run while @is_unsaved
+
+  await router.ask_before_leaving("Leave without your latest changes?")
+}
 
 // Changes that name the same `field`, one after another, are undone together.
 pub fn change(make_change: fn(edit Survey), field: Text? = none) {

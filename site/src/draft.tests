@@ -19,6 +19,7 @@ fn work_in(tab: BrowserTab) -> (Text, Int) {
 }
 
 test "after any change, the work outlasts a reload, or else the page says so and asks first" {
+  set_time_limit(3m)
   (last_change, was_full, is_full) = (each(Change.all), each(false, true), each(false, true))
   tab = open_tab("/")
   tab.set_storage_full(was_full)

@@ -25,6 +25,7 @@ pub view Editor() {
       }
     </tabs.Tabs>
     <tabs.Panel id="steps" class="editor-panel" key={navigation.step}>
+      <StorageWarnings/>
       match navigation.step {
         :questions => <Blocks/>
         :purposes => <Purposes/>
@@ -35,4 +36,13 @@ pub view Editor() {
       }
     </tabs.Panel>
   </section>
+}
+
+// These show on every step, for as long as they're true.
+view StorageWarnings() {
+  if draft.is_unsaved {
+    <p class="alert warning" role="alert">
+      "This browser couldn't save your latest changes. Save the survey to a file."
+    </p>
+  }
 }
