@@ -124,3 +124,11 @@ test "nothing is printed if the codes can't be saved" {
   tab.set_storage_full(false)
   expect print(tab, 1).size == 1
 }
+
+const codes_lost = "The codes that this browser saved earlier can't be read."
+
+test "whoever is about to print is told if the earlier codes can't be read" {
+  tab = open_print_tab()
+  tab.store(:unsent, "register", "oops")
+  expect tab.is_visible(codes_lost)
+}
