@@ -1,4 +1,5 @@
-import test_tabs { BrowserTab, css, open_tab }
+import test_tabs { BrowserTab, css, open_tab, role }
+import ./navigation { Step }
 import ./rules/codes { read_code }
 import ./rules/plan { distinct }
 
@@ -131,4 +132,18 @@ test "whoever is about to print is told if the earlier codes can't be read" {
   tab = open_print_tab()
   tab.store(:unsent, "register", "oops")
   expect tab.is_visible(codes_lost)
+}
+
+test "every step says when the register can't be read, however it was damaged" {
+  tab = open_print_tab()
+  tab.type("How many forms?", "1")
+  tab.click("Print forms")
+  sound = tab.stored(:unsent, "register") else panic("no register was saved")
+  for stored in [sound.first_bytes(40), sound.replace(":0", ":1"), "[]", sound] {
+    tab.store(:unsent, "register", stored)
+    for step in Step.all {
+      tab.click(role(:tab, step.label))
+      expect tab.is_visible(codes_lost) == (stored != sound)
+    }
+  }
 }
