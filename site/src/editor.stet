@@ -5,6 +5,7 @@ import ./draft
 import ./lookup { Lookup }
 import ./navigation { Step }
 import ./own_words { OwnWords }
+import ./press
 import ./print_step { PrintStep }
 import ./purposes { Purposes }
 
@@ -43,6 +44,11 @@ view StorageWarnings() {
   if draft.is_unsaved {
     <p class="alert warning" role="alert">
       "This browser couldn't save your latest changes. Save the survey to a file."
+    </p>
+  }
+  if press.is_register_lost {
+    <p class="alert warning" role="alert">
+      "The codes that this browser saved earlier can't be read."
     </p>
   }
 }

@@ -41,11 +41,6 @@ pub view Lookup() {
   var typed = ""
   live table = data_table.table(@rows, row => "{row.number}", columns)
 
-  if press.is_register_lost {
-    <p class="alert warning" role="alert">
-      "The codes that this browser saved earlier can't be read."
-    </p>
-  }
   <p class="lead">
     "When someone asks to see or withdraw their answers, the code on their copy says who to go to."
   </p>
