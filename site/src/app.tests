@@ -56,3 +56,13 @@ test "nothing that's clicked or typed at random breaks the page" {
   set_time_limit(3m)
   open_tab("/").run_random_steps(80)
 }
+
+test "a new purpose that's half typed is still there when a tablet is turned" {
+  tab = open_tab("/")
+  tab.resize(1180, 820)
+  tab.click("Edit Using the river")
+  tab.click("New purpose")
+  tab.type("What will the answers be used for?", "To teach at the")
+  tab.resize(820, 1180)
+  expect tab.value("What will the answers be used for?") == "To teach at the"
+}
