@@ -66,3 +66,19 @@ test "a new purpose that's half typed is still there when a tablet is turned" {
   tab.resize(820, 1180)
   expect tab.value("What will the answers be used for?") == "To teach at the"
 }
+
+test "turning a tablet either way keeps every field, the focus and the preview as they were" {
+  tab = open_tab("/")
+  tab.click("Against the light")
+  tab.click("What if the printer flips on the wrong edge?")
+  for (step, field) in [("Questions", "Survey title"), ("Codes", "Look up a code")] {
+    tab.click(step)
+    tab.type(field, "34222")
+    for width in [820, 1180, 360, 896, 895, 1400] {
+      tab.resize(width, 800)
+      expect tab.value(field) == "34222" and tab.is_focused(field)
+      expect tab.is_checked("What if the printer flips on the wrong edge?")
+      expect not tab.overflows_horizontally(css("html, main, main > *"))
+    }
+  }
+}
