@@ -76,6 +76,12 @@
   .app { display: grid; grid-template: auto minmax(0, 1fr) / minmax(0, 1fr); height: 100dvh }
 }
 
+/* On a narrow screen the preview goes below the editor, and the whole page scrolls. */
+@media not all and (min-width: 56rem) {
+  .app main .panes, .app main .panes > .pane { display: contents }
+  .app main .panes > .panes-divider { display: none }
+}
+
 /* Parts that several screens share. */
 .lead { margin: 0; color: var(--muted-foreground) }
 .add { border: 1px dashed var(--input); background: none; box-shadow: none }

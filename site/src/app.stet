@@ -25,8 +25,6 @@ const side_by_side = [
   Pane { label: "Preview", least: 380 },
 ]
 
-const wide_window = "(min-width: 56rem)"
-
 type Shortcut = undo | redo | print
 
 const commands = [
@@ -34,15 +32,6 @@ const commands = [
   Command { id: Shortcut.redo, label: "Redo", keys: "mod+shift+z" },
   Command { id: Shortcut.print, label: "Print", keys: "mod+p" },
 ]
-
-var is_wide = Window.matches_media(wide_window)
-
-task follow_window {
-  loop {
-    await Window.wait_for(["resize"])
-    @is_wide = Window.matches_media(wide_window)
-  }
-}
 
 fn run(shortcut: Shortcut) {
   match shortcut {
@@ -67,15 +56,11 @@ view Page() {
   </div>
 }
 
+// On a narrow screen the style sheet stacks these. Drawing them anew would lose what's being typed.
 view Workbench() {
-  if @is_wide {
-    <Panes panes={side_by_side}>
-      view pane(index) {
-        if index == 0 { <Editor/> } else { <Preview form={draft.form}/> }
-      }
-    </Panes>
-  } else {
-    <Editor/>
-    <Preview form={draft.form}/>
-  }
+  <Panes panes={side_by_side}>
+    view pane(index) {
+      if index == 0 { <Editor/> } else { <Preview form={draft.form}/> }
+    }
+  </Panes>
 }

@@ -78,7 +78,7 @@ test "turning a tablet either way keeps every field, the focus and the preview a
       tab.resize(width, 800)
       expect tab.value(field) == "34222" and tab.is_focused(field)
       expect tab.is_checked("What if the printer flips on the wrong edge?")
-      expect not tab.overflows_horizontally(css("html, main, main > *"))
+      expect not tab.overflows_horizontally(css("html, main, .editor, .mat"))
     }
   }
 }
