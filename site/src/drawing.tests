@@ -48,3 +48,17 @@ test "a part that runs on to another sheet says so, and only where it does" {
   expect [3, 4, 5].map(sheet => tab.texts(on_sheet(sheet, "front", ".pointer")).join(""))
     == [continues, continues, ""]
 }
+
+test "the consent page names each purpose's questions as the parts do" {
+  tab = open_tab("/")
+  expect tab.texts(on_sheet(1, "front", ".words")).filter(line => line.starts_with("Part ")) == [
+    "Part A: Ko wai koe? About you (A1–A3)",
+    "Part B: Kōrero tuku iho: what your whānau knows (B1–B3)",
+    "Part C: Te awa: the river today (C1–C3)",
+    "Part C: Using the river (C4)",
+  ]
+
+  names = ".line:has([data-style=strong]) > [data-style=note]"
+  expect tab.texts(on_sheet(2, "front", names)) == ["A1", "B1", "C1", "C2"]
+  expect tab.texts(on_sheet(2, "back", names)) == ["A2", "A3", "B2", "B3", "C3", "C4"]
+}

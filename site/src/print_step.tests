@@ -76,3 +76,13 @@ test "forms whose Yes and No read the same can't be printed, and the problem lea
   tab.click("Print")
   expect tab.is_enabled("Print forms")
 }
+
+test "the printer's setting that's asked for is the one that the sheets are laid out for" {
+  tab = open_tab("/")
+  tab.click("Print")
+  for edge in ["short", "long"] {
+    tab.type("Sides", "Both sides, flipped on the {edge} edge")
+    expect tab.texts(css(".checklist li"))[0]
+      == "Set the printer to two-sided, flipped on the {edge} edge."
+  }
+}
