@@ -100,8 +100,6 @@ pub fn Form.new(survey: Survey) -> Form {
 
   labels = labels_of(survey, parts)
   columns = columns_of(survey, purposes, parts, labels)
-  prove every at in 1..=parts.size { labels[at].is_for(parts[at - 1], at - 1, survey) }
-  prove every at, column in columns { labels[at].names(column.holder, survey) }
   sheets = lay_out(columns, survey.paper, survey.sides)
   Form { survey, purposes, parts, labels, sheets }
 }

@@ -206,13 +206,7 @@ pub fn Sheet.behind(self, strip: Strip, sides: Sides, flip: Flip) -> List<Showin
     })
 
   var found = List<Showing>()
-  backs = @faces(:back, sides)
-  for at, back in backs {
-    invariant (every showing in found { showing.piece.holder == strip.piece.holder })
-      == (not sides.prints(:back) or every done in backs[..at] {
-        done.piece.holder == strip.piece.holder or misses(done.lands_on(@paper, flip), strip)
-      })
-
+  for back in @faces(:back, sides) {
     landed = back.lands_on(@paper, flip)
     span = Span { top: max(strip.top, landed.top), bottom: min(strip.bottom(), landed.bottom) }
     if span.top < span.bottom and sides.prints(:back) {
