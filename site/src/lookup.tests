@@ -63,3 +63,25 @@ test "a register that can't be read is reported" {
   tab.click("Codes")
   expect tab.is_visible("The codes that this browser saved earlier can't be read.")
 }
+
+// How many forms each run under "Printed from this browser" has.
+fn listed_runs(tab: BrowserTab) -> List<Text> {
+  tab.click("Codes")
+  tab.texts(css("tbody tr:has(button) > :nth-child(3)"))
+}
+
+test "a run that was refused isn't listed, then or after a later print" {
+  tab = open_tab("/")
+  _ = print(tab, 2)
+  tab.set_storage_full(true)
+  tab.type("How many forms?", "10")
+  tab.click("Print forms")
+  expect tab.count(css(".printed-page")) == 0
+  expect listed_runs(tab) == ["2"]
+
+  tab.set_storage_full(false)
+  expect print(tab, 3).size == 3
+  expect listed_runs(tab) == ["3", "2"]
+  tab.reload()
+  expect listed_runs(tab) == ["3", "2"]
+}
