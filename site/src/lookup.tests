@@ -85,3 +85,46 @@ test "a run that was refused isn't listed, then or after a later print" {
   tab.reload()
   expect listed_runs(tab) == ["3", "2"]
 }
+
+type Happening = order | refused_order | order_in_other_tab | damage | reload
+
+// Asks for forms while the storage is full or free. No test of the register needs to see them.
+fn order(tab: BrowserTab, count: Int, is_full: Bool = false) {
+  tab.set_storage_full(is_full)
+  tab.click("Print")
+  tab.type("How many forms?", "{count}")
+  tab.click("Print forms")
+  tab.set_storage_full(false)
+}
+
+test "whatever happens around a refusal, each tab lists exactly the runs that went to the printer" {
+  set_time_limit(3m)
+  happenings = [each(Happening.all), Happening.refused_order, each(Happening.all), Happening.order]
+  (tab, other) = (open_tab("/"), open_tab("/"))
+  var printed = List<Text>(), is_damaged = false
+  for at, happening in happenings {
+    match happening {
+      :order | :order_in_other_tab => {
+        order(if happening is :order { tab } else { other }, at + 1)
+        printed.insert(0, "{at + 1}")
+        is_damaged = false
+      }
+      :refused_order => order(tab, at + 1, is_full: true)
+      :damage => {
+        tab.store(:unsent, "register", "oops")
+        (printed, is_damaged) = ([], true)
+      }
+      :reload => tab.reload()
+    }
+
+    expect listed_runs(tab) == printed and listed_runs(other) == printed
+    expect tab.is_visible("The codes that this browser saved earlier can't be read.") == is_damaged
+  }
+}
+
+test "the print that replaces an unreadable register keeps a copy of its text" {
+  tab = open_tab("/")
+  tab.store(:unsent, "register", "oops")
+  order(tab, 1)
+  expect listed_runs(tab) == ["1"] and tab.stored(:unsent, "register.unread") == "oops"
+}
