@@ -99,7 +99,8 @@ fn order(tab: BrowserTab, count: Int, is_full: Bool = false) {
 
 test "whatever happens around a refusal, each tab lists exactly the runs that went to the printer" {
   set_time_limit(3m)
-  happenings = [each(Happening.all), Happening.refused_order, each(Happening.all), Happening.order]
+  between = each(Happening.all)
+  happenings: List<Happening> = [:order, :refused_order, between, :refused_order, :order]
   (tab, other) = (open_tab("/"), open_tab("/"))
   var printed = List<Text>(), is_damaged = false
   for at, happening in happenings {
@@ -112,6 +113,8 @@ test "whatever happens around a refusal, each tab lists exactly the runs that we
       :refused_order => order(tab, at + 1, is_full: true)
       :damage => {
         tab.store(:unsent, "register", "oops")
+        tab.reload()
+        other.reload()
         (printed, is_damaged) = ([], true)
       }
       :reload => tab.reload()
@@ -122,9 +125,11 @@ test "whatever happens around a refusal, each tab lists exactly the runs that we
   }
 }
 
-test "the print that replaces an unreadable register keeps a copy of its text" {
+test "a print that replaces an unreadable register keeps its text, and the runs that were known" {
   tab = open_tab("/")
-  tab.store(:unsent, "register", "oops")
   order(tab, 1)
-  expect listed_runs(tab) == ["1"] and tab.stored(:unsent, "register.unread") == "oops"
+  tab.store(:unsent, "register", "oops")
+  order(tab, 2)
+  tab.reload()
+  expect listed_runs(tab) == ["2", "1"] and tab.stored(:unsent, "register.unread") == "oops"
 }

@@ -1,4 +1,5 @@
 // Gives forms their codes, and sends them to the printer.
+import json
 import locale
 import storage
 import time
@@ -17,7 +18,10 @@ pub const most_forms = 100
 pub type FormCount = Int where 1 <= it <= most_forms, "Print from 1 to 100 at a time."
 
 // The register is apart from the survey, so neither Undo nor another survey frees a code.
-live saved = storage.slot("register", Register(), area: :unsent, shows_notice: false)
+const register_key = "register"
+
+// This only reads. A slot would show a run that it had failed to save, and save it with the next.
+live saved = storage.slot(register_key, Register(), area: :unsent)
 
 pub live register = @saved.value
 pub live is_register_lost = @saved.is_unreadable
@@ -37,13 +41,10 @@ pub action print_forms(count: FormCount) {
 
   form = draft.form
   if not problems_of(form.survey).is_empty() { return }
-  codes = issue_codes(count)
-  if @saved.has_failed {
-    return toasts.show(
-      "Nothing was printed, since this browser couldn't save the new codes.",
-      kind: :error,
-    )
-  }
+  codes = issue_codes(count) else return toasts.show(
+    "Nothing was printed, since this browser couldn't save the new codes.",
+    kind: :error,
+  )
 
   await send(Job.with_codes(form, codes))
 }
@@ -54,13 +55,27 @@ pub action print_sample() {
   await send(Job.sample(draft.form))
 }
 
-// Draws codes until the register accepts them, which it nearly always does the first time.
-fn issue_codes(count: FormCount) -> List<Text> {
+// Draws codes until the register accepts them, which it nearly always does the first time. Returns
+// none if the browser can't save them, and then nothing has changed.
+fn issue_codes(count: FormCount) -> List<Text>? {
   day = locale.local_date(Clock.now()) else time.date(Clock.now())
   run = Run { title: draft.survey.title, day, holders: draft.form.holders() }
+  stored = Storage.get(:unsent, register_key)
+  newest = json.try_decode<Register>(stored else "")
+
+  // If the register was damaged while the page was open, the page still knows its codes.
+  var next = newest else copy @register
   loop {
     codes = draw_codes(count)
-    if @saved.change(it => it.record(run, codes)) { return codes }
+    if not next.record(run, codes) { continue }
+    if not Storage.set(:unsent, register_key, json.encode(next)) { return none }
+
+    // If there's room, a register that couldn't be read is kept, for someone to mend by hand.
+    if newest is none and stored is some(text) {
+      _ = Storage.set(:unsent, "{register_key}.unread", text)
+    }
+
+    return codes
   }
 }
 
