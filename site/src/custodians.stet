@@ -80,6 +80,7 @@ view CustodianCard(custodian: Custodian, number: Int) {
       on.input={change(it => it.name = value, "name")}
     />
     <textarea
+      id="contact-{custodian.id}"
       rows="1"
       aria-label="How to reach custodian {number}"
       placeholder="How participants can reach them"

@@ -23,7 +23,11 @@ fn print_large_form(sides: Sides) -> BrowserTab {
   survey = Survey {
     title: "Large",
     consent_keeper: 0,
-    custodians: List.filled_by(custodian_count, id => Custodian { id, name: "Keeper {id}" }),
+    custodians: List.filled_by(custodian_count, id => Custodian {
+      id,
+      name: "Keeper {id}",
+      contact: "Ring {id}",
+    }),
     purposes: List.filled_by(purpose_count, id => Purpose { id, words: "Purpose {id}" }),
     blocks: List.filled_by(purpose_count, id => Block {
       id,

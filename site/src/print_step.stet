@@ -89,6 +89,7 @@ fn go_to_mend(problem: Problem) {
     :no_title => navigation.go_to(:questions, focus: "survey-title")
     :no_blocks => navigation.go_to(:questions, focus: "add-block")
     :no_consent_keeper => navigation.go_to(:custodians, focus: "consent-keeper")
+    :no_contact(custodian) => navigation.go_to(:custodians, focus: "contact-{custodian.id}")
     :twin_custodians(_) => navigation.go_to(:custodians, focus: "add-custodian")
     :twin_purposes(_) => navigation.go_to(:purposes, focus: "add-purpose")
     :twin_answers => navigation.go_to(:wording, focus: "phrase-no")

@@ -1,4 +1,4 @@
-import test_tabs { css, open_tab }
+import test_tabs { BrowserTab, css, open_tab }
 import ./reading { figures }
 
 with test_tabs
@@ -85,4 +85,52 @@ test "the printer's setting that's asked for is the one that the sheets are laid
     expect tab.texts(css(".checklist li"))[0]
       == "Set the printer to two-sided, flipped on the {edge} edge."
   }
+}
+
+test "a custodian who can't be reached stops forms but not a sample, and leads to the contact" {
+  tab = open_tab("/")
+  tab.click("Custodians")
+  tab.type("How to reach custodian 2", "?")
+  tab.reload()
+  tab.click("Print")
+  expect tab.texts(css(".problems li")) == ["“Kāhui kaumātua” needs contact details."]
+  expect tab.is_disabled("Print forms")
+  expect words_on_sample(tab, ".letter") == ["A", "B", "C", "A", "B", "C"]
+
+  tab.click("“Kāhui kaumātua” needs contact details.")
+  expect tab.is_focused("How to reach custodian 2")
+  tab.type("How to reach custodian 2", "Come to the hui")
+  expect words_printed(tab, ".printed-page:nth-child(5) .words").has("Come to the hui")
+}
+
+fn words_on_sample(tab: BrowserTab, selector: Str) -> List<Text> {
+  tab.click("Print a sample")
+  tab.set_printing(true)
+  words = tab.texts(css(".printout .sample {selector}"))
+  tab.set_printing(false)
+  words
+}
+
+// Prints one real form, and reads what matches.
+fn words_printed(tab: BrowserTab, selector: Str) -> List<Text> {
+  tab.click("Print")
+  expect tab.count(css(".problems")) == 0
+  tab.type("How many forms?", "1")
+  tab.click("Print forms")
+  tab.set_printing(true)
+  tab.texts(css(".printout article:not(.sample) {selector}"))
+}
+
+test "a custodian needs no contact until they keep something, if only the consent page" {
+  tab = open_tab("/")
+  tab.click("Custodians")
+  tab.click("Add a custodian")
+  tab.type("Name of custodian 4", "The trust")
+  tab.click("Print")
+  expect tab.count(css(".problems")) == 0
+
+  tab.click("Custodians")
+  tab.type("Who keeps the consent page?", "The trust")
+  tab.click("Print")
+  expect tab.texts(css(".problems li")) == ["“The trust” needs contact details."]
 }

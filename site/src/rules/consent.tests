@@ -39,8 +39,11 @@ test "the participant's copy has the same choices, and says how to reach each cu
   sections = sections_of(survey)
   lines = read_rows(participant_copy(survey, purposes_in_use(sections), parts_of(sections)).rows)
   expect lines[2..2 + both_choices.size] == both_choices
-  expect lines[lines.size - 4..]
-    == ["Custodian 2 (Part A)", "Ring 555", "Custodian 3 (Part B)", "Custodian 1 (Consent page)"]
+  expect lines[lines.size - 6..] == [
+    "Custodian 2 (Part A)", "Ring 555",
+    "Custodian 3 (Part B)", "Ring 3",
+    "Custodian 1 (Consent page)", "Ring 1",
+  ]
 }
 
 test "long words for Yes and No go below the purpose, and aren't cut short" {

@@ -12,8 +12,11 @@ pub fn survey_of(blocks: List<Block>) -> Survey {
   Survey {
     title: "A survey",
     consent_keeper: 1,
-    custodians: List.filled_by(3, i => Custodian { id: i + 1, name: "Custodian {i + 1}" })
-      + [Custodian { id: 4 }],
+    custodians: List.filled_by(3, i => Custodian {
+      id: i + 1,
+      name: "Custodian {i + 1}",
+      contact: "Ring {i + 1}",
+    }) + [Custodian { id: 4 }],
     purposes: List.filled_by(3, i => Purpose { id: i + 1, words: "Purpose {i + 1}" })
       + [Purpose { id: 4, words: " " }],
     blocks,

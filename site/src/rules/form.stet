@@ -39,6 +39,16 @@ pub fn Form.new(survey: Survey) -> Form {
     }
   }
 
+  // And whoever ends up with one of its pieces has given a way to reach them.
+  claim if problems_of(survey).is_empty() {
+    every sheet in result.sheets {
+      every strip in sheet.strips {
+        strip.piece.holder is :participant
+          or (result.keeper_of(strip.piece) is some(keeper) and has_words(keeper.contact))
+      }
+    }
+  }
+
   // A part has exactly the blocks that are ready and that name its custodian and its keeping
   // period, in the organizers' order, and no other part has those.
   claim every part in result.parts {

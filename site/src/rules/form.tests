@@ -223,3 +223,22 @@ test "wherever a long question ends, nobody is sent on to an empty side" {
     for lines in 1..=3 { expect blank_sides(options, lines, paper, sides) == 0 }
   }
 }
+
+test "a form that may be printed has a copy that says how to reach whoever keeps each piece" (
+  custodians: List<Choice>,
+  consent_keeper: Choice,
+  silent: Choice,
+) {
+  var survey = survey_of(List.filled_by(custodians.size, id => block(id, 1, custodians[id])))
+  survey.consent_keeper = consent_keeper
+  survey.custodians[3] = Custodian { id: 4, name: "Custodian 4", contact: "Ring 4" }
+  survey.custodians[silent - 1].contact = "?"
+  keepers = custodians + [consent_keeper]
+  expect problems_of(survey).is_empty() == (not custodians.is_empty() and not keepers.has(silent))
+
+  lines = lines_held_by(Form(survey), :participant)
+  for id in keepers.filter(it => it != silent) {
+    at = lines.find("Ring {id}") else panic("the copy lacks a contact")
+    expect lines[at - 1].starts_with("Custodian {id} (")
+  }
+}

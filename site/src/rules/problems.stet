@@ -2,7 +2,7 @@
 import unicode
 import ./consent { custodians_of }
 import ./plan { is_ready, parts_of, purposes_in_use, section_of, sections_of }
-import ./survey { Block, Survey, as_read, has_words }
+import ./survey { Block, Custodian, Survey, as_read, has_words }
 
 pub table Gap | wanted: Str {
   title       | "a title"
@@ -19,6 +19,7 @@ pub type Problem =
   | no_blocks
   | no_consent_keeper
   | unfinished(block: Block)
+  | no_contact(custodian: Custodian)
   | twin_custodians(name: Text)
   | twin_purposes(words: Text)
   | twin_answers
@@ -64,6 +65,7 @@ pub fn problems_of(survey: Survey) -> List<Problem> {
       and not survey.blocks.is_empty()
       and (every block in survey.blocks { is_finished(survey, block) })
       and survey.custodian(survey.consent_keeper) is not none
+      and can_all_be_reached(survey)
       and twins_in(survey).is_empty())
 
   var problems = List<Problem>()
@@ -79,7 +81,25 @@ pub fn problems_of(survey: Survey) -> List<Problem> {
   }
 
   if survey.custodian(survey.consent_keeper) is none { problems.push(:no_consent_keeper) }
-  problems + twins_in(survey)
+  problems + missing_contacts(survey) + twins_in(survey)
+}
+
+// The keeper of the consent page, and of each block that's on the form, has contact details.
+spec fn can_all_be_reached(survey: Survey) -> Bool {
+  (if survey.custodian(survey.consent_keeper) is some(keeper) { has_words(keeper.contact) })
+    and every block in survey.blocks {
+      if is_ready(survey, block) and survey.custodian(block.custodian) is some(keeper) {
+        has_words(keeper.contact)
+      }
+    }
+}
+
+fn missing_contacts(survey: Survey) -> List<Problem> {
+  claim result.is_empty() == can_all_be_reached(survey)
+
+  custodians_of(survey, parts_of(sections_of(survey)))
+    .filter(custodian => not has_words(custodian.contact))
+    .map(custodian => Problem.no_contact(custodian))
 }
 
 // Twins are two custodians, two purposes, or a Yes and a No, that a reader couldn't tell apart.
@@ -111,6 +131,7 @@ pub fn Problem.explain(self, survey: Survey) -> Text {
     :no_blocks => "The survey needs a block of questions."
     :no_consent_keeper => "Choose who keeps the consent page."
     :unfinished(block) => "“{block.name()}” needs {list_gaps(gaps_in(survey, block))}."
+    :no_contact(custodian) => "“{unicode.trim(custodian.name)}” needs contact details."
     :twin_custodians(name) => "Two custodians are both called “{name}”."
     :twin_purposes(words) => "Two purposes both say “{words}”."
     :twin_answers => "The boxes for Yes and No both say “{survey.say(:no)}”."
