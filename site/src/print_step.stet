@@ -93,6 +93,8 @@ fn go_to_mend(problem: Problem) {
     :twin_custodians(_) => navigation.go_to(:custodians, focus: "add-custodian")
     :twin_purposes(_) => navigation.go_to(:purposes, focus: "add-purpose")
     :twin_answers => navigation.go_to(:wording, focus: "phrase-no")
+    :wordless(phrase) | :reversed(phrase) =>
+      navigation.go_to(:wording, focus: "phrase-{phrase.name}")
     :unfinished(block) => {
       navigation.show_block(block.id)
       Window.focus("block-title")

@@ -134,3 +134,47 @@ test "a custodian needs no contact until they keep something, if only the consen
   tab.click("Print")
   expect tab.texts(css(".problems li")) == ["“The trust” needs contact details."]
 }
+
+test "wording that has no words stops forms and leads to its field, and a sample has the English" {
+  tab = open_tab("/")
+  tab.click("Wording")
+  tab.type("Yes", "👍")
+  tab.type("Cut here", "…")
+  tab.reload()
+  tab.click("Print")
+  problems: List<Text> = [
+    "The wording for “Yes” needs words.",
+    "The wording for “Cut here” needs words.",
+  ]
+  expect tab.texts(css(".problems li")) == problems and tab.is_disabled("Print forms")
+  phrases = ":is(.tick-box + text, .cut-name)"
+  sample = words_on_sample(tab, phrases)
+  expect sample[0] == "Yes" and sample.has("✂ Cut here")
+
+  tab.click(problems[0])
+  expect tab.is_focused("Yes")
+  tab.type("Yes", "Āe 👍")
+  tab.click("Print")
+  tab.click(problems[1])
+  expect tab.is_focused("Cut here")
+  tab.type("Cut here", "   ")
+  printed = words_printed(tab, phrases)
+  expect printed[0] == "Āe 👍" and printed.has("✂ Cut here")
+}
+
+test "a Yes or a No that's the English opposite stops forms, and leads to its field" {
+  tab = open_tab("/")
+  for (yes, no, field, said) in [(" NO ", "Kāo", "Yes", "NO"), ("Āe", "yes", "No", "yes")] {
+    tab.click("Wording")
+    tab.type("Yes", yes)
+    tab.type("No", no)
+    tab.click("Print")
+    expect tab.is_disabled("Print forms")
+    tab.click("The box for {field} says “{said}”, which is the opposite.")
+    expect tab.is_focused(field)
+  }
+
+  tab.type("Yes", "Yes, no worries")
+  tab.type("No", "Kāo")
+  expect words_printed(tab, ".tick-box + text")[..2] == ["Yes, no worries", "Kāo"]
+}

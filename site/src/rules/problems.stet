@@ -2,7 +2,8 @@
 import unicode
 import ./consent { custodians_of }
 import ./plan { is_ready, parts_of, purposes_in_use, section_of, sections_of }
-import ./survey { Block, Custodian, Survey, as_read, has_words }
+import ./survey { Block, Custodian, Survey, as_read, has_words, is_visible }
+import ./wording { Phrase }
 
 pub table Gap | wanted: Str {
   title       | "a title"
@@ -23,6 +24,8 @@ pub type Problem =
   | twin_custodians(name: Text)
   | twin_purposes(words: Text)
   | twin_answers
+  | wordless(phrase: Phrase)
+  | reversed(phrase: Phrase)
 
 spec fn is_finished(survey: Survey, block: Block) -> Bool {
   opaque
@@ -59,6 +62,16 @@ pub fn problems_of(survey: Survey) -> List<Problem> {
   // Whatever the wording, a participant can tell the box that agrees from the box that refuses.
   claim if result.is_empty() { survey.say(:yes) != survey.say(:no) }
 
+  // The box that agrees never reads as the English "No", nor the one that refuses as "Yes".
+  claim if result.is_empty() { not is_reversed(survey) }
+
+  // Nothing that the organizers can see under Wording gives way to the English.
+  claim if result.is_empty() {
+    every phrase, own in survey.own_wording {
+      if is_visible(own) { survey.say(phrase) == unicode.trim(own) }
+    }
+  }
+
   // Nothing else stops a survey from being printed. What reads the same is only tested.
   claim result.is_empty()
     == (has_words(survey.title)
@@ -66,6 +79,8 @@ pub fn problems_of(survey: Survey) -> List<Problem> {
       and (every block in survey.blocks { is_finished(survey, block) })
       and survey.custodian(survey.consent_keeper) is not none
       and can_all_be_reached(survey)
+      and (every _, own in survey.own_wording { has_words(own) or not is_visible(own) })
+      and not is_reversed(survey)
       and twins_in(survey).is_empty())
 
   var problems = List<Problem>()
@@ -81,7 +96,7 @@ pub fn problems_of(survey: Survey) -> List<Problem> {
   }
 
   if survey.custodian(survey.consent_keeper) is none { problems.push(:no_consent_keeper) }
-  problems + missing_contacts(survey) + twins_in(survey)
+  problems + missing_contacts(survey) + wording_problems(survey) + twins_in(survey)
 }
 
 // The keeper of the consent page, and of each block that's on the form, has contact details.
@@ -100,6 +115,21 @@ fn missing_contacts(survey: Survey) -> List<Problem> {
   custodians_of(survey, parts_of(sections_of(survey)))
     .filter(custodian => not has_words(custodian.contact))
     .map(custodian => Problem.no_contact(custodian))
+}
+
+spec fn is_reversed(survey: Survey) -> Bool {
+  as_read(survey.say(:yes)) == as_read("No") or as_read(survey.say(:no)) == as_read("Yes")
+}
+
+fn wording_problems(survey: Survey) -> List<Problem> {
+  var problems = Phrase.all
+    .filter(
+      it => survey.own_wording.get(it) is some(own) and not has_words(own) and is_visible(own)
+    )
+    .map(phrase => Problem.wordless(phrase))
+  if as_read(survey.say(:yes)) == as_read(Phrase.no.usual) { problems.push(:reversed(:yes)) }
+  if as_read(survey.say(:no)) == as_read(Phrase.yes.usual) { problems.push(:reversed(:no)) }
+  problems
 }
 
 // Twins are two custodians, two purposes, or a Yes and a No, that a reader couldn't tell apart.
@@ -135,6 +165,9 @@ pub fn Problem.explain(self, survey: Survey) -> Text {
     :twin_custodians(name) => "Two custodians are both called “{name}”."
     :twin_purposes(words) => "Two purposes both say “{words}”."
     :twin_answers => "The boxes for Yes and No both say “{survey.say(:no)}”."
+    :wordless(phrase) => "The wording for “{phrase.usual}” needs words."
+    :reversed(phrase) =>
+      "The box for {phrase.usual} says “{survey.say(phrase)}”, which is the opposite."
   }
 }
 

@@ -33,7 +33,10 @@ test "twins are a problem only if both are on the form" {
 test "a Yes that reads like the usual No is a problem too" {
   var survey = survey_of([block(1, 1, 1)])
   survey.own_wording[:yes] = " NO"
-  expect explained(survey) == ["The boxes for Yes and No both say “No”."]
+  expect explained(survey) == [
+    "The box for Yes says “NO”, which is the opposite.",
+    "The boxes for Yes and No both say “No”.",
+  ]
 }
 
 test "a character that can't be seen makes neither a second name nor an option" {
@@ -101,4 +104,42 @@ test "a text reads the same however it was typed, but a macron makes another wor
 test "each line that shows something is an option, and no other is" (retypings: List<Retyping>) {
   options = ["Āe", "", "?", " ", "☺"].map(line => retyped(line, retypings)).join("\n")
   expect Question { id: 1, options }.option_list().size == 3
+}
+
+test "any phrase that shows something is printed or else is a problem, and a blank one is neither" (
+  phrase: Phrase,
+  retypings: List<Retyping>,
+) {
+  var survey = survey_of([block(1, 1, 1)])
+  for wordless in ["👍", "…", "- ?"] {
+    survey.own_wording[phrase] = retyped(wordless, retypings)
+    expect problems_of(survey) == [:wordless(phrase)] and survey.say(phrase) == phrase.usual
+  }
+
+  for blank in ["", "   ", "\u{3164}\u{feff}\t"] {
+    survey.own_wording[phrase] = retyped(blank, retypings)
+    expect problems_of(survey).is_empty() and survey.say(phrase) == phrase.usual
+  }
+
+  survey.own_wording[phrase] = "7 👍"
+  expect problems_of(survey).is_empty() and survey.say(phrase) == "7 👍"
+}
+
+test "a Yes or a No that's the English opposite is a problem, however it was typed" (
+  retypings: List<Retyping>,
+) {
+  cases: List<(Text, Text, List<Problem>)> = [
+    (" NO ", "Kāo", [:reversed(:yes)]),
+    ("Āe", "yes", [:reversed(:no)]),
+    ("No", "Yes", [:reversed(:yes), :reversed(:no)]),
+    ("Āe", "Kāo", []),
+    ("Yes, no worries", "Kāo", []),
+    ("Yes", "No", []),
+  ]
+  var survey = survey_of([block(1, 1, 1)])
+  for (yes, no, problems) in cases {
+    survey.own_wording[:yes] = retyped(yes, retypings)
+    survey.own_wording[:no] = retyped(no, retypings)
+    expect problems_of(survey) == problems
+  }
 }

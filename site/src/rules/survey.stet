@@ -77,6 +77,9 @@ pub fn as_read(text: Str) -> Text {
   unicode.name_key(unicode.words(seen).join(" "))
 }
 
+// Whether a text has anything but spaces and invisible characters.
+pub fn is_visible(text: Str) -> Bool { not as_read(text).is_empty() }
+
 pub fn Block.name(self) -> Str {
   if has_words(@title) { unicode.trim(@title) } else { "Untitled block" }
 }
@@ -89,7 +92,7 @@ pub fn Question.has_boxes(self) -> Bool { @kind is :tick_one | :tick_any }
 pub fn Question.option_list(self) -> List<Text> {
   @options.lines()
     .map(line => Text(unicode.trim(line)))
-    .filter(line => not as_read(line).is_empty())
+    .filter(line => is_visible(line))
 }
 
 pub fn Survey.custodian(self, id: Int?) -> Custodian? {
