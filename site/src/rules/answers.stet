@@ -1,7 +1,8 @@
 // Sets a part's questions, with the lines and boxes that they're answered in.
 import ./galley { Galley, indent, left_edge, offered, right_edge_of, words_at }
 import ./labels { Label }
-import ./paper { Holder, Mark, Row }
+import ./lettering { run_together }
+import ./paper { Holder, Mark, Row, with_reminder }
 import ./pieces { Column }
 import ./plan { Part, Section }
 import ./signs { Sign, signs_on, wrapped }
@@ -84,19 +85,23 @@ fn section_rows(
   claim signs_on(result) == section_signs(section, purposes, survey)
 
   purpose = 1 + (purposes.find(section.purpose) else panic("the consent page lacks a purpose"))
+  holder: Holder = :custodian(section.custodian.id)
   var galley = Galley(survey.paper)
   set_heading(edit galley, section, purpose, survey)
+  var rows = galley.rows_for(holder)
   for at, question in section.block.questions {
-    invariant galley.signs()
+    invariant signs_on(rows)
       == [Sign.number(purpose)]
-        + numbered(section.block.questions[..at], purpose, galley.right_edge)
+        + numbered(section.block.questions[..at], purpose, right_edge_of(survey.paper))
+
+    var own = question_rows(question, "{letter}{asked + at + 1}", purpose, holder, survey)
 
     // The first question stays with its heading.
-    if at > 0 { galley.begin_group() }
-    set_question(edit galley, question, "{letter}{asked + at + 1}", purpose, survey)
+    if at == 0 { own[0].leads = false }
+    rows.append(own)
   }
 
-  galley.rows_for(:custodian(section.custodian.id))
+  rows
 }
 
 fn set_heading(edit galley: Galley, section: Section, purpose: Int, survey: Survey) {
@@ -112,19 +117,45 @@ fn set_heading(edit galley: Galley, section: Section, purpose: Int, survey: Surv
   galley.skip(4)
 }
 
-// Every question has its purpose's number, in case its heading is on another side or sheet.
-fn set_question(edit galley: Galley, question: Question, name: Str, purpose: Int, survey: Survey) {
-  claim galley.signs()
-    == old galley.signs() + [Sign.number(purpose)] + question_signs(question, galley.right_edge)
-  claim galley.right_edge == old galley.right_edge
+spec fn shows(row: Row, name: Text, purpose: Int) -> Bool {
+  (any mark in row.marks { mark is :words(_, _, _, text) and text == name })
+    and any mark in row.marks { mark is :purpose_number(_, _, number) and number == purpose }
+}
 
+// Every question has its purpose's number, in case its heading is on another side or sheet.
+fn question_rows(
+  question: Question,
+  name: Str,
+  purpose: Int,
+  holder: Holder,
+  survey: Survey,
+) -> List<Row> {
+  claim every row in result { row.holder == holder }
+  claim signs_on(result)
+    == [Sign.number(purpose)] + question_signs(question, right_edge_of(survey.paper))
+
+  // Its first row has its name and that number, and so does the top of any side that it runs on to.
+  claim not result.is_empty() and shows(result[0], name, purpose)
+  claim every row in result { shows(with_reminder([row])[0], name, purpose) }
+
+  var galley = Galley(survey.paper)
   beside: List<Mark> = [
     words_at(left_edge, :note, name),
     :purpose_number(galley.right_edge - 5, 0, purpose),
   ]
   prompt = if question.is_worded() { copy question.prompt } else { "…" }
   galley.write(prompt, :strong, from: indent, beside: beside, keep_clear: 8)
+  set_answer(edit galley, question, survey)
 
+  // It isn't bold, so that nobody takes it for another question.
+  words = run_together(prompt, :body, galley.right_edge - indent - 8)
+  reminder = beside + [words_at(indent, :body, words)]
+  var rows = galley.rows_for(holder)
+  for edit row in rows[1..] { row.reminder = reminder }
+  rows
+}
+
+fn set_answer(edit galley: Galley, question: Question, survey: Survey) {
   width = galley.right_edge - indent
   match question.kind {
     :written => for _ in 0..question.lines {

@@ -1,7 +1,9 @@
 import ./fixtures { block, read_rows, survey_of }
 import ./lettering { width_of }
-import ./paper { Holder, Mark, Paper, Row, Sides }
+import ./paper { Holder, Mark, Paper, Row, Side, Sides, height_of }
+import ./pieces { foot_room }
 import ./plan { distinct }
+import ./sheets { Face }
 import ./survey { Kind, LineCount, Question }
 import ./wording { Phrase }
 
@@ -97,6 +99,11 @@ test "below each choice is every custodian and keeping period for that purpose, 
   }
 }
 
+// Every side of every piece, in the order that a part is read.
+fn faces_of(form: Form) -> List<Face> {
+  form.sheets.flat_map(sheet => Side.all.flat_map(side => sheet.faces(side, form.survey.sides)))
+}
+
 // A mark's left, right and bottom edges, in millimetres.
 fn edges_of(mark: Mark) -> (Int, Int, Int) {
   match mark {
@@ -148,8 +155,8 @@ test "however long the words are, each mark stays in its row and its margins, an
 
   form = Form(survey)
   expect form.parts.size == 1
-  for strip in form.sheets.flat_map(sheet => sheet.strips) {
-    for row in strip.piece.front + strip.piece.back { expect_to_fit(row, paper) }
+  for face in faces_of(form) {
+    for row in face.rows() { expect_to_fit(row, paper) }
   }
 }
 
@@ -241,4 +248,56 @@ test "a form that may be printed has a copy that says how to reach whoever keeps
     at = lines.find("Ring {id}") else panic("the copy lacks a contact")
     expect lines[at - 1].starts_with("Custodian {id} (")
   }
+}
+
+// Enough lines to fill two sides, in a heading, in a question's words or in its options.
+type Many = Int where 1 <= it <= 110
+
+// A block that has one question.
+data Tall { title_lines: Many?, prompt_lines: Many?, kind: Kind, options: Many }
+
+test "a side says which question it answers, in one extra line exactly when that has run on" (
+  blocks: (Tall, Tall, Tall),
+  paper: Paper,
+  sides: Sides,
+  has_whole_sheets: Bool,
+) {
+  talls = [blocks.0, blocks.1, blocks.2]
+  survey = survey_of(List.filled_by(3, at => Block {
+    ..block(at, at + 1, 1),
+    title: "Heading\n".repeat(talls[at].title_lines else 1),
+    questions: [
+      Question {
+        id: 1,
+        prompt: "Why{at + 1}?" + "\nmore".repeat(talls[at].prompt_lines else 0),
+        kind: talls[at].kind,
+        lines: 12,
+        options: "Ngāti Mea\n".repeat(talls[at].options),
+      },
+    ],
+  }))
+
+  // This is the number of the question that's being read, or 0 in a heading.
+  var current = 0, begun = 0
+  form = Form(Survey { ..survey, paper, sides, has_whole_sheets })
+  for face in faces_of(form).filter(it => it.piece.column == 1) {
+    expect face.piece.head_room + height_of(face.rows()) + foot_room <= face.piece.height
+    for at, line in read_rows(face.rows()) {
+      opening = "A{current} ({current}) Why{current}?"
+      if line == "Heading" {
+        current = 0
+      } else if line == "A{begun + 1} ({begun + 1}) Why{begun + 1}?" {
+        begun += 1
+        current = begun
+      } else if at == 0 and current > 0 {
+        is_cut = (talls[current - 1].prompt_lines else 0) > 15
+        expect line.starts_with(opening) and line.ends_with("…") == is_cut
+        expect read_rows(face.rows()).size > 1
+      } else {
+        expect not line.contains("Why")
+      }
+    }
+  }
+
+  expect begun == 3
 }

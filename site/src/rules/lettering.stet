@@ -34,12 +34,19 @@ fn char_width(c: Char, style: Style) -> Int {
   }
 }
 
-// In millimetres, rounded up. An accented letter is measured as its letter and its accent.
-pub fn width_of(text: Str, style: Style) -> Int {
+// An accented letter is measured as its letter and its accent.
+fn thousandths_of(text: Str, style: Style) -> Int {
   var thousandths = 0
   for c in unicode.nfd(text).chars { thousandths += char_width(c, style) }
+  thousandths
+}
+
+fn millimetres(thousandths: Int, style: Style) -> Int {
   (F64(thousandths) * style.size / 1000.0).ceil().to_int() else panic("the text is endless")
 }
+
+// In millimetres, rounded up.
+pub fn width_of(text: Str, style: Style) -> Int { millimetres(thousandths_of(text, style), style) }
 
 // Breaks text into lines at its own line breaks, at spaces, and inside a word that's too long.
 pub fn wrap(text: Str, style: Style, width: Int) -> List<Text> {
@@ -80,6 +87,22 @@ fn fits_one_line(text: Str, style: Style, width: Int) -> Bool { wrap(text, style
 pub fn shorten(text: Str, style: Style, width: Int) -> Text {
   if fits_one_line(text, style, width) { return unicode.words(text).join(" ") }
   "{wrap(text, style, width - width_of("…", style))[0]}…"
+}
+
+// Like `shorten`, but it runs lines together and may cut inside a word. It wraps nothing, so it's
+// quick enough to use on every question.
+pub fn run_together(text: Str, style: Style, width: Int) -> Text {
+  whole = unicode.words(text).join(" ")
+  if width_of(whole, style) <= width { return whole }
+
+  var line = "", used = thousandths_of("…", style)
+  for letter in unicode.graphemes(whole) {
+    used += thousandths_of(letter, style)
+    if millimetres(used, style) > width { break }
+    line.add(letter)
+  }
+
+  "{line.trim()}…"
 }
 
 // Wraps text to at most `count` lines. The last ends in an ellipsis if there was more.

@@ -6,6 +6,8 @@ expect wrap("a\n\n b ", :body, 100) == ["a", "b"]
 expect wrap("mmmmmmm", :body, 10) == ["mmm", "mmm", "m"]
 expect wrap(" ", :body, 10).is_empty()
 expect shorten("mm mm mm", :body, 18) == "mm mm…" and shorten("mm", :body, 18) == "mm"
+expect run_together("mm\n mm", :body, 14) == "mm mm"
+expect run_together("mm\n mmm", :body, 15) == "mm m…" and run_together("mm mm", :body, 13) == "mm…"
 expect first_lines("mm mm mm", :body, 14, 2) == ["mm mm", "mm"]
 expect first_lines("mm mm mm mm mm", :body, 14, 2) == ["mm mm", "mm…"]
 

@@ -51,7 +51,34 @@ pub const tallest_row = 100
 pub type RowHeight = Int where 1 <= it <= tallest_row
 
 // The smallest thing that's never split. A row that `leads` begins a question or a paragraph, so
-// it's a good place to turn the paper over.
-pub data Row { holder: Holder, height: RowHeight, leads: Bool = true, marks: List<Mark> = [] }
+// it's a good place to turn the paper over. One in the middle of a question has a `reminder`, which
+// is a line that says what was asked, and is only printed if the row begins a side.
+pub data Row {
+  holder: Holder,
+  height: RowHeight,
+  leads: Bool = true,
+  marks: List<Mark> = [],
+  reminder: List<Mark> = [],
+}
 
 pub fn height_of(rows: [Row]) -> Int { rows.sum(row => Int(row.height)) }
+
+// A line of words, and a gap below it.
+pub const reminder_height = 8
+
+// All that's printed below the label, on a side that has these rows.
+pub fn with_reminder(rows: [Row]) -> List<Row> {
+  claim height_of(result) == side_height(rows)
+
+  if reminder_room(rows) == 0 { return rows }
+  line: List<Row> = [
+    Row { holder: rows[0].holder, height: reminder_height, marks: rows[0].reminder },
+  ]
+  line + rows
+}
+
+pub fn reminder_room(rows: [Row]) -> Int {
+  if rows.is_empty() or rows[0].reminder.is_empty() { 0 } else { reminder_height }
+}
+
+pub fn side_height(rows: [Row]) -> Int { reminder_room(rows) + height_of(rows) }

@@ -1,6 +1,8 @@
 // Divides a part's rows among pieces of paper, each with a front and a back. A piece is as wide as
 // the sheet, so one straight cut takes it off.
-import ./paper { Holder, Paper, Row, Sides, height_of, tallest_row }
+import ./paper {
+  Holder, Paper, Row, Sides, reminder_height, reminder_room, side_height, tallest_row,
+}
 
 // The room above a face's rows, for its label and its code, and below them. Each includes a margin
 // for a printer that's a little off, or a cut that wanders.
@@ -24,8 +26,8 @@ pub type Piece {
 }
   // Both sides are for one holder, and neither runs over the piece's edge.
   claim every row in @front + @back { row.holder == @holder }
-  claim 0 <= height_of(@front) <= @height - @head_room - foot_room
-  claim 0 <= height_of(@back) <= @height - @head_room - foot_room
+  claim 0 <= side_height(@front) <= @height - @head_room - foot_room
+  claim 0 <= side_height(@back) <= @height - @head_room - foot_room
 
 pub fn Column.is_unmixed(self) -> Bool { @rows.all(row => row.holder == @holder) }
 
@@ -82,18 +84,18 @@ pub fn pieces_of(column: Column, index: Int, paper: Paper, sides: Sides) -> List
 fn Piece.new(column: Int, holder: Holder, head_room: HeadRoom, front: [Row], back: [Row]) -> Piece {
   proved require every row in front + back { row.holder == holder }
 
-  height = head_room + max(height_of(front), height_of(back)) + foot_room
+  height = head_room + max(side_height(front), side_height(back)) + foot_room
   Piece { column, holder, front, back, head_room, height }
 }
 
 // How many rows go on a face. A question is only split if it's too long for a whole one, and then
 // above a row that has marks, so that the next face never gets just a gap.
 fn count_for_face(rows: [Row], room: Int) -> Int {
-  proved require room >= tallest_row
-  claim 0 <= result <= rows.size and height_of(rows[..result]) <= room
+  proved require room >= reminder_height + tallest_row
+  claim 0 <= result <= rows.size and side_height(rows[..result]) <= room
   claim rows.is_empty() or result > 0
 
-  var used = 0, last_lead = 0, last_marked = 0
+  var used = reminder_room(rows), last_lead = 0, last_marked = 0
   for at, row in rows {
     if row.leads { last_lead = at }
     if not row.marks.is_empty() { last_marked = at }

@@ -90,9 +90,7 @@ pub fn Question.has_boxes(self) -> Bool { @kind is :tick_one | :tick_any }
 
 // The options are typed one to a line.
 pub fn Question.option_list(self) -> List<Text> {
-  @options.lines()
-    .map(line => Text(unicode.trim(line)))
-    .filter(line => is_visible(line))
+  @options.lines().map(line => Text(unicode.trim(line))).filter(line => is_visible(line))
 }
 
 pub fn Survey.custodian(self, id: Int?) -> Custodian? {
