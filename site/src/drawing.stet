@@ -6,7 +6,7 @@ import ./rules/galley { indent, left_edge, right_margin }
 import ./rules/job { no_code }
 import ./rules/labels { Label, code_width }
 import ./rules/lettering { shorten }
-import ./rules/paper { Mark, Row, Side, Style }
+import ./rules/paper { Mark, Row, Side, Style, reminder_above, reminder_room }
 import ./rules/sheets { Face }
 
 const note_width = 80
@@ -48,6 +48,11 @@ pub view PieceFace(form: Form, index: Int, face: Face, code: Str) {
   >
     <rect class="band" x="8" y="9" width="3" height={height - 18} rx="1.5"/>
     <FaceLabel form={form} label={label} code={code}/>
+    if not reminder_above(rows).is_empty() {
+      <g class="line" transform="translate(0 {face.piece.head_room})">
+        for place, mark in reminder_above(rows) key place { <Drawn mark={mark}/> }
+      </g>
+    }
     for at, top in tops_of(rows, face.piece.head_room) key at {
       <g class="line" transform="translate(0 {top})">
         for place, mark in rows[at].marks key place { <Drawn mark={mark}/> }
@@ -60,7 +65,7 @@ pub view PieceFace(form: Form, index: Int, face: Face, code: Str) {
 }
 
 fn tops_of(rows: [Row], head_room: Int) -> List<Int> {
-  var tops = List<Int>(), top = head_room
+  var tops = List<Int>(), top = head_room + reminder_room(rows)
   for row in rows {
     tops.push(top)
     top += row.height

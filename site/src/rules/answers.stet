@@ -2,7 +2,7 @@
 import ./galley { Galley, indent, left_edge, offered, right_edge_of, words_at }
 import ./labels { Label }
 import ./lettering { run_together }
-import ./paper { Holder, Mark, Row, with_reminder }
+import ./paper { Holder, Mark, Row }
 import ./pieces { Column }
 import ./plan { Part, Section }
 import ./signs { Sign, signs_on, wrapped }
@@ -117,9 +117,9 @@ fn set_heading(edit galley: Galley, section: Section, purpose: Int, survey: Surv
   galley.skip(4)
 }
 
-spec fn shows(row: Row, name: Text, purpose: Int) -> Bool {
-  (any mark in row.marks { mark is :words(_, _, _, text) and text == name })
-    and any mark in row.marks { mark is :purpose_number(_, _, number) and number == purpose }
+spec fn shows(marks: [Mark], name: Text, purpose: Int) -> Bool {
+  (any mark in marks { mark is :words(_, _, _, text) and text == name })
+    and any mark in marks { mark is :purpose_number(_, _, number) and number == purpose }
 }
 
 // Every question has its purpose's number, in case its heading is on another side or sheet.
@@ -135,8 +135,8 @@ fn question_rows(
     == [Sign.number(purpose)] + question_signs(question, right_edge_of(survey.paper))
 
   // Its first row has its name and that number, and so does the top of any side that it runs on to.
-  claim not result.is_empty() and shows(result[0], name, purpose)
-  claim every row in result { shows(with_reminder([row])[0], name, purpose) }
+  claim not result.is_empty() and shows(result[0].marks, name, purpose)
+  claim every at in 1..result.size { shows(result[at].reminder, name, purpose) }
 
   var galley = Galley(survey.paper)
   beside: List<Mark> = [

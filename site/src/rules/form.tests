@@ -1,6 +1,6 @@
 import ./fixtures { block, read_rows, survey_of }
 import ./lettering { width_of }
-import ./paper { Holder, Mark, Paper, Row, Side, Sides, height_of }
+import ./paper { Holder, Mark, Paper, Row, Side, Sides, height_of, reminder_above, reminder_height }
 import ./pieces { foot_room }
 import ./plan { distinct }
 import ./sheets { Face }
@@ -104,6 +104,17 @@ fn faces_of(form: Form) -> List<Face> {
   form.sheets.flat_map(sheet => Side.all.flat_map(side => sheet.faces(side, form.survey.sides)))
 }
 
+// A side's rows, below its reminder if it has one.
+fn rows_on(face: Face) -> List<Row> {
+  marks = reminder_above(face.rows())
+  var rows = copy face.rows()
+  if not marks.is_empty() {
+    rows.insert(0, Row { holder: face.piece.holder, height: reminder_height, marks })
+  }
+
+  rows
+}
+
 // A mark's left, right and bottom edges, in millimetres.
 fn edges_of(mark: Mark) -> (Int, Int, Int) {
   match mark {
@@ -156,7 +167,7 @@ test "however long the words are, each mark stays in its row and its margins, an
   form = Form(survey)
   expect form.parts.size == 1
   for face in faces_of(form) {
-    for row in face.rows() { expect_to_fit(row, paper) }
+    for row in rows_on(face) { expect_to_fit(row, paper) }
   }
 }
 
@@ -281,8 +292,8 @@ test "a side says which question it answers, in one extra line exactly when that
   var current = 0, begun = 0
   form = Form(Survey { ..survey, paper, sides, has_whole_sheets })
   for face in faces_of(form).filter(it => it.piece.column == 1) {
-    expect face.piece.head_room + height_of(face.rows()) + foot_room <= face.piece.height
-    for at, line in read_rows(face.rows()) {
+    expect face.piece.head_room + height_of(rows_on(face)) + foot_room <= face.piece.height
+    for at, line in read_rows(rows_on(face)) {
       opening = "A{current} ({current}) Why{current}?"
       if line == "Heading" {
         current = 0
@@ -292,7 +303,7 @@ test "a side says which question it answers, in one extra line exactly when that
       } else if at == 0 and current > 0 {
         is_cut = (talls[current - 1].prompt_lines else 0) > 15
         expect line.starts_with(opening) and line.ends_with("…") == is_cut
-        expect read_rows(face.rows()).size > 1
+        expect not read_rows(face.rows()).is_empty()
       } else {
         expect not line.contains("Why")
       }

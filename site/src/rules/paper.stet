@@ -66,19 +66,13 @@ pub fn height_of(rows: [Row]) -> Int { rows.sum(row => Int(row.height)) }
 // A line of words, and a gap below it.
 pub const reminder_height = 8
 
-// All that's printed below the label, on a side that has these rows.
-pub fn with_reminder(rows: [Row]) -> List<Row> {
-  claim height_of(result) == side_height(rows)
-
-  if reminder_room(rows) == 0 { return rows }
-  line: List<Row> = [
-    Row { holder: rows[0].holder, height: reminder_height, marks: rows[0].reminder },
-  ]
-  line + rows
+// The line that goes above these rows if they begin a side. It's empty if they need none.
+pub fn reminder_above(rows: [Row]) -> [Mark] {
+  if rows.is_empty() { [] } else { rows[0].reminder }
 }
 
 pub fn reminder_room(rows: [Row]) -> Int {
-  if rows.is_empty() or rows[0].reminder.is_empty() { 0 } else { reminder_height }
+  if reminder_above(rows).is_empty() { 0 } else { reminder_height }
 }
 
 pub fn side_height(rows: [Row]) -> Int { reminder_room(rows) + height_of(rows) }

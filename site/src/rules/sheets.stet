@@ -1,5 +1,5 @@
 // Puts pieces on sheets, and says where each side of each piece has to be printed.
-import ./paper { Flip, Paper, Row, Side, Sides, with_reminder }
+import ./paper { Flip, Paper, Row, Side, Sides }
 import ./pieces { Column, Piece, pieces_of }
 
 // A piece, and how far down the front of its sheet it begins.
@@ -162,17 +162,16 @@ fn Sheet.new(group: [Piece], paper: Paper) -> Sheet {
 // One side of a piece, where it's drawn on the page that goes to the printer.
 pub data Face { piece: Piece, side: Side, top: Int, is_upside_down: Bool }
 
-pub fn Face.rows(self) -> List<Row> {
-  with_reminder(if @side is :front { @piece.front } else { @piece.back })
+pub fn Face.rows(self) -> read List<Row> {
+  if @side is :front { @piece.front } else { @piece.back }
 }
 
 // A printer that flips on the short edge puts the top of one side behind the bottom of the other,
 // so its backs are drawn upside down.
 pub fn Sheet.faces(self, side: Side, sides: Sides) -> List<Face> {
-  // Every piece has a face, which shows the rows for that side, below any reminder.
-  claim result.map(face => face.rows()) == @strips.map(
-    strip => with_reminder(if side is :front { strip.piece.front } else { strip.piece.back })
-  )
+  // Every piece has a face, which shows the rows for that side.
+  claim result.map(face => face.rows())
+    == @strips.map(strip => if side is :front { strip.piece.front } else { strip.piece.back })
 
   is_upside_down = side is :back and sides is :short_edge
   @strips.map(strip => Face {
