@@ -150,12 +150,31 @@ fn question_rows(
   // It isn't bold, so that nobody takes it for another question.
   words = run_together(prompt, :body, galley.right_edge - indent - 8)
   reminder = beside + [words_at(indent, :body, words)]
-  var rows = galley.rows_for(holder)
-  for edit row in rows[1..] { row.reminder = reminder }
+  with_reminder(galley.rows_for(holder), reminder)
+}
+
+fn with_reminder(take rows: List<Row>, reminder: [Mark]) -> List<Row> {
+  claim result.size == old rows.size and signs_on(result) == signs_on(old rows)
+  claim every at, row in old rows {
+    result[at] == if at == 0 { row } else { Row { ..row, reminder } }
+  }
+
+  for at in 1..rows.size { rows[at].reminder = reminder }
   rows
 }
 
 fn set_answer(edit galley: Galley, question: Question, survey: Survey) {
+  claim galley.signs()
+    == old galley.signs()
+      + if question.kind is :tick_one | :tick_any {
+        offered(question.option_list(), galley.right_edge)
+      } else {
+        []
+      }
+
+  claim galley.right_edge == old galley.right_edge
+  claim every mark in old galley.first_marks() { galley.first_marks().has(mark) }
+
   width = galley.right_edge - indent
   match question.kind {
     :written => for _ in 0..question.lines {

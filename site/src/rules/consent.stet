@@ -170,6 +170,12 @@ fn set_custodians(edit galley: Galley, survey: Survey, parts: [Part]) {
 
 // Everyone who gets a piece of the form, including whoever keeps the consent page.
 pub fn custodians_of(survey: Survey, parts: [Part]) -> List<Custodian> {
+  claim every custodian: Custodian {
+    result.has(custodian)
+      == (survey.custodian(survey.consent_keeper) == custodian
+        or any part in parts { part.care.custodian == custodian })
+  }
+
   var all = parts.map(part => part.care.custodian)
   if survey.custodian(survey.consent_keeper) is some(keeper) { all.push(keeper) }
   distinct(all)

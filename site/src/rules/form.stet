@@ -2,6 +2,7 @@
 import ./answers { column_for, questions_of }
 import ./consent { choices, consent_page, participant_copy }
 import ./labels { Label, consent_label, copy_label, labels_of }
+import ./paper { Holder }
 import ./pieces { Column, Piece }
 import ./plan { Part, blocks_for, has_no_repeats, parts_of, purposes_in_use, sections_of }
 import ./problems { problems_of }
@@ -42,10 +43,7 @@ pub fn Form.new(survey: Survey) -> Form {
   // And whoever ends up with one of its pieces has given a way to reach them.
   claim if problems_of(survey).is_empty() {
     every sheet in result.sheets {
-      every strip in sheet.strips {
-        strip.piece.holder is :participant
-          or (result.keeper_of(strip.piece) is some(keeper) and has_words(keeper.contact))
-      }
+      every strip in sheet.strips { can_be_reached(strip.piece.holder, survey) }
     }
   }
 
@@ -110,12 +108,32 @@ pub fn Form.new(survey: Survey) -> Form {
 
   labels = labels_of(survey, parts)
   columns = columns_of(survey, purposes, parts, labels)
+  prove if problems_of(survey).is_empty() {
+    every section in sections { can_be_reached(:custodian(section.custodian.id), survey) }
+  }
+
+  prove if problems_of(survey).is_empty() {
+    every part in parts { can_be_reached(:custodian(part.care.custodian.id), survey) }
+  }
+
+  prove if problems_of(survey).is_empty() {
+    every at in 0..columns.size { can_be_reached(columns[at].holder, survey) }
+  }
+
   sheets = lay_out(columns, survey.paper, survey.sides)
   Form { survey, purposes, parts, labels, sheets }
 }
 
 spec fn is_asked_for(block: Block, purpose: Purpose) -> Bool {
   block.purpose == purpose.id and has_words(purpose.words) and not block.questions.is_empty()
+}
+
+spec fn can_be_reached(holder: Holder, survey: Survey) -> Bool {
+  match holder {
+    :consent_keeper => survey.custodian(survey.consent_keeper) is some(it) and has_words(it.contact)
+    :custodian(id) => survey.custodian(id) is some(it) and has_words(it.contact)
+    :participant => true
+  }
 }
 
 spec fn is_in(block: Block, part: Part) -> Bool {

@@ -23,6 +23,10 @@ pub fn Galley.new(paper: Paper) -> Galley { Galley { right_edge: right_edge_of(p
 
 pub spec fn Galley.signs(self) -> [Sign] { @lines.flat_map(line => signs_in(line.marks)) }
 
+pub spec fn Galley.first_marks(self) -> [Mark] {
+  if @lines.is_empty() { [] } else { @lines[0].marks }
+}
+
 // Begins a group of lines, which stay on one side of the paper if they can.
 pub fn Galley.begin_group(edit self) { @next_leads = true }
 
@@ -49,10 +53,24 @@ pub fn Galley.write(
     == old @signs() + signs_in(beside) + wrapped(text, style, @right_edge - keep_clear - from)
   claim @right_edge == old @right_edge
 
+  // The first line stays as it is. If there was none, it gets what's `beside`.
+  claim every mark in if (old @lines).is_empty() { beside } else { old @first_marks() } {
+    @first_marks().has(mark)
+  }
+
   lines = wrap(text, style, @right_edge - keep_clear - from)
   if lines.is_empty() and not beside.is_empty() { @add(style.leading, beside) }
   spec before = @signs()
+  spec opening = @first_marks()
+  spec was_empty = @lines.is_empty()
   for at, line in lines {
+    invariant @lines.is_empty() == (was_empty and at == 0)
+    invariant if was_empty and at > 0 {
+      every mark in beside { @first_marks().has(mark) }
+    } else {
+      @first_marks() == opening
+    }
+
     invariant @signs()
       == before + (if at > 0 { signs_in(beside) } else { [] }) + as_signs(lines[..at], style)
 
@@ -65,6 +83,7 @@ pub fn Galley.write(
 pub fn Galley.offer(edit self, options: [Text]) {
   claim @signs() == old @signs() + offered(options, @right_edge)
   claim @right_edge == old @right_edge
+  claim every mark in old @first_marks() { @first_marks().has(mark) }
 
   if indent + boxes_width(options) <= @right_edge {
     @skip(2)
@@ -120,6 +139,11 @@ pub fn words_at(x: Int, style: Style, text: Str) -> Mark {
 pub fn Galley.rows_for(self, holder: Holder) -> List<Row> {
   claim every row in result { row.holder == holder }
   claim signs_on(result) == @signs()
+  claim if result.is_empty() {
+    @first_marks().is_empty()
+  } else {
+    result[0].marks == @first_marks()
+  }
 
   @lines.map(line => Row { holder, height: line.height, leads: line.leads, marks: line.marks })
 }

@@ -111,6 +111,10 @@ pub fn parts_of(sections: [Section]) -> List<Part> {
   }
 
   claim every part in result {
+    any section in sections { section.care() == part.care }
+  }
+
+  claim every part in result {
     part.sections == sections.filter(it => it.care() == part.care)
   }
 

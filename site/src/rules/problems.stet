@@ -79,7 +79,7 @@ pub fn problems_of(survey: Survey) -> List<Problem> {
       and (every block in survey.blocks { is_finished(survey, block) })
       and survey.custodian(survey.consent_keeper) is not none
       and can_all_be_reached(survey)
-      and (every _, own in survey.own_wording { has_words(own) or not is_visible(own) })
+      and has_no_wordless(survey)
       and not is_reversed(survey)
       and twins_in(survey).is_empty())
 
@@ -112,9 +112,25 @@ spec fn can_all_be_reached(survey: Survey) -> Bool {
 fn missing_contacts(survey: Survey) -> List<Problem> {
   claim result.is_empty() == can_all_be_reached(survey)
 
-  custodians_of(survey, parts_of(sections_of(survey)))
+  sections = sections_of(survey)
+  parts = parts_of(sections)
+  prove if can_all_be_reached(survey) {
+    every section in sections { has_words(section.custodian.contact) }
+  }
+
+  prove if can_all_be_reached(survey) {
+    every part in parts { has_words(part.care.custodian.contact) }
+  }
+
+  custodians_of(survey, parts)
     .filter(custodian => not has_words(custodian.contact))
     .map(custodian => Problem.no_contact(custodian))
+}
+
+spec fn has_no_wordless(survey: Survey) -> Bool {
+  every phrase: Phrase {
+    if survey.own_wording.get(phrase) is some(own) and is_visible(own) { has_words(own) }
+  }
 }
 
 spec fn is_reversed(survey: Survey) -> Bool {
@@ -122,6 +138,8 @@ spec fn is_reversed(survey: Survey) -> Bool {
 }
 
 fn wording_problems(survey: Survey) -> List<Problem> {
+  claim result.is_empty() == (has_no_wordless(survey) and not is_reversed(survey))
+
   var problems = Phrase.all
     .filter(
       it => survey.own_wording.get(it) is some(own) and not has_words(own) and is_visible(own)
