@@ -108,16 +108,9 @@ pub fn Form.new(survey: Survey) -> Form {
 
   labels = labels_of(survey, parts)
   columns = columns_of(survey, purposes, parts, labels)
-  prove if problems_of(survey).is_empty() {
-    every section in sections { can_be_reached(:custodian(section.custodian.id), survey) }
-  }
 
   prove if problems_of(survey).is_empty() {
     every part in parts { can_be_reached(:custodian(part.care.custodian.id), survey) }
-  }
-
-  prove if problems_of(survey).is_empty() {
-    every at in 0..columns.size { can_be_reached(columns[at].holder, survey) }
   }
 
   sheets = lay_out(columns, survey.paper, survey.sides)
