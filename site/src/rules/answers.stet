@@ -153,6 +153,7 @@ fn question_rows(
   with_reminder(galley.rows_for(holder), reminder)
 }
 
+// The first row needs none, since a side that begins there begins with the question itself.
 fn with_reminder(take rows: List<Row>, reminder: [Mark]) -> List<Row> {
   claim result.size == old rows.size and signs_on(result) == signs_on(old rows)
   claim every at, row in old rows {
