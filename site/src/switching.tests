@@ -29,6 +29,9 @@ test "a survey can be built from nothing and printed" {
   tab.click("Choose who keeps the consent page.")
   tab.type("Who keeps the consent page?", "The gardeners")
   tab.click("Print")
+  tab.click("“The gardeners” needs contact details.")
+  tab.type("How to reach custodian 1", "At the māra on Saturdays")
+  tab.click("Print")
   tab.click("Print forms")
   expect consent_choices(tab) == ["To share seed"]
   expect labels_on(tab, 2, "front") == ["A Kept by: The gardeners How long: Two harvests"]
