@@ -5,9 +5,9 @@ import ./draft
 import ./lookup { Lookup }
 import ./navigation { Step }
 import ./own_words { OwnWords }
-import ./press
 import ./print_step { PrintStep }
 import ./purposes { Purposes }
+import ./records
 
 pub view Editor() {
   <section class="editor" aria-label="Editor">
@@ -46,7 +46,12 @@ view StorageWarnings() {
       "This browser couldn't save your latest changes. Save the survey to a file."
     </p>
   }
-  if press.is_register_lost {
+  if records.are_records_lost {
+    <p class="alert warning" role="alert">
+      "The choices and withdrawals that this browser saved can't be read. Open your latest backup under Codes, and enter again whatever came after it."
+    </p>
+  }
+  if records.are_codes_lost {
     <p class="alert warning" role="alert">
       "The codes that this browser saved earlier can't be read."
     </p>

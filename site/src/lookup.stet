@@ -3,7 +3,7 @@ import browser
 import fields
 import locale
 import extra/data_table
-import ./press
+import ./records
 import ./rules/codes { Misreading, read_code }
 import ./rules/register { Run }
 
@@ -24,16 +24,18 @@ const columns = [
   data_table.column("number", "Codes", sortable: false),
 ]
 
+live run_codes = records.register.codes_by_run()
+
 live rows = List
-  .filled_by(press.register.runs.size, index => {
-    run = press.register.runs[index]
-    forms = press.register.codes_of(index).size
+  .filled_by(records.register.runs.size, index => {
+    run = records.register.runs[index]
+    forms = @run_codes[index].size
     RunRow { number: index + 1, title: run.title, day: locale.date(run.day), forms }
   })
   .reversed()
 
 fn download_codes(number: Int) {
-  lines = press.register.codes_of(number - 1).sorted().map(code => "{code}\n")
+  lines = @run_codes[number - 1].map(code => "{code}\n")
   Files.download(File([lines.join("")], "codes-{number}.txt"))
 }
 
@@ -82,8 +84,8 @@ pub view Lookup() {
 fn look_up(typed: Str) -> Finding {
   if typed.is_blank() { return :nothing_typed }
   code = read_code(typed) catch misreading { return :misread(misreading) }
-  index = press.register.issued.get(code) else return :unknown(code)
-  :found(code, press.register.runs[index])
+  run = records.register.run_of(code) else return :unknown(code)
+  :found(code, run)
 }
 
 view Found(finding: Finding) {

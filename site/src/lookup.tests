@@ -1,17 +1,7 @@
 import test_tabs { BrowserTab, css, open_tab }
+import ./keeper { print }
 
 with test_tabs
-
-// Returns the codes that are on the paper.
-fn print(tab: BrowserTab, count: Int) -> List<Text> {
-  tab.click("Print")
-  tab.type("How many forms?", "{count}")
-  tab.click("Print forms")
-  tab.set_printing(true)
-  codes = tab.texts(css(".printed-page:first-child .code"))
-  tab.set_printing(false)
-  codes
-}
 
 fn finding(tab: BrowserTab, typed: Str) -> List<Text> {
   tab.type("Look up a code", typed)
@@ -112,7 +102,7 @@ test "whatever happens around a refusal, each tab lists exactly the runs that we
       }
       :refused_order => order(tab, at + 1, is_full: true)
       :damage => {
-        tab.store(:unsent, "register", "oops")
+        for key in ["records", "register"] { tab.store(:unsent, key, "oops") }
         tab.reload()
         other.reload()
         (printed, is_damaged) = ([], true)

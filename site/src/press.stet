@@ -1,30 +1,19 @@
 // Gives forms their codes, and sends them to the printer.
-import json
-import locale
-import storage
-import time
 import widgets/toasts
 import ./draft
 import ./drawing { SheetSide }
+import ./records { today }
 import ./rules/codes { draw_codes }
+import ./rules/edition { edition_of }
 import ./rules/job { Job, no_code }
 import ./rules/paper { Side }
 import ./rules/problems { problems_of }
-import ./rules/register { Register, Run }
+import ./rules/register { Run }
 
 // More than this at once makes a browser's print preview very slow.
 pub const most_forms = 100
 
 pub type FormCount = Int where 1 <= it <= most_forms, "Print from 1 to 100 at a time."
-
-// The register is apart from the survey, so neither Undo nor another survey frees a code.
-const register_key = "register"
-
-// This only reads. A slot would show a run that it had failed to save, and save it with the next.
-live saved = storage.slot(register_key, Register(), area: :unsent)
-
-pub live register = @saved.value
-pub live is_register_lost = @saved.is_unreadable
 
 var job: Job? = none
 
@@ -58,24 +47,19 @@ pub action print_sample() {
 // Draws codes until the register accepts them, which it nearly always does the first time. Returns
 // none if the browser can't save them, and then nothing has changed.
 fn issue_codes(count: FormCount) -> List<Text>? {
-  day = locale.local_date(Clock.now()) else time.date(Clock.now())
-  run = Run { title: draft.survey.title, day, holders: draft.form.holders() }
-  stored = Storage.get(:unsent, register_key)
-  newest = json.try_decode<Register>(stored else "")
+  form = draft.form
+  run = Run {
+    title: form.survey.title,
+    day: today(),
+    holders: form.holders(),
+    edition: edition_of(form),
+  }
 
-  // If the register was damaged while the page was open, the page still knows its codes.
-  var next = newest else copy @register
+  var next = records.newest()
   loop {
     codes = draw_codes(count)
     if not next.record(run, codes) { continue }
-    if not Storage.set(:unsent, register_key, json.encode(next)) { return none }
-
-    // If there's room, a register that couldn't be read is kept, for someone to mend by hand.
-    if newest is none and stored is some(text) {
-      _ = Storage.set(:unsent, "{register_key}.unread", text)
-    }
-
-    return codes
+    return if records.save(next) { codes } else { none }
   }
 }
 

@@ -2,10 +2,15 @@
 // canceled, since the page can't know what came out of the printer.
 import json { Json }
 import time
+import ./edition { Edition }
 import ./plan { has_no_repeats }
 
-// One press of Print. `holders` says in words who had each part, as the survey stood then.
-pub data Run is Json { title: Text, day: time.Date, holders: List<Text> }
+// One press of Print. `holders` says in words who had each part, as the survey stood then. A run
+// that an earlier version of the page printed has no edition.
+pub data Run is Json { title: Text, day: time.Date, holders: List<Text>, edition: Edition? = none }
+
+// Two registers give this code to different runs.
+pub data Clash { code: Text }
 
 // `issued` has the index of each code's run.
 pub type Register { pub readonly runs: List<Run> = [], pub readonly issued: Map<Text, Int> = Map() }
@@ -35,6 +40,60 @@ pub fn Register.record(edit self, run: Run, codes: [Text]) -> Bool {
   true
 }
 
-pub fn Register.codes_of(self, run_index: Int) -> List<Text> {
-  @issued.filter((_, index) => index == run_index).keys()
+pub fn Register.run_of(self, code: Str) -> read Run? { @runs[try @issued.get(code)] }
+
+pub fn Register.edition_of(self, code: Str) -> read Edition? { (try @run_of(code)).edition }
+
+// Each run's codes, in sorted order.
+pub fn Register.codes_by_run(self) -> List<List<Text>> {
+  var codes = List.filled(@runs.size, List<Text>())
+  for code, index in @issued { codes[index].push(code) }
+  for edit own in codes { own.sort() }
+  codes
+}
+
+// As much as the earlier version of the page knows how to keep.
+pub fn Register.runs_and_codes(self) -> Register {
+  Register { runs: @runs.map(run => Run { ..run, edition: none }), issued: @issued }
+}
+
+// Adds what another register has. A run is known by its codes, so none is doubled.
+pub fn Register.merge(edit self, other: Register) {
+  if @clash_with(other) is some(code) { fail Clash { code } }
+  @add_runs(other)
+}
+
+fn Register.clash_with(self, other: Register) -> Text? {
+  (our_codes, their_codes) = (@codes_by_run(), other.codes_by_run())
+  for code, theirs in other.issued {
+    ours = @issued.get(code) else continue
+    if not @runs[ours].agrees_with(other.runs[theirs]) { return code }
+    if our_codes[ours] != their_codes[theirs] { return code }
+  }
+
+  none
+}
+
+// A run that has been through the earlier version has lost its edition, but is still the same run.
+fn Run.agrees_with(self, other: Run) -> Bool {
+  @title == other.title
+    and @day == other.day
+    and @holders == other.holders
+    and (@edition is none or other.edition is none or @edition == other.edition)
+}
+
+fn Register.add_runs(edit self, other: Register) {
+  // Where each of the other's new runs has been put.
+  var places = Map<Int, Int>()
+  for code, theirs in other.issued {
+    if @issued.get(code) is some(ours) {
+      if @runs[ours].edition is none { @runs[ours].edition = other.runs[theirs].edition }
+    } else if places.get(theirs) is some(place) {
+      @issued[code] = place
+    } else {
+      places[theirs] = @runs.size
+      @issued[code] = @runs.size
+      @runs.push(other.runs[theirs])
+    }
+  }
 }

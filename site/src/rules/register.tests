@@ -1,3 +1,5 @@
+import ./edition { PrintedPart }
+
 const run = Run { title: "River", day: time.date(Moment.from_ms(0)), holders: ["Part A: Office"] }
 
 test "a code can't be used twice, in one run or in two" {
@@ -7,7 +9,7 @@ test "a code can't be used twice, in one run or in two" {
   expect not register.record(run, ["c", "a"])
   expect register.record(run, ["d", "c"])
   expect register.runs.size == 2
-  expect register.codes_of(0) == ["a", "b"] and register.codes_of(1) == ["d", "c"]
+  expect register.codes_by_run() == [["a", "b"], ["c", "d"]]
 }
 
 test "a register that has been saved still knows its codes" {
@@ -15,4 +17,58 @@ test "a register that has been saved still knows its codes" {
   expect register.record(run, ["a"])
   var saved = json.decode<Register>(json.encode(register))
   expect not saved.record(run, ["a"])
+}
+
+const river = Edition {
+  title: "River",
+  purposes: ["To plan", "To report"],
+  parts: [
+    PrintedPart { custodian: "Office", keeping: "A year", questions: [1] },
+    PrintedPart { custodian: "Team", keeping: "A year", questions: [1, 2] },
+  ],
+}
+
+const new_run = Run { ..run, edition: river }
+
+fn register_of(runs: [(Run, List<Text>)]) -> Register {
+  var register = Register()
+  for (printed, codes) in runs { expect register.record(printed, codes) }
+  register
+}
+
+test "merging adds the runs that are new, though they're alike, and doubles none" {
+  var ours = register_of([(new_run, ["a", "b"]), (run, ["c"])])
+  theirs = register_of([(new_run, ["e", "d"]), (new_run, ["b", "a"])])
+  for _ in 0..2 {
+    ours.merge(theirs)
+    expect ours.runs == [new_run, run, new_run]
+    expect ours.codes_by_run() == [["a", "b"], ["c"], ["d", "e"]]
+  }
+}
+
+test "a run keeps its edition, whichever side has lost it" {
+  whole = register_of([(new_run, ["a", "b"])])
+  var ours = copy whole, bare = whole.runs_and_codes()
+  expect bare.runs == [run]
+  ours.merge(bare)
+  bare.merge(whole)
+  expect ours == whole and bare == whole
+}
+
+test "a register that gives a known code to a different run is refused whole" {
+  known = register_of([(new_run, ["a", "b"]), (new_run, ["c"])])
+  others: List<(Run, List<Text>)> = [
+    (Run { ..new_run, title: "Lake" }, ["a", "b"]),
+    (Run { ..new_run, day: time.date(Moment.from_ms(0) + 24h) }, ["a", "b"]),
+    (Run { ..new_run, holders: [] }, ["a", "b"]),
+    (Run { ..run, edition: Edition { ..river, purposes: ["To sell", "To report"] } }, ["a", "b"]),
+    (new_run, ["a"]),
+    (new_run, ["a", "b", "c"]),
+    (new_run, ["z", "a"]),
+  ]
+  for other in others {
+    var ours = copy known
+    expect ours.merge(register_of([(run, ["new"]), other])) fails Clash { code: "a" }
+    expect ours == known
+  }
 }

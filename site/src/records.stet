@@ -1,0 +1,60 @@
+// The register that the browser keeps. It's apart from the survey, so neither Undo nor another
+// survey changes it.
+import json
+import locale
+import storage
+import time
+import ./rules/register { Register }
+
+// The whole register is saved in one write, under a key that the earlier version never touches.
+const whole_key = "records"
+
+// A tab that still runs the earlier version adds its runs here, and drops whatever else it finds.
+const codes_key = "register"
+
+// These only read. A slot would show a change that it had failed to save, and save it with the
+// next.
+live whole = storage.slot(whole_key, Register(), area: :unsent)
+live codes = storage.slot(codes_key, Register(), area: :unsent)
+live joined = join(@whole.value, @codes.value)
+
+pub live register = @joined else @whole.value
+pub live are_records_lost = @whole.is_unreadable
+pub live are_codes_lost = @codes.is_unreadable or @joined is none
+
+fn join(take ours: Register, theirs: Register) -> Register? {
+  ours.merge(theirs) catch _ { return none }
+  ours
+}
+
+pub fn today() -> time.Date { locale.local_date(Clock.now()) else time.date(Clock.now()) }
+
+// A tab that was asleep may have missed what another one saved.
+pub fn catch_up() {
+  @whole.read_again()
+  @codes.read_again()
+}
+
+// Every change starts from this.
+pub fn newest() -> Register {
+  catch_up()
+  copy @register
+}
+
+// Returns false if the browser can't save it, and then nothing has changed.
+pub fn save(next: Register) -> Bool {
+  // Records that can't be read may have withdrawals, so they're never written over without a copy.
+  if @are_records_lost and not set_aside(whole_key) { return false }
+  if not Storage.set(:unsent, whole_key, json.encode(next)) { return false }
+
+  // If there's room, the earlier version is told of the codes too, so that it won't repeat one.
+  if @are_codes_lost { _ = set_aside(codes_key) }
+  _ = Storage.set(:unsent, codes_key, json.encode(next.runs_and_codes()))
+  catch_up()
+  true
+}
+
+// Keeps a text that couldn't be read, for someone to mend by hand.
+fn set_aside(key: Str) -> Bool {
+  Storage.set(:unsent, "{key}.unread", Storage.get(:unsent, key))
+}

@@ -1,0 +1,48 @@
+import test_tabs { BrowserTab, open_tab }
+import ./keeper { old_code, print, print_in_old_version }
+
+with test_tabs
+
+fn saved_in(tab: BrowserTab) -> Register {
+  json.decode<Register>(tab.stored(:unsent, "records") else panic("nothing was saved"))
+}
+
+fn titles_of_editions(tab: BrowserTab) -> List<Text> {
+  saved_in(tab).runs.map(run => run.edition?.title else "none")
+}
+
+test "a tab that runs the old version knows the new codes, and its print erases nothing" {
+  tab = open_tab("/")
+  printed = print(tab, 2)
+  expect print_in_old_version(tab, is_heard: false) == printed
+  later = print(tab, 1)
+  expect saved_in(tab).codes_by_run() == [printed, [old_code], later]
+  expect titles_of_editions(tab) == ["Our awa, our whānau", "none", "Our awa, our whānau"]
+}
+
+test "damage to what the old version keeps loses nothing new" {
+  tab = open_tab("/")
+  printed = print(tab, 2)
+  sound = tab.stored(:unsent, "register") else panic("no register was saved")
+  damaged = each("oops", sound.replace("Our awa", "Their awa"))
+  tab.store(:unsent, "register", damaged)
+  tab.reload()
+  expect tab.is_visible("The codes that this browser saved earlier can't be read.")
+  later = print(tab, 1)
+  expect saved_in(tab).codes_by_run() == [printed, later]
+  expect titles_of_editions(tab) == ["Our awa, our whānau", "Our awa, our whānau"]
+  expect tab.stored(:unsent, "register.unread") == damaged
+}
+
+const records_lost = "The choices and withdrawals that this browser saved can't be read. Open your latest backup under Codes, and enter again whatever came after it."
+
+test "records that can't be read are reported and set aside, and their codes are still known" {
+  tab = open_tab("/")
+  printed = print(tab, 2)
+  tab.store(:unsent, "records", "oops")
+  tab.reload()
+  expect tab.is_visible(records_lost)
+  later = print(tab, 1)
+  expect saved_in(tab).codes_by_run() == [printed, later] and not tab.is_visible(records_lost)
+  expect tab.stored(:unsent, "records.unread") == "oops"
+}
