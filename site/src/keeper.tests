@@ -30,3 +30,43 @@ pub fn print_in_old_version(tab: BrowserTab, is_heard: Bool = true) -> List<Text
   tab.store(:unsent, "register", json.encode(register), is_heard: is_heard)
   known
 }
+
+pub fn look_up(tab: BrowserTab, code: Str) {
+  tab.click("Codes")
+  tab.type("Look up a code", "")
+  tab.paste("Look up a code", code)
+}
+
+// Choices are written in the order of the consent page, as in "YNYN".
+pub fn marks_of(tab: BrowserTab, code: Str) -> Text {
+  look_up(tab, code)
+  count = tab.count(css(".choices input"))
+  List.filled_by(count, at => if tab.is_checked(box(at)) { "Y" } else { "N" }).join("")
+}
+
+fn box(index: Int) -> Text { css("#purpose-{index + 1}") }
+
+pub fn record(tab: BrowserTab, code: Str, choices: Str) {
+  marks = marks_of(tab, code)
+  expect marks.size == choices.size
+  for at in 0..marks.size {
+    if marks[at] != choices[at] { tab.click(box(at)) }
+  }
+
+  tab.click("Save choices")
+}
+
+// How many forms of each run are recorded, newest first.
+pub fn counts(tab: BrowserTab) -> List<Text> {
+  tab.click("Codes")
+  tab.texts(css("tbody tr:has(button) > :nth-child(4)"))
+}
+
+// The ticket's first case, which most of the others follow. Returns the codes W, X, Y and Z.
+pub fn record_three_of_four(tab: BrowserTab) -> (Text, Text, Text, Text) {
+  [w, x, y, z] = print(tab, 4) else panic("four forms weren't printed")
+  record(tab, y, "YYYY")
+  record(tab, w, "YNYN")
+  record(tab, x, "NNNN")
+  (w, x, y, z)
+}

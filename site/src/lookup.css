@@ -14,3 +14,4 @@
 
 .finding p { margin: 0 }
 .finding ul { margin: 0.5rem 0 0; padding-inline-start: 1.2rem }
+.finding ul + p { margin-top: 0.5rem }

@@ -3,11 +3,12 @@ import browser
 import fields
 import locale
 import extra/data_table
+import ./recording { Choices }
 import ./records
 import ./rules/codes { Misreading, read_code }
 import ./rules/register { Run }
 
-data RunRow { number: Int, title: Text, day: Text, forms: Int }
+data RunRow { number: Int, title: Text, day: Text, forms: Int, recorded: Text }
 
 RunRow is fields.Fields
 
@@ -17,10 +18,13 @@ type Finding =
   | unknown(code: Text)
   | found(code: Text, run: Run)
 
+const why_earlier_runs_differ = "An earlier run takes no choices or withdrawals, and has no lists. It was printed by an earlier version of this page, which didn't remember its purposes and questions."
+
 const columns = [
   data_table.column("title", "Survey", sortable: false),
   data_table.column("day", "Printed", sortable: false),
   data_table.column("forms", "Forms", sortable: false, numeric: true),
+  data_table.column("recorded", "Recorded", sortable: false),
   data_table.column("number", "Codes", sortable: false),
 ]
 
@@ -30,7 +34,9 @@ live rows = List
   .filled_by(records.register.runs.size, index => {
     run = records.register.runs[index]
     forms = @run_codes[index].size
-    RunRow { number: index + 1, title: run.title, day: locale.date(run.day), forms }
+    count = @run_codes[index].count(code => records.register.choices.has(code))
+    recorded = if run.edition is none { "Earlier run" } else { "{count} of {forms}" }
+    RunRow { number: index + 1, title: run.title, day: locale.date(run.day), forms, recorded }
   })
   .reversed()
 
@@ -41,22 +47,47 @@ fn download_codes(number: Int) {
 
 pub view Lookup() {
   var typed = ""
+  var just_saved: Text? = none
+  live finding = look_up(@typed)
   live table = data_table.table(@rows, row => "{row.number}", columns)
 
+  fn go_on_from(code: Str) {
+    @just_saved = code
+    @typed = ""
+    Window.focus("form-code")
+  }
+
   <p class="lead">
-    "When someone asks to see or withdraw their answers, the code on their copy says who to go to."
+    "When a form comes back, look up its code to record its choices. The code on someone's copy also says who has their answers."
   </p>
   <label>
     "Look up a code"
     <input
+      id="form-code"
       class="code"
       placeholder="XXXXX-XXXXX"
       autocomplete="off"
       spellcheck="false"
       value={edit @typed}
+      on.input={@just_saved = none}
+      on.keydown.enter.prevent={Window.focus("purpose-1")}
     />
   </label>
-  <div class="finding" role="status"><Found finding={look_up(@typed)}/></div>
+  <div class="finding" role="status">
+    if @just_saved is some(code) { <p>"The choices for " <b>{code}</b> " are saved."</p> }
+    <Found finding={@finding}/>
+  </div>
+  if @finding is :found(code, run) and run.edition is some(edition) {
+    recorded = copy records.register.choices.get(code)
+    // The marks start over if another tab records this form.
+    <Choices
+      key={(code, recorded)}
+      code={code}
+      edition={edition}
+      recorded={recorded}
+      on.save={go_on_from(code)}
+    />
+  }
   <h2>"Printed from this browser"</h2>
   if @rows.is_empty() {
     <p class="empty">"No forms have been printed yet."</p>
@@ -77,6 +108,9 @@ pub view Lookup() {
       }
     </data_table.Table>
     if @table.page_count > 1 { <data_table.Footer table={@table}/> }
+    if records.register.runs.any(run => run.edition is none) {
+      <p class="lead">{why_earlier_runs_differ}</p>
+    }
     <p class="lead">"A code is never given out again, even if its print was canceled."</p>
   }
 }
@@ -102,6 +136,7 @@ view Found(finding: Finding) {
       <ul>
         for at, holder in run.holders key at { <li>{holder}</li> }
       </ul>
+      if run.edition is none { <p>{why_earlier_runs_differ}</p> }
     }
   }
 }

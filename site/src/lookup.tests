@@ -1,5 +1,5 @@
 import test_tabs { BrowserTab, css, open_tab }
-import ./keeper { print }
+import ./keeper { old_code, print, print_in_old_version }
 
 with test_tabs
 
@@ -31,8 +31,10 @@ test "runs are listed newest first, and each one's codes can be downloaded" {
   _ = print(tab, 1)
   tab.click("Print a sample")
   tab.click("Codes")
-  expect tab.texts(css("tbody tr:has(button)"))
-    == ["Our awa, our whānau Mar 1, 2027 1 Download", "Our awa, our whānau Mar 1, 2027 3 Download"]
+  expect tab.texts(css("tbody tr:has(button)")) == [
+    "Our awa, our whānau Mar 1, 2027 1 0 of 1 Download",
+    "Our awa, our whānau Mar 1, 2027 3 0 of 3 Download",
+  ]
   tab.click("Download the codes of run 1")
   expect tab.downloads()[0].text() == codes.sorted().join("\n") + "\n"
 }
@@ -45,6 +47,20 @@ test "a code that's mistyped or unknown gets its own explanation" {
   expect finding(tab, "3422O") == ["No code has “O” in it."]
   expect finding(tab, "43222-22227")[0].starts_with("That isn't a real code.")
   expect finding(tab, "34222-22227")[0].ends_with("this browser has no record of printing it.")
+}
+
+test "a run that the old version printed is listed and found, and says why it takes no choices" {
+  tab = open_tab("/")
+  _ = print_in_old_version(tab)
+  tab.click("Codes")
+  expect tab.texts(css("tbody tr:has(button)")) == ["Old survey Dec 1, 2026 1 Earlier run Download"]
+  expect tab.is_visible(why_earlier_runs_differ)
+  expect finding(tab, old_code) == [
+    "{old_code} is a form of “Old survey”, printed on Dec 1, 2026.",
+    "Part A: The office (A year)",
+    why_earlier_runs_differ,
+  ]
+  expect tab.count(css(".choices")) == 0
 }
 
 test "a register that can't be read is reported" {

@@ -41,6 +41,12 @@ pub fn newest() -> Register {
   copy @register
 }
 
+// Returns whether they were saved.
+pub fn choose(code: Str, yes: [Int]) -> Bool {
+  var next = newest()
+  next.choose(code, yes) and save(next)
+}
+
 // Returns false if the browser can't save it, and then nothing has changed.
 pub fn save(next: Register) -> Bool {
   // Records that can't be read may have withdrawals, so they're never written over without a copy.

@@ -12,8 +12,13 @@ pub data Run is Json { title: Text, day: time.Date, holders: List<Text>, edition
 // Two registers give this code to different runs.
 pub data Clash { code: Text }
 
-// `issued` has the index of each code's run.
-pub type Register { pub readonly runs: List<Run> = [], pub readonly issued: Map<Text, Int> = Map() }
+// `issued` has the index of each code's run. For a form whose choices are recorded, `choices` has
+// the numbers of the purposes that were ticked Yes.
+pub type Register {
+  pub readonly runs: List<Run> = [],
+  pub readonly issued: Map<Text, Int> = Map(),
+  pub readonly choices: Map<Text, List<Int>> = Map(),
+}
   claim every _, index in @issued { 0 <= index < @runs.size }
 
 pub Register is Json
@@ -44,6 +49,19 @@ pub fn Register.run_of(self, code: Str) -> read Run? { @runs[try @issued.get(cod
 
 pub fn Register.edition_of(self, code: Str) -> read Edition? { (try @run_of(code)).edition }
 
+// Records a form's choices, in place of any that it had. Returns false if it can't take any.
+pub fn Register.choose(edit self, code: Str, yes: [Int]) -> Bool {
+  claim result == (old @edition_of(code) is not none)
+  claim if result { @choices.get(code) == yes } else { identical(self, old self) }
+  claim every other: Text {
+    other == code or @choices.get(other) == old @choices.get(other)
+  }
+
+  if @edition_of(code) is none { return false }
+  @choices[code] = yes
+  true
+}
+
 // Each run's codes, in sorted order.
 pub fn Register.codes_by_run(self) -> List<List<Text>> {
   var codes = List.filled(@runs.size, List<Text>())
@@ -54,7 +72,7 @@ pub fn Register.codes_by_run(self) -> List<List<Text>> {
 
 // As much as the earlier version of the page knows how to keep.
 pub fn Register.runs_and_codes(self) -> Register {
-  Register { runs: @runs.map(run => Run { ..run, edition: none }), issued: @issued }
+  Register { runs: @runs.map(run => Run { ..run, edition: none }), issued: @issued, choices: Map() }
 }
 
 // Adds what another register has. A run is known by its codes, so none is doubled.

@@ -72,3 +72,10 @@ test "a register that gives a known code to a different run is refused whole" {
     expect ours == known
   }
 }
+
+test "saving a form's choices again corrects them, and only a run with an edition takes any" {
+  var register = register_of([(new_run, ["a", "b"]), (run, ["c"])])
+  expect register.choose("a", [1, 2]) and register.choose("b", []) and register.choose("a", [2])
+  expect not register.choose("c", [1]) and not register.choose("unknown", [1])
+  expect json.encode(register.choices) == `{"a":[2],"b":[]}`
+}

@@ -1,0 +1,83 @@
+import test_tabs { BrowserTab, css, open_tab }
+import ./keeper { counts, look_up, marks_of, print, record, record_three_of_four }
+
+with test_tabs
+
+const not_recorded = "This form isn't recorded yet. Anything that you don't mark counts as No."
+
+fn standing(tab: BrowserTab) -> Text { tab.texts(css(".choices .standing")).join("") }
+
+test "a recorded form says so and shows its choices, and saving again corrects them" {
+  set_time_limit(2m)
+  tab = open_tab("/")
+  (w, x, _, z) = record_three_of_four(tab)
+  tab.reload()
+  expect counts(tab) == ["3 of 4"]
+  expect marks_of(tab, w) == "YNYN"
+  expect standing(tab)
+    == "This form is already recorded, as Yes, No, Yes, No. Saving again corrects its choices."
+  expect marks_of(tab, x) == "NNNN" and standing(tab).starts_with("This form is already recorded")
+  expect marks_of(tab, z) == "NNNN" and standing(tab) == not_recorded
+  record(tab, w, "NYYN")
+  expect marks_of(tab, w) == "NYYN" and counts(tab) == ["3 of 4"]
+}
+
+test "a pile can be entered by keyboard alone, and no mark carries over to the next form" {
+  set_time_limit(2m)
+  tab = open_tab("/")
+  codes = print(tab, 3)
+  look_up(tab, codes[2])
+  tab.click(css("#purpose-4"))
+  for (code, keys) in [(codes[0], "tab space tab tab space enter"), (codes[1], "enter enter")] {
+    tab.type("Look up a code", code)
+    for key in keys.split(' ') { tab.press(key) }
+    expect tab.value("Look up a code") == "" and tab.is_focused("Look up a code")
+    expect tab.texts(css(".finding p")) == ["The choices for {code} are saved."]
+  }
+
+  expect codes.map(code => marks_of(tab, code)) == ["YNYN", "NNNN", "NNNN"]
+  expect counts(tab) == ["2 of 3"]
+}
+
+test "choices that can't be saved are never shown as recorded" {
+  set_time_limit(2m)
+  tab = open_tab("/")
+  code = print(tab, 1)[0]
+  tab.set_storage_full(true)
+  record(tab, code, "YYYY")
+  expect tab.is_visible("These choices weren't saved, since this browser couldn't store them.")
+  expect tab.value("Look up a code") == code and standing(tab) == not_recorded
+  tab.set_storage_full(false)
+  _ = print(tab, 1)
+  expect counts(tab) == ["0 of 1", "0 of 1"]
+  tab.reload()
+  expect counts(tab) == ["0 of 1", "0 of 1"] and marks_of(tab, code) == "NNNN"
+}
+
+test "two tabs that are used in turn keep each other's records" {
+  set_time_limit(2m)
+  first = open_tab("/")
+  codes = print(first, 2)
+  second = open_tab("/")
+  record(first, codes[0], "YNNN")
+  look_up(first, codes[1])
+  record(second, codes[1], "NYNN")
+  expect first.is_checked(css("#purpose-2"))
+  _ = print(first, 1)
+  for tab in [first, second] {
+    expect codes.map(code => marks_of(tab, code)) == ["YNNN", "NYNN"]
+    expect counts(tab) == ["0 of 1", "2 of 2"]
+  }
+}
+
+test "a tab that missed another's save doesn't write over it" {
+  set_time_limit(2m)
+  tab = open_tab("/")
+  codes = print(tab, 2)
+  stored = tab.stored(:unsent, "records") else panic("nothing was saved")
+  missed = stored.replace(`"choices":{}`, "\"choices\":\{\"{codes[0]}\":[4]}")
+  tab.store(:unsent, "records", missed, is_heard: false)
+  record(tab, codes[1], "YNNN")
+  tab.reload()
+  expect codes.map(code => marks_of(tab, code)) == ["NNNY", "YNNN"]
+}
