@@ -56,6 +56,20 @@ pub fn record(tab: BrowserTab, code: Str, choices: Str) {
   tab.click("Save choices")
 }
 
+// `what` is "part B", say, or "the whole form".
+pub fn withdraw(tab: BrowserTab, code: Str, what: Str) {
+  look_up(tab, code)
+  tab.click("Withdraw {what}")
+  tab.click("Withdraw")
+}
+
+// The letters of a form's parts that the page shows as withdrawn.
+pub fn withdrawn_from(tab: BrowserTab, code: Str) -> Text {
+  look_up(tab, code)
+  parts = tab.texts(css(".withdrawals li")).filter(part => part.ends_with("Withdrawn"))
+  parts.map(part => Text(part[5..6])).join("")
+}
+
 // How many forms of each run are recorded, newest first.
 pub fn counts(tab: BrowserTab) -> List<Text> {
   tab.click("Codes")

@@ -3,7 +3,7 @@ import browser
 import fields
 import locale
 import extra/data_table
-import ./recording { Choices }
+import ./recording { Choices, Withdrawals }
 import ./records
 import ./rules/codes { Misreading, read_code }
 import ./rules/register { Run }
@@ -58,7 +58,7 @@ pub view Lookup() {
   }
 
   <p class="lead">
-    "When a form comes back, look up its code to record its choices. The code on someone's copy also says who has their answers."
+    "When a form comes back, look up its code to record its choices. When someone asks to see or withdraw their answers, the code on their copy says who to go to."
   </p>
   <label>
     "Look up a code"
@@ -87,6 +87,7 @@ pub view Lookup() {
       recorded={recorded}
       on.save={go_on_from(code)}
     />
+    <Withdrawals key={code} code={code} edition={edition}/>
   }
   <h2>"Printed from this browser"</h2>
   if @rows.is_empty() {

@@ -60,7 +60,7 @@ test "a run that the old version printed is listed and found, and says why it ta
     "Part A: The office (A year)",
     why_earlier_runs_differ,
   ]
-  expect tab.count(css(".choices")) == 0
+  expect tab.count(css(".choices, .withdrawals")) == 0
 }
 
 test "a register that can't be read is reported" {

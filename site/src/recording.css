@@ -1,4 +1,4 @@
-.choices {
+.choices, .withdrawals {
   display: grid;
   grid-template-columns: minmax(0, 1fr);
   gap: 0.6rem;
@@ -9,5 +9,13 @@
   overflow-wrap: anywhere;
 }
 
-.choices > button { justify-self: start }
+:is(.choices, .withdrawals) > button { justify-self: start }
 .standing { margin: 0; color: var(--muted-foreground) }
+.withdrawals ul { display: grid; gap: 0.4rem; margin: 0; padding: 0; list-style: none }
+
+.withdrawals li {
+  display: grid;
+  grid-template-columns: minmax(0, 1fr) auto;
+  align-items: center;
+  gap: 0.5rem;
+}

@@ -1,6 +1,8 @@
 // Records what comes back for one form.
+import widgets/dialog
 import ./records
 import ./rules/edition { Edition }
+import ./rules/labels { letter_for }
 
 pub view Choices(code: Text, edition: Edition, recorded: List<Int>?, on.save) {
   var marks = List.filled_by(edition.purposes.size, at => recorded is some(yes) and yes.has(at + 1))
@@ -44,4 +46,49 @@ pub view Choices(code: Text, edition: Edition, recorded: List<Int>?, on.save) {
 
 fn in_words(edition: Edition, yes: [Int]) -> Text {
   List.filled_by(edition.purposes.size, at => if yes.has(at + 1) { "Yes" } else { "No" }).join(", ")
+}
+
+pub view Withdrawals(code: Text, edition: Edition) {
+  var has_failed = false
+  live kept = List
+    .filled_by(edition.parts.size, part => part)
+    .filter(part => not records.register.is_withdrawn(code, part))
+
+  action withdraw(what: Text, parts: List<Int>) {
+    skip if running
+
+    is_sure = await dialog.confirm(
+      "Withdraw {what} of {code}?",
+      detail: "This is final. Neither Undo nor a later Yes brings it back.",
+      accept: "Withdraw",
+      is_destructive: true,
+    )
+    if is_sure { @has_failed = not records.withdraw(code, parts) }
+  }
+
+  <section class="withdrawals" aria-label="Withdrawals" tabindex="-1">
+    <ul>
+      for at, part in edition.parts key at {
+        letter = letter_for(at)
+        <li>
+          <span>"Part {letter}: {part.custodian}"</span>
+          if @kept.has(at) {
+            <button class="small" on.click={withdraw("part {letter}", [at])}>
+              "Withdraw part {letter}"
+            </button>
+          } else {
+            <span class="badge danger">"Withdrawn"</span>
+          }
+        </li>
+      }
+    </ul>
+    if @has_failed {
+      <p class="alert danger" role="alert">
+        "That withdrawal wasn't saved, since this browser couldn't store it."
+      </p>
+    }
+    if not @kept.is_empty() {
+      <button on.click={withdraw("all", @kept)}>"Withdraw the whole form"</button>
+    }
+  </section>
 }

@@ -1,5 +1,7 @@
 import test_tabs { BrowserTab, css, open_tab }
-import ./keeper { counts, look_up, marks_of, print, record, record_three_of_four }
+import ./keeper {
+  counts, look_up, marks_of, print, record, record_three_of_four, withdraw, withdrawn_from,
+}
 
 with test_tabs
 
@@ -80,4 +82,52 @@ test "a tab that missed another's save doesn't write over it" {
   record(tab, codes[1], "YNNN")
   tab.reload()
   expect codes.map(code => marks_of(tab, code)) == ["NNNY", "YNNN"]
+}
+
+test "a withdrawal is asked about first, and neither a later Yes nor Undo brings it back" {
+  set_time_limit(2m)
+  tab = open_tab("/")
+  codes = print(tab, 3)
+  tab.type("Paper", "US Letter")
+  look_up(tab, codes[0])
+  tab.click("Withdraw part B")
+  expect tab.is_visible("Withdraw part B of {codes[0]}?")
+  tab.click("Cancel")
+  expect withdrawn_from(tab, codes[0]) == ""
+
+  withdraw(tab, codes[0], "part B")
+  withdraw(tab, codes[1], "the whole form")
+  expect counts(tab) == ["0 of 3"]
+  record(tab, codes[0], "YYYY")
+  tab.click("Undo")
+  expect codes.map(code => withdrawn_from(tab, code)) == ["B", "ABC", ""]
+  tab.reload()
+  expect codes.map(code => withdrawn_from(tab, code)) == ["B", "ABC", ""]
+}
+
+test "a withdrawal that can't be saved is never shown as made" {
+  set_time_limit(2m)
+  tab = open_tab("/")
+  code = print(tab, 1)[0]
+  tab.set_storage_full(true)
+  withdraw(tab, code, "part A")
+  expect tab.is_visible("That withdrawal wasn't saved, since this browser couldn't store it.")
+  expect withdrawn_from(tab, code) == ""
+  tab.set_storage_full(false)
+  withdraw(tab, code, "part C")
+  expect withdrawn_from(tab, code) == "C"
+}
+
+test "what another tab records while a withdrawal is being asked about is kept" {
+  set_time_limit(2m)
+  (first, second) = (open_tab("/"), open_tab("/"))
+  code = print(first, 1)[0]
+  look_up(first, code)
+  first.click("Withdraw part A")
+  withdraw(second, code, "part B")
+  record(second, code, "NNYN")
+  first.click("Withdraw")
+  for tab in [first, second] {
+    expect withdrawn_from(tab, code) == "AB" and marks_of(tab, code) == "NNYN"
+  }
 }

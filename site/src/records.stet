@@ -47,6 +47,12 @@ pub fn choose(code: Str, yes: [Int]) -> Bool {
   next.choose(code, yes) and save(next)
 }
 
+// Returns whether it was saved.
+pub fn withdraw(code: Str, parts: [Int]) -> Bool {
+  var next = newest()
+  next.withdraw(code, parts) and save(next)
+}
+
 // Returns false if the browser can't save it, and then nothing has changed.
 pub fn save(next: Register) -> Bool {
   // Records that can't be read may have withdrawals, so they're never written over without a copy.

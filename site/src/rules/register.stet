@@ -12,12 +12,16 @@ pub data Run is Json { title: Text, day: time.Date, holders: List<Text>, edition
 // Two registers give this code to different runs.
 pub data Clash { code: Text }
 
+// `part` is an index among the parts of the form's edition.
+pub data Withdrawal is Json { code: Text, part: Int }
+
 // `issued` has the index of each code's run. For a form whose choices are recorded, `choices` has
 // the numbers of the purposes that were ticked Yes.
 pub type Register {
   pub readonly runs: List<Run> = [],
   pub readonly issued: Map<Text, Int> = Map(),
   pub readonly choices: Map<Text, List<Int>> = Map(),
+  pub readonly withdrawals: Set<Withdrawal> = Set(),
 }
   claim every _, index in @issued { 0 <= index < @runs.size }
 
@@ -62,6 +66,23 @@ pub fn Register.choose(edit self, code: Str, yes: [Int]) -> Bool {
   true
 }
 
+// Withdraws some of a form's parts, for good. Returns false if it can't take a withdrawal.
+pub fn Register.withdraw(edit self, code: Str, parts: [Int]) -> Bool {
+  claim result == (old @edition_of(code) is not none)
+  claim every it: Withdrawal {
+    @withdrawals.has(it)
+      == (old @withdrawals.has(it) or (result and it.code == code and parts.has(it.part)))
+  }
+
+  if @edition_of(code) is none { return false }
+  for part in parts { @withdrawals.add(Withdrawal { code, part }) }
+  true
+}
+
+pub fn Register.is_withdrawn(self, code: Str, part: Int) -> Bool {
+  @withdrawals.has(Withdrawal { code, part })
+}
+
 // Each run's codes, in sorted order.
 pub fn Register.codes_by_run(self) -> List<List<Text>> {
   var codes = List.filled(@runs.size, List<Text>())
@@ -72,7 +93,12 @@ pub fn Register.codes_by_run(self) -> List<List<Text>> {
 
 // As much as the earlier version of the page knows how to keep.
 pub fn Register.runs_and_codes(self) -> Register {
-  Register { runs: @runs.map(run => Run { ..run, edition: none }), issued: @issued, choices: Map() }
+  Register {
+    runs: @runs.map(run => Run { ..run, edition: none }),
+    issued: @issued,
+    choices: Map(),
+    withdrawals: Set(),
+  }
 }
 
 // Adds what another register has. A run is known by its codes, so none is doubled.

@@ -79,3 +79,10 @@ test "saving a form's choices again corrects them, and only a run with an editio
   expect not register.choose("c", [1]) and not register.choose("unknown", [1])
   expect json.encode(register.choices) == `{"a":[2],"b":[]}`
 }
+
+test "a part can be withdrawn before its choices are recorded, and no Yes undoes it" {
+  var register = register_of([(new_run, ["a", "b"]), (run, ["c"])])
+  expect register.withdraw("a", [1]) and register.choose("a", [1, 2])
+  expect not register.withdraw("c", [0]) and not register.withdraw("unknown", [0])
+  expect register.withdrawals == Set.of([Withdrawal { code: "a", part: 1 }])
+}
