@@ -1,0 +1,142 @@
+import time
+import ./register { Run }
+
+// The team keeps parts A and C, and shares purpose 2 with the elders.
+const river = Edition {
+  title: "River",
+  purposes: ["To plan", "To teach", "To report", "To invite"],
+  parts: [
+    PrintedPart { custodian: "Team", keeping: "Five years", questions: [1, 3, 1, 1] },
+    PrintedPart { custodian: "Elders", keeping: "Always", questions: [2, 4] },
+    PrintedPart { custodian: "Team", keeping: "One year", questions: [2] },
+  ],
+}
+
+const renumbered = Edition { ..river, purposes: ["To teach", "To plan", "To report", "To invite"] }
+
+// The forms "d" and "b" are of the river's first run, "a" of its second, and "c" of another
+// edition.
+fn printed() -> Register {
+  var register = Register()
+  runs: List<(Edition?, List<Text>)> = [
+    (river, ["d", "b"]),
+    (renumbered, ["c"]),
+    (none, ["old"]),
+    (river, ["a"]),
+  ]
+  for at, (printed_as, forms) in runs {
+    day = time.date(Moment.from_ms(0) + 24h * at)
+    expect register.record(Run { title: "River", day, holders: [], edition: printed_as }, forms)
+  }
+
+  register
+}
+
+fn rows(register: Register, custodian: Str) -> List<Text> {
+  Listing(register, river, custodian).entries.map(entry => entry.cells().join(" | "))
+}
+
+test "alike runs share lists whatever their day, and each custodian of a part has one" {
+  expect editions_in(printed()) == [river, renumbered]
+  expect custodians_in(river) == ["Team", "Elders"]
+  expect rows(printed(), "Team").is_empty()
+}
+
+test "rows are in order of code and then part, and say which questions to use" {
+  var register = printed()
+  expect register.choose("d", [1, 2]) and register.choose("a", [3]) and register.choose("c", [1])
+  expect register.withdraw("b", [2]) and register.withdraw("d", [1])
+  expect rows(register, "Team") == [
+    "a | A | Use A2; don't use A1, A3–A4",
+    "a | C | Don't use C1",
+    "b | C | Withdrawn",
+    "d | A | Use A1, A3–A4; don't use A2",
+    "d | C | Use C1",
+  ]
+  expect rows(register, "Elders") == ["a | B | Don't use B1–B2", "d | B | Withdrawn"]
+}
+
+test "a spreadsheet has only the custodian's own parts, purposes and questions" {
+  var register = printed()
+  expect register.choose("a", [1, 3, 4])
+  expect Listing(register, river, "Team").spreadsheet("Mar 1, 2027").split_text("\r\n").list() == [
+    "\u{feff}Survey,River",
+    "Custodian,Team",
+    `Date,"Mar 1, 2027"`,
+    "Part A,Five years",
+    "Part C,One year",
+    `Purpose 1,To plan,"A1, A3–A4"`,
+    "Purpose 2,To teach,C1",
+    "Purpose 3,To report,A2",
+    "A part that isn't listed here must not be used.",
+    "Code,Part,Answers",
+    "a,A,Use A1–A4",
+    "a,C,Don't use C1",
+    "",
+  ]
+}
+
+test "a spreadsheet can't run the organizers' words as a formula" {
+  text = Listing(Register(), Edition { ..river, title: "=1+1" }, "Team").spreadsheet("")
+  expect text.contains("'=1+1")
+}
+
+type FormIndex = Int where 0 <= it < 4
+type PartIndex = Int where 0 <= it < 3
+type Deed = choose(FormIndex, [Bool; 4]) | withdraw(FormIndex, PartIndex)
+
+const codes: List<Text> = ["a", "b", "c", "d"]
+
+fn after(deeds: [Deed]) -> Register {
+  var register = printed()
+  for deed in deeds {
+    expect match deed {
+      :choose(form, ticks) => register.choose(codes[form], [1, 2, 3, 4].filter(it => ticks[it - 1]))
+      :withdraw(form, part) => register.withdraw(codes[form], [part])
+    }
+  }
+
+  register
+}
+
+// Whether a reader of the row would take it to allow this question.
+fn reads_as_allowed(instruction: Str, number: Int) -> Bool {
+  ranges = instruction.cut(';').0.strip_prefix("Use ") else return false
+  ranges.split_text(", ").list().any(range => {
+    (first, last) = range.cut_text("–")
+    (first[1..].to_int() else 0) <= number <= ((last else first)[1..].to_int() else 0)
+  })
+}
+
+test "a row's words allow a question just if its latest tick is Yes, and it was never withdrawn" (
+  deeds: List<Deed>,
+) {
+  register = after(deeds)
+  for index, part in river.parts {
+    cells = Listing(register, river, part.custodian).entries.map(entry => entry.cells())
+    for form, code in codes {
+      row = cells.first_where(it => it[0] == code and it[1] == letter_for(index))
+      latest = deeds.last_where(deed => deed is :choose(it, _) and it == form)
+      is_kept = code != "c"
+        and not deeds.any(deed => deed is :withdraw(it, at) and it == form and at == index)
+      for at, purpose in part.questions {
+        is_yes = latest is some(:choose(_, ticks)) and ticks[purpose - 1]
+        expect (row is some(it) and reads_as_allowed(it[2], at + 1)) == (is_kept and is_yes)
+      }
+    }
+  }
+}
+
+test "others' withdrawals, and choices for others' purposes, make no difference to a list" (
+  deeds: List<Deed>,
+) {
+  var own = List<Deed>()
+  for deed in deeds {
+    match deed {
+      :choose(form, ticks) => own.push(:choose(form, [false, ticks[1], false, ticks[3]]))
+      :withdraw(_, part) => if part == 1 { own.push(deed) }
+    }
+  }
+
+  expect Listing(after(deeds), river, "Elders") == Listing(after(own), river, "Elders")
+}
