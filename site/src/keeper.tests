@@ -84,3 +84,29 @@ pub fn record_three_of_four(tab: BrowserTab) -> (Text, Text, Text, Text) {
   record(tab, x, "NNNN")
   (w, x, y, z)
 }
+
+pub const marae = "The marae office"
+pub const elders = "Kāhui kaumātua"
+pub const team = "The river project team"
+
+// `action` is "View", "Print" or "Download". Editions are counted from 1.
+pub fn list_button(action: Str, custodian: Str, edition: Int = 1) -> Text {
+  css(":nth-child({edition} of .edition) [aria-label='{action} the list for {custodian}']")
+}
+
+// The text of what matches in a list on screen, which is closed again afterward.
+pub fn read_list(tab: BrowserTab, custodian: Str, selector: Str, edition: Int = 1) -> List<Text> {
+  tab.click("Codes")
+  tab.click(list_button("View", custodian, edition))
+  found = tab.texts(css(".listing {selector}"))
+  tab.click(list_button("View", custodian, edition))
+  found
+}
+
+pub fn rows_for(tab: BrowserTab, custodian: Str, edition: Int = 1) -> List<Text> {
+  read_list(tab, custodian, "tbody tr:has(:nth-child(3))", edition)
+}
+
+pub fn all_rows(tab: BrowserTab) -> List<List<Text>> {
+  [marae, elders, team].map(custodian => rows_for(tab, custodian))
+}

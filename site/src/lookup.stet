@@ -3,6 +3,7 @@ import browser
 import fields
 import locale
 import extra/data_table
+import ./handouts { Handouts }
 import ./recording { Choices, Withdrawals }
 import ./records
 import ./rules/codes { Misreading, read_code }
@@ -114,6 +115,7 @@ pub view Lookup() {
     }
     <p class="lead">"A code is never given out again, even if its print was canceled."</p>
   }
+  <Handouts/>
 }
 
 fn look_up(typed: Str) -> Finding {

@@ -1,0 +1,88 @@
+// The lists that there are to hand to custodians, for each edition that has been printed.
+import browser
+import locale
+import ./listing { ListOnScreen }
+import ./records { today }
+import ./rules/edition { Edition }
+import ./rules/labels { letter_for }
+import ./rules/lists { Listing, custodians_in, editions_in, parts_kept_by }
+
+live editions = editions_in(records.register)
+
+fn download(edition: Edition, custodian: Str) {
+  day = today()
+  text = Listing(records.newest(), edition, custodian).spreadsheet(locale.date(day))
+
+  // A disk allows a name of 255 bytes.
+  name = "{edition.title.first_bytes(80)} - {custodian.first_bytes(80)} - {day}.csv"
+  Files.download(File([text], name))
+}
+
+pub view Handouts() {
+  if not @editions.is_empty() {
+    <h2>"Lists for custodians"</h2>
+    <p class="lead">
+      "A list tells one custodian which answers they may use. Give each only their own."
+    </p>
+  }
+  for at, edition in @editions key at {
+    <section class="edition" aria-label={name_of(@editions, at)}>
+      <h3>{name_of(@editions, at)}</h3>
+      <small>{printings_of(edition)}</small>
+      for custodian in custodians_in(edition) { <Handout edition={edition} custodian={custodian}/> }
+    </section>
+  }
+}
+
+fn name_of(all: [Edition], at: Int) -> Text {
+  title = all[at].title
+  if all.count(it => it.title == title) == 1 { return title }
+  "{title}, version {all[..=at].count(it => it.title == title)}"
+}
+
+fn printings_of(edition: Edition) -> Text {
+  days = records.register.runs.filter(run => run.edition == edition).map(run => run.day)
+  first = days.min() else return ""
+  "{days.size.with_noun("run", "runs")}, first printed on {locale.date(first)}"
+}
+
+view Handout(edition: Edition, custodian: Text) {
+  var is_open = false
+  var day = today()
+  live letters = parts_kept_by(custodian, edition).map(letter_for)
+
+  // A list may be left open overnight.
+  task keep_date {
+    run while @is_open
+
+    loop {
+      @day = today()
+      await sleep(1m)
+    }
+  }
+
+  <div class="entry handout">
+    <b>{custodian}</b>
+    <footer>
+      <small>"{if @letters.size == 1 { "Part" } else { "Parts" }} {@letters.join(", ")}"</small>
+      <button
+        class="ghost small"
+        aria-label="View the list for {custodian}"
+        aria-expanded={@is_open}
+        on.click={@is_open = not @is_open}
+      >
+        "View"
+      </button>
+      <button
+        class="ghost small"
+        aria-label="Download the list for {custodian}"
+        on.click={download(edition, custodian)}
+      >
+        "Download"
+      </button>
+    </footer>
+    if @is_open {
+      <ListOnScreen listing={Listing(records.register, edition, custodian)} day={@day}/>
+    }
+  </div>
+}

@@ -1,0 +1,53 @@
+// Draws one custodian's list. These views are given nothing that's another custodian's.
+import fields
+import locale
+import time
+import extra/data_table
+import ./rules/lists { Listing, headings, unlisted_warning }
+
+data ListRow { code: Text, part: Text, answers: Text }
+
+ListRow is fields.Fields
+
+const columns = [
+  data_table.column("code", headings[0], sortable: false),
+  data_table.column("part", headings[1], sortable: false),
+  data_table.column("answers", headings[2], sortable: false),
+]
+
+const no_rows = "Nothing is recorded for these parts yet."
+
+pub view ListOnScreen(listing: Listing, day: time.Date) {
+  live rows = listing.entries.map(entry => {
+    cells = entry.cells()
+    ListRow { code: cells[0], part: cells[1], answers: cells[2] }
+  })
+  live table = data_table.table(@rows, row => "{row.code} {row.part}", columns)
+
+  <div class="listing">
+    <Opening listing={listing} day={day}/>
+    <data_table.Table
+      table={@table}
+      label="List for {listing.custodian}"
+      empty={no_rows}
+      cards={false}
+    />
+    if @table.page_count > 1 { <data_table.Footer table={@table}/> }
+  </div>
+}
+
+view Opening(listing: Listing, day: time.Date) {
+  <div class="opening">
+    <h4>{listing.title}</h4>
+    <p>"List for " <b>{listing.custodian}</b> ", {locale.date(day)}"</p>
+    <ul>
+      for part in listing.parts { <li><b>"Part {part.letter}."</b> " How long: {part.keeping}"</li> }
+    </ul>
+    <ul>
+      for purpose in listing.purposes {
+        <li><b>"Purpose {purpose.number}."</b> " {purpose.words} ({purpose.questions})"</li>
+      }
+    </ul>
+    <p><b>{unlisted_warning}</b></p>
+  </div>
+}
