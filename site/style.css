@@ -130,6 +130,11 @@
 @page a4 { size: A4; margin: 0 }
 @page letter { size: letter; margin: 0 }
 
+@page list {
+  margin: 15mm;
+  @bottom-center { content: counter(page) " / " counter(pages); font: 9pt sans-serif }
+}
+
 @media print {
   html, body { margin: 0; padding: 0; background: #fff }
   .app { display: none }

@@ -2,6 +2,7 @@
 import browser
 import locale
 import ./listing { ListOnScreen }
+import ./press
 import ./records { today }
 import ./rules/edition { Edition }
 import ./rules/labels { letter_for }
@@ -72,6 +73,13 @@ view Handout(edition: Edition, custodian: Text) {
         on.click={@is_open = not @is_open}
       >
         "View"
+      </button>
+      <button
+        class="ghost small"
+        aria-label="Print the list for {custodian}"
+        on.click={press.print_list(edition, custodian)}
+      >
+        "Print"
       </button>
       <button
         class="ghost small"

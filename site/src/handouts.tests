@@ -140,3 +140,23 @@ test "an earlier run has no list, and an empty list says so and keeps today's da
   tab.show()
   expect tab.is_visible("List for The marae office, Mar 2, 2027")
 }
+
+test "a list is printed with the rows that it has on screen, and with no form or other list" {
+  set_time_limit(3m)
+  tab = open_tab("/")
+  (w, _, _, _) = record_three_of_four(tab)
+  withdraw(tab, w, "part C")
+  (rows, words) = (rows_for(tab, team), read_list(tab, team, opening))
+
+  // This browser never says that these two have been printed.
+  tab.click("Print")
+  tab.click("Print forms")
+  tab.click("Codes")
+  tab.click(list_button("Print", elders))
+  tab.click(list_button("Print", team))
+  tab.set_printing(true)
+  expect tab.texts(css(".entries > tbody > tr")) == rows and rows.size == 3
+  expect tab.texts(css(".paper-list .opening {opening}")) == words
+  expect tab.texts(css(".running-head p")) == ["Our awa, our whānau", team]
+  expect tab.count(css(".printed-page")) == 0 and not tab.screen().contains(elders)
+}

@@ -1,7 +1,7 @@
 // What the consent page's keeper does, for the page's tests.
 import json { Json }
-import time
 import test_tabs { BrowserTab, css }
+import time
 
 // Returns the codes that are on the paper, in sorted order.
 pub fn print(tab: BrowserTab, count: Int) -> List<Text> {

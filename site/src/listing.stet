@@ -22,6 +22,7 @@ pub view ListOnScreen(listing: Listing, day: time.Date) {
     cells = entry.cells()
     ListRow { code: cells[0], part: cells[1], answers: cells[2] }
   })
+
   live table = data_table.table(@rows, row => "{row.code} {row.part}", columns)
 
   <div class="listing">
@@ -36,12 +37,45 @@ pub view ListOnScreen(listing: Listing, day: time.Date) {
   </div>
 }
 
+// A browser repeats a table's head on each page, so the whole list is in a table that names it.
+pub view ListOnPaper(listing: Listing, day: time.Date) {
+  <table class="paper-list">
+    <thead>
+      <tr><th class="running-head"><p>{listing.title}</p><p>{listing.custodian}</p></th></tr>
+    </thead>
+    <tbody>
+      <tr>
+        <td>
+          <Opening listing={listing} day={day}/>
+          <table class="entries">
+            <thead>
+              <tr>
+                for heading in headings { <th>{heading}</th> }
+              </tr>
+            </thead>
+            <tbody>
+              for entry in listing.entries key (entry.code, entry.part) {
+                <tr>
+                  for at, cell in entry.cells() key at { <td>{cell}</td> }
+                </tr>
+              }
+            </tbody>
+          </table>
+          if listing.entries.is_empty() { <p>{no_rows}</p> }
+        </td>
+      </tr>
+    </tbody>
+  </table>
+}
+
 view Opening(listing: Listing, day: time.Date) {
   <div class="opening">
     <h4>{listing.title}</h4>
     <p>"List for " <b>{listing.custodian}</b> ", {locale.date(day)}"</p>
     <ul>
-      for part in listing.parts { <li><b>"Part {part.letter}."</b> " How long: {part.keeping}"</li> }
+      for part in listing.parts {
+        <li><b>"Part {part.letter}."</b> " How long: {part.keeping}"</li>
+      }
     </ul>
     <ul>
       for purpose in listing.purposes {

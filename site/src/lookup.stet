@@ -82,7 +82,7 @@ pub view Lookup() {
     recorded = copy records.register.choices.get(code)
     // The marks start over if another tab records this form.
     <Choices
-      key={(code, recorded)}
+      key={(code, copy recorded)}
       code={code}
       edition={edition}
       recorded={recorded}

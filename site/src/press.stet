@@ -1,11 +1,14 @@
-// Gives forms their codes, and sends them to the printer.
+// Gives forms their codes, and sends them or a custodian's list to the printer.
+import time
 import widgets/toasts
 import ./draft
 import ./drawing { SheetSide }
+import ./listing { ListOnPaper }
 import ./records { today }
 import ./rules/codes { draw_codes }
-import ./rules/edition { edition_of }
+import ./rules/edition { Edition, edition_of }
 import ./rules/job { Job, no_code }
+import ./rules/lists { Listing }
 import ./rules/paper { Side }
 import ./rules/problems { problems_of }
 import ./rules/register { Run }
@@ -15,13 +18,16 @@ pub const most_forms = 100
 
 pub type FormCount = Int where 1 <= it <= most_forms, "Print from 1 to 100 at a time."
 
-var job: Job? = none
+// Only one thing is printed at a time, so a list never shares a sheet with a form or another list.
+type Order = forms(Job) | list(edition: Edition, custodian: Text, day: time.Date)
+
+var order: Order? = none
 
 // Otherwise the browser's own Print command would put the same codes on a second set of forms.
 task forget_printed_job {
   loop {
     await Window.wait_for(["afterprint"])
-    @job = none
+    @order = none
   }
 }
 
@@ -35,13 +41,20 @@ pub action print_forms(count: FormCount) {
     kind: :error,
   )
 
-  await send(Job.with_codes(form, codes))
+  await send(:forms(Job.with_codes(form, codes)))
 }
 
 pub action print_sample() {
   skip if running
 
-  await send(Job.sample(draft.form))
+  await send(:forms(Job.sample(draft.form)))
+}
+
+pub action print_list(edition: Edition, custodian: Text) {
+  skip if running
+
+  records.catch_up()
+  await send(:list(edition, custodian, today()))
 }
 
 // Draws codes until the register accepts them, which it nearly always does the first time. Returns
@@ -63,17 +76,17 @@ fn issue_codes(count: FormCount) -> List<Text>? {
   }
 }
 
-fn send(take next: Job) {
-  @job = next
+fn send(take next: Order) {
+  @order = next
   await next_draw()
   Window.print()
 }
 
-// All that a printer sees of the page. Every sheet has two pages, even if its back is blank, so
+// All that a printer sees of the page. A form's sheet has two pages, even if its back is blank, so
 // that a two-sided printer never puts one sheet's front on the back of another.
 pub view Printout() {
   <div class="printout">
-    if @job is some(job) {
+    if @order is some(:forms(job)) {
       for code in job.codes {
         <article data-paper={job.form.survey.paper.name} class.sample={code == no_code}>
           for index in 0..job.form.sheets.size {
@@ -85,6 +98,8 @@ pub view Printout() {
           }
         </article>
       }
+    } else if @order is some(:list(edition, custodian, day)) {
+      <ListOnPaper listing={Listing(records.register, edition, custodian)} day={day}/>
     } else {
       <p>"To print forms, use the builder's Print tab. It gives each form a code of its own."</p>
     }
