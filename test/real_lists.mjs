@@ -1,0 +1,113 @@
+#!/usr/bin/env node
+// Runs Codes in Chromium with 20 runs of 100 forms, and prints lists to PDF. A page test can't see
+// page breaks, or tell how long anything takes.
+import assert from "node:assert/strict";
+import { ask, close, openAfresh } from "./support/chromium.mjs";
+import { pageTexts } from "./support/pdf.mjs";
+
+const title = "Our awa, our whānau", team = "The river project team";
+
+// These four run in the page.
+async function find(selector, text = "") {
+  for (;; await new Promise((resolve) => setTimeout(resolve, 5))) {
+    const found = [...document.querySelectorAll(selector)].find((it) => it.textContent.includes(text));
+    if (found) return found;
+  }
+}
+
+async function click(selector, text) {
+  (await find(selector, text)).click();
+}
+
+async function fill(label, value) {
+  const field = (await find("label", label)).control;
+  field.value = value;
+  field.dispatchEvent(new Event("input", { bubbles: true }));
+}
+
+async function printBy(selector, text) {
+  await new Promise((resolve) => {
+    window.print = resolve;
+    click(selector, text);
+  });
+}
+
+async function inPage(steps, ...given) {
+  const expression = `{ ${[find, click, fill, printBy].join("\n")}; (${steps})(...${JSON.stringify(given)}) }`;
+  return (await ask("Runtime.evaluate", { expression, awaitPromise: true, returnByValue: true })).result.value;
+}
+
+function codeFor(number) {
+  const symbols = "23456789ABCDEFGHJKMNPQRSTUVWXYZ";
+  const digits = Array.from({ length: 9 }, (_, at) => Math.floor(number / 31 ** at) % 31);
+  digits.push(digits.reduce((sum, digit, at) => sum + (at + 1) * digit, 0) % 31);
+  return digits.map((digit) => symbols[digit]).join("").replace(/.{5}/, "$&-");
+}
+
+// Prints one real form, and then saves runs like it in its place, with every form recorded.
+async function openWith(codes, changes = {}) {
+  await openAfresh();
+  await inPage(async (codes, changes) => {
+    await click("[role=tab]", "Print");
+    await fill("How many", 1);
+    await printBy("button", "Print forms");
+    const key = Object.keys(localStorage).find((it) => it.endsWith("records"));
+    const [run] = JSON.parse(localStorage[key]).runs;
+    Object.assign(run.edition, changes);
+    localStorage.clear();
+    localStorage[key] = JSON.stringify({
+      runs: Array(Math.ceil(codes.length / 100)).fill(run),
+      issued: Object.fromEntries(codes.map((code, at) => [code, Math.floor(at / 100)])),
+      choices: Object.fromEntries(codes.map((code, at) => [code, [1, 2, 3, 4].filter((it) => (at >> (it - 1)) & 1)])),
+    });
+    dispatchEvent(new StorageEvent("storage", { key: null, storageArea: localStorage }));
+  }, codes, changes);
+}
+
+async function printedList(custodian) {
+  await inPage(async (custodian) => {
+    await click("[role=tab]", "Codes");
+    await printBy(`[aria-label="Print the list for ${custodian}"]`);
+  }, custodian);
+  return pageTexts((await ask("Page.printToPDF", { preferCSSPageSize: true })).data);
+}
+
+function assertEachPageNames(pages, ...names) {
+  assert.ok(pages.length > 2);
+  for (const page of pages) {
+    for (const name of names) assert.ok(page.includes(name.replace(/\s/g, "")), `${name} isn't in ${page}`);
+  }
+}
+
+try {
+  const codes = Array.from({ length: 2000 }, (_, at) => codeFor(at * 13_000_000_019));
+  await openWith(codes);
+
+  const times = await inPage(async (code) => {
+    await click("[role=tab]", "Codes");
+    await click("[aria-label^='View the list']");
+    await find(".listing");
+    const start = performance.now();
+    await fill("Look up a code", code);
+    const button = await find("button", "Save choices"), found = performance.now();
+    button.click();
+    await find(".finding", "are saved");
+    return [found - start, performance.now() - found];
+  }, codes[1234]);
+  assert.ok(times.every((time) => time < 1000), `A lookup and a save took ${times} ms.`);
+
+  const pages = await printedList(team);
+  assertEachPageNames(pages, title, team);
+  assert.deepEqual(pages.join("").match(/\w{5}-\w{5}(?=C(Use|Don't))/g), codes.toSorted());
+
+  // Names that are too long to repeat whole, and purposes that run over pages, are no exception.
+  const long = (words) => `${words} `.repeat(150).trim();
+  await openWith(codes.slice(0, 100), {
+    title: long(title),
+    purposes: Array(4).fill(long("To plan the care of the river, and to tell everyone about it")),
+    parts: [{ custodian: long(team), keeping: "Five years", questions: [1, 2, 3, 4] }],
+  });
+  assertEachPageNames(await printedList(long(team)), title, team);
+} finally {
+  await close();
+}
