@@ -23,7 +23,7 @@ pub live are_records_lost = @whole.is_unreadable
 pub live are_codes_lost = @codes.is_unreadable or @joined is none
 
 fn join(take ours: Register, theirs: Register) -> Register? {
-  ours.merge(theirs) catch _ { return none }
+  _ = ours.merge(theirs) catch _ { return none }
   ours
 }
 

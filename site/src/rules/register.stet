@@ -101,10 +101,13 @@ pub fn Register.runs_and_codes(self) -> Register {
   }
 }
 
-// Adds what another register has. A run is known by its codes, so none is doubled.
-pub fn Register.merge(edit self, other: Register) {
+// Adds what another register has. A run is known by its codes, so none is doubled. Returns the
+// codes whose choices differ on the two sides.
+pub fn Register.merge(edit self, other: Register) -> List<Text> {
   if @clash_with(other) is some(code) { fail Clash { code } }
   @add_runs(other)
+  for withdrawal in other.withdrawals { @withdrawals.add(withdrawal) }
+  @add_choices(other)
 }
 
 fn Register.clash_with(self, other: Register) -> Text? {
@@ -140,4 +143,18 @@ fn Register.add_runs(edit self, other: Register) {
       @runs.push(other.runs[theirs])
     }
   }
+}
+
+fn Register.add_choices(edit self, other: Register) -> List<Text> {
+  var disputed = List<Text>()
+  for code, theirs in other.choices {
+    ours = copy @choices.get(code) else theirs
+    if not (ours.all(it => theirs.has(it)) and theirs.all(it => ours.has(it))) {
+      disputed.push(code)
+    }
+
+    @choices[code] = ours.filter(it => theirs.has(it))
+  }
+
+  disputed
 }

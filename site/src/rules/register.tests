@@ -40,7 +40,7 @@ test "merging adds the runs that are new, though they're alike, and doubles none
   var ours = register_of([(new_run, ["a", "b"]), (run, ["c"])])
   theirs = register_of([(new_run, ["e", "d"]), (new_run, ["b", "a"])])
   for _ in 0..2 {
-    ours.merge(theirs)
+    expect ours.merge(theirs).is_empty()
     expect ours.runs == [new_run, run, new_run]
     expect ours.codes_by_run() == [["a", "b"], ["c"], ["d", "e"]]
   }
@@ -50,8 +50,7 @@ test "a run keeps its edition, whichever side has lost it" {
   whole = register_of([(new_run, ["a", "b"])])
   var ours = copy whole, bare = whole.runs_and_codes()
   expect bare.runs == [run]
-  ours.merge(bare)
-  bare.merge(whole)
+  expect ours.merge(bare).is_empty() and bare.merge(whole).is_empty()
   expect ours == whole and bare == whole
 }
 
@@ -85,4 +84,25 @@ test "a part can be withdrawn before its choices are recorded, and no Yes undoes
   expect register.withdraw("a", [1]) and register.choose("a", [1, 2])
   expect not register.withdraw("c", [0]) and not register.withdraw("unknown", [0])
   expect register.withdrawals == Set.of([Withdrawal { code: "a", part: 1 }])
+}
+
+test "a merge keeps both sides' withdrawals, and a Yes only if no side says No" {
+  var ours = register_of([(new_run, ["same", "crossed", "more", "fewer", "ours", "theirs"])])
+  var theirs = copy ours
+  expect ours.choose("same", [1]) and theirs.choose("same", [1])
+  expect ours.choose("crossed", [1]) and theirs.choose("crossed", [2])
+  expect ours.choose("more", [2]) and theirs.choose("more", [1, 2])
+  expect ours.choose("fewer", [1, 2]) and theirs.choose("fewer", [1])
+  expect ours.choose("ours", [2]) and theirs.choose("theirs", [1, 2])
+  expect ours.withdraw("same", [0]) and theirs.withdraw("ours", [1])
+
+  var backward = copy theirs
+  expect backward.merge(ours) == ["crossed", "more", "fewer"]
+  expect ours.merge(theirs) == ["crossed", "more", "fewer"]
+  expect json.encode(ours.choices)
+    == `{"same":[1],"crossed":[],"more":[2],"fewer":[1],"ours":[2],"theirs":[1,2]}`
+  expect ours.is_withdrawn("same", 0)
+    and ours.is_withdrawn("ours", 1)
+    and ours.withdrawals.size == 2
+  expect backward == ours
 }

@@ -1,0 +1,40 @@
+import ./files { file_text }
+import ./survey { Survey }
+
+// A change to the register's types mustn't stop a file like this from opening.
+const first_backup = `{"format":"forms-that-come-apart-backup","checksum":370889310,"register":{"runs":[{"title":"Old","day":"2026-12-01","holders":[]},{"title":"Awa","day":"2027-01-09","holders":["Part A: Team (A year)"],"edition":{"title":"Awa","purposes":["To plan","To teach"],"parts":[{"custodian":"Team","keeping":"A year","questions":[1,2]}]}}],"issued":{"old":0,"a":1,"b":1},"choices":{"a":[2]},"withdrawals":[{"code":"b","part":0}]}}`
+
+fn opened() -> Register { open_backup(first_backup, Register()).register }
+
+test "a backup has the runs, codes, choices and withdrawals, earlier runs included" {
+  register = opened()
+  expect register.codes_by_run() == [["old"], ["a", "b"]]
+  expect register.edition_of("old") is none and register.edition_of("a")?.title == "Awa"
+  expect register.choices.get("a") == [2] and register.is_withdrawn("b", 0)
+  expect backup_text(register) == first_backup
+}
+
+test "opening a backup again, or after it has been indented, changes nothing" {
+  text = each(first_backup, json.pretty(first_backup))
+  expect open_backup(text, opened()) == Opened { register: opened(), disputed: [] }
+}
+
+test "a file that can't be opened is refused with the reason" {
+  expect open_backup(file_text(Survey {}), opened()) fails Refusal.survey_file
+  expect open_backup(`{"title": "Other"}`, opened()) fails Refusal.other_kind
+  expect open_backup(first_backup.replace("-backup", "-list"), opened()) fails Refusal.other_kind
+  expect open_backup(first_backup[..first_backup.size / 2], opened()) fails Refusal.damaged
+  expect open_backup(first_backup.replace(`"a":[2]`, `"a":[1]`), opened()) fails Refusal.damaged
+  expect open_backup(first_backup.replace("Awa", "Roto"), opened()) fails Refusal.clash("a")
+  expect read_file(first_backup) is none
+}
+
+test "a backup that's cut short anywhere, or has lost or changed any byte, is refused" {
+  for at in 0..first_backup.size {
+    (head, tail) = (first_backup[..at], first_backup[at + 1..])
+    other = if first_backup[at] == '1' { "0" } else { "1" }
+    for text in ["{head}", "{head}{tail}", "{head}{other}{tail}"] {
+      expect open_backup(text, Register()) fails _
+    }
+  }
+}
