@@ -1,8 +1,10 @@
-// The register of codes: what has been printed, and who has the parts of any one form.
+// The register of codes: what has been printed, who has the parts of any one form, and what has
+// come back.
 import browser
 import fields
 import locale
 import extra/data_table
+import ./backups { Backups }
 import ./handouts { Handouts }
 import ./recording { Choices, Withdrawals }
 import ./records
@@ -31,6 +33,7 @@ const columns = [
 
 live run_codes = records.register.codes_by_run()
 
+// Newest first, though a backup may have added older runs after newer ones.
 live rows = List
   .filled_by(records.register.runs.size, index => {
     run = records.register.runs[index]
@@ -39,6 +42,7 @@ live rows = List
     recorded = if run.edition is none { "Earlier run" } else { "{count} of {forms}" }
     RunRow { number: index + 1, title: run.title, day: locale.date(run.day), forms, recorded }
   })
+  .sorted_by(row => records.register.runs[row.number - 1].day)
   .reversed()
 
 fn download_codes(number: Int) {
@@ -52,9 +56,9 @@ pub view Lookup() {
   live finding = look_up(@typed)
   live table = data_table.table(@rows, row => "{row.number}", columns)
 
-  fn go_on_from(code: Str) {
-    @just_saved = code
-    @typed = ""
+  fn start_on(code: Str, saved: Text? = none) {
+    @typed = code
+    @just_saved = saved
     Window.focus("form-code")
   }
 
@@ -86,15 +90,15 @@ pub view Lookup() {
       code={code}
       edition={edition}
       recorded={recorded}
-      on.save={go_on_from(code)}
+      on.save={start_on("", saved: code)}
     />
     <Withdrawals key={code} code={code} edition={edition}/>
   }
-  <h2>"Printed from this browser"</h2>
+  <h2>"Print runs"</h2>
   if @rows.is_empty() {
     <p class="empty">"No forms have been printed yet."</p>
   } else {
-    <data_table.Table table={@table} label="Print runs" cards={false}>
+    <data_table.Table table={@table} label="Print runs" class="runs">
       view cell(row, field) {
         if field == "number" {
           <button
@@ -116,6 +120,7 @@ pub view Lookup() {
     <p class="lead">"A code is never given out again, even if its print was canceled."</p>
   }
   <Handouts/>
+  <Backups on.look_up={start_on(value)}/>
 }
 
 fn look_up(typed: Str) -> Finding {

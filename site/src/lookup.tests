@@ -70,7 +70,7 @@ test "a register that can't be read is reported" {
   expect tab.is_visible("The codes that this browser saved earlier can't be read.")
 }
 
-// How many forms each run under "Printed from this browser" has.
+// How many forms each run under "Print runs" has.
 fn listed_runs(tab: BrowserTab) -> List<Text> {
   tab.click("Codes")
   tab.texts(css("tbody tr:has(button) > :nth-child(3)"))

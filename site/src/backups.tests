@@ -1,0 +1,118 @@
+import test_tabs { BrowserTab, css, open_tab, role }
+import ./keeper {
+  all_rows, counts, list_button, look_up, marks_of, old_code, print, print_in_old_version, record,
+  record_three_of_four, team, withdraw, withdrawn_from,
+}
+
+with test_tabs
+
+fn latest_download(tab: BrowserTab) -> Text { tab.downloads().last()?.text() else "" }
+
+fn backup_of(tab: BrowserTab) -> Text {
+  tab.click("Codes")
+  tab.click("Save a backup")
+  latest_download(tab)
+}
+
+// Returns what the page says.
+fn open_in(tab: BrowserTab, contents: [u8]) -> Text {
+  tab.click("Codes")
+  tab.add_file("backup.json", "application/json", contents)
+  tab.type(css(".editor input[type=file]"), "backup.json")
+  tab.texts(css(".outcome")).join("")
+}
+
+fn to_check(tab: BrowserTab) -> List<Text> { tab.texts(css(".disputed button")) }
+
+const added = "The backup has been added to what was here."
+
+test "a backup adds to another browser's records, and choices that differ are named" {
+  set_time_limit(4m)
+  (first, second) = (open_tab("/"), open_tab("/", browser: "laptop"))
+  (w, _, y, _) = record_three_of_four(first)
+  earliest = backup_of(first)
+  second.type("Survey title", "Theirs")
+  for _ in 0..2 {
+    expect open_in(second, earliest) == added and to_check(second).is_empty()
+  }
+
+  expect counts(second) == ["3 of 4"] and all_rows(second) == all_rows(first)
+
+  record(second, w, "YYNN")
+  withdraw(second, y, "part C")
+  _ = print(second, 2)
+  expect open_in(first, backup_of(second)) == added and to_check(first) == [w]
+  first.click(role(:button, w))
+  expect first.value("Look up a code") == w
+  expect counts(first) == ["0 of 2", "3 of 4"]
+  expect withdrawn_from(first, y) == "C" and marks_of(first, w) == "YNNN"
+
+  merged = backup_of(first)
+  expect open_in(first, earliest) == added and backup_of(first) == merged
+  for (tab, title) in [(first, "Our awa, our whānau"), (second, "Theirs")] {
+    tab.click("Questions")
+    expect tab.value("Survey title") == title
+  }
+}
+
+test "a file that's refused, or can't be saved, says why and changes nothing" {
+  set_time_limit(4m)
+  tab = open_tab("/")
+  (w, _, _, _) = record_three_of_four(tab)
+  sound = backup_of(tab)
+  tab.click("Survey")
+  tab.click(role(:menuitem, "Save to a file"))
+  survey = latest_download(tab)
+  expect not survey.contains(w)
+
+  expect open_in(tab, survey) == explain(:refused(:survey_file))
+  expect open_in(tab, sound.bytes[..sound.size / 2]) == explain(:refused(:damaged))
+  expect open_in(tab, [255, 216, 255]) == explain(:unreadable)
+  expect open_in(tab, sound.replace("Our awa", "Our roto"))
+    .ends_with("to a different run. Nothing has changed.")
+  expect backup_of(tab) == sound
+
+  other = open_tab("/", browser: "laptop")
+  other.set_storage_full(true)
+  expect open_in(other, sound) == explain(:unsaved) and counts(other).is_empty()
+  other.set_storage_full(false)
+  _ = print(other, 1)
+  expect counts(other) == ["0 of 1"]
+}
+
+test "an earlier run comes through a backup, and the old version learns the backup's codes" {
+  set_time_limit(2m)
+  (first, second) = (open_tab("/"), open_tab("/", browser: "laptop"))
+  _ = print_in_old_version(first)
+  own = print(second, 1)
+  expect open_in(second, backup_of(first)) == added
+  expect counts(second) == ["0 of 1", "Earlier run"]
+  look_up(second, old_code)
+  expect second.has_text(css(".finding"), "is a form of “Old survey”")
+  expect print_in_old_version(second) == (own + [old_code]).sorted()
+}
+
+test "a backup brings back records that couldn't be read" {
+  set_time_limit(2m)
+  tab = open_tab("/")
+  code = print(tab, 1)[0]
+  withdraw(tab, code, "part B")
+  sound = backup_of(tab)
+  tab.store(:unsent, "records", "oops")
+  tab.reload()
+  expect open_in(tab, sound) == added and backup_of(tab) == sound
+}
+
+test "a form's record, its lists and a backup's report all fit a phone" {
+  set_time_limit(2m)
+  tab = open_tab("/")
+  tab.resize(360, 740)
+  code = print(tab, 1)[0]
+  record(tab, code, "YYYY")
+  earlier = backup_of(tab)
+  record(tab, code, "YNYN")
+  withdraw(tab, code, "part B")
+  expect open_in(tab, earlier) == added
+  tab.click(list_button("View", team))
+  expect not tab.overflows_horizontally(css("html, .editor-panel, .editor-panel > *, .listing > *"))
+}
