@@ -1,5 +1,5 @@
 #!/usr/bin/env node
-// Runs Codes in Chromium with 20 runs of 100 forms, and prints lists to PDF. A page test can't see
+// Runs Codes in Chromium with thousands of forms, and prints lists to PDF. A page test can't see
 // page breaks, or tell how long anything takes.
 import assert from "node:assert/strict";
 import { ask, close, openAfresh } from "./support/chromium.mjs";
@@ -44,6 +44,8 @@ function codeFor(number) {
   return digits.map((digit) => symbols[digit]).join("").replace(/.{5}/, "$&-");
 }
 
+const codesFor = (count) => Array.from({ length: count }, (_, at) => codeFor((at * 13_000_000_019) % 31 ** 9));
+
 // Prints one real form, and then saves runs like it in its place, with every form recorded.
 async function openWith(codes, changes = {}) {
   await openAfresh();
@@ -72,6 +74,37 @@ async function printedList(custodian) {
   return pageTexts((await ask("Page.printToPDF", { preferCSSPageSize: true })).data);
 }
 
+// Returns the text of the file that a button offers.
+function download(selector, text = "") {
+  return inPage(async (selector, text) => {
+    await click("[role=tab]", "Codes");
+    const offered = new Promise((resolve) => (window.offer = resolve));
+    URL.createObjectURL = (file) => (window.offer(file), "");
+    HTMLAnchorElement.prototype.click = () => {};
+    await click(selector, text);
+    return (await offered).text();
+  }, selector, text);
+}
+
+// Opens a backup in a new browser, which then has to give the same backup and the same list.
+async function assertBackupTravels() {
+  const contents = async () =>
+    [await download("button", "Save a backup"), await download(`[aria-label^="Download the list for ${team}"]`)];
+  const [backup, list] = await contents();
+  await openAfresh();
+  const outcome = await inPage(async (backup) => {
+    await click("[role=tab]", "Codes");
+    const field = await find(".editor input[type=file]"), chosen = new DataTransfer();
+    chosen.items.add(new File([backup], "backup.json"));
+    field.files = chosen.files;
+    field.dispatchEvent(new Event("change", { bubbles: true }));
+    return (await find(".outcome")).textContent;
+  }, backup);
+  assert.equal(outcome, "The backup has been added to what was here.");
+  assert.deepEqual(await contents(), [backup, list]);
+  return backup.length;
+}
+
 function assertEachPageNames(pages, ...names) {
   assert.ok(pages.length > 2);
   for (const page of pages) {
@@ -80,7 +113,7 @@ function assertEachPageNames(pages, ...names) {
 }
 
 try {
-  const codes = Array.from({ length: 2000 }, (_, at) => codeFor(at * 13_000_000_019));
+  const codes = codesFor(2000);
   await openWith(codes);
 
   const times = await inPage(async (code) => {
@@ -99,6 +132,7 @@ try {
   const pages = await printedList(team);
   assertEachPageNames(pages, title, team);
   assert.deepEqual(pages.join("").match(/\w{5}-\w{5}(?=C(Use|Don't))/g), codes.toSorted());
+  await assertBackupTravels();
 
   // Names that are too long to repeat whole, and purposes that run over pages, are no exception.
   const long = (words) => `${words} `.repeat(150).trim();
@@ -108,6 +142,10 @@ try {
     parts: [{ custodian: long(team), keeping: "Five years", questions: [1, 2, 3, 4] }],
   });
   assertEachPageNames(await printedList(long(team)), title, team);
+
+  // This is about as much as a browser's storage holds, and far more than a survey's file may.
+  await openWith(codesFor(100_000));
+  assert.ok((await assertBackupTravels()) > 4_000_000);
 } finally {
   await close();
 }
