@@ -9,6 +9,7 @@ import ./editor { Editor }
 import ./navigation
 import ./press { Printout }
 import ./preview { Preview }
+import ./records
 import ./rules/codes { draw_codes }
 import ./rules/job { Job }
 import ./rules/register { Register }
@@ -19,6 +20,14 @@ import ./top_bar { TopBar }
 claim before Job.with_codes(_, codes) {
   draw_codes(_) returned codes and Register.record(_, _, codes) returned true
 }
+
+// Whichever handler saves the register, it has read it first, and has lost nothing that it read.
+claim before records.save(next) {
+  any records.newest() returned earlier { next.keeps(earlier) }
+}
+
+// Nothing is withdrawn without asking.
+claim before Register.withdraw(_, _, _) { dialog.confirm returned true }
 
 const side_by_side = [
   Pane { label: "Editor", size: 490, least: 360 },

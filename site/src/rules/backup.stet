@@ -24,6 +24,8 @@ fn checksum_of(register: Register) -> u32 { crc.crc32(0, json.encode(register)) 
 
 // Returns what's known already, with the backup added to it.
 pub fn open_backup(text: Str, known: Register) -> Opened {
+  claim if succeeds { result.register.keeps(known) }
+
   file = json.try_decode<BackupFile>(text) else fail why_unreadable(text)
   if file.format != format_name { fail Refusal.other_kind }
 

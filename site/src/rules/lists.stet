@@ -3,7 +3,7 @@ import csv
 import ./edition { Edition, PrintedPart }
 import ./labels { letter_for }
 import ./plan { distinct }
-import ./register { Register }
+import ./register { Register, Withdrawal }
 
 pub const unlisted_warning = "A part that isn't listed here must not be used."
 pub const headings: List<Text> = ["Code", "Part", "Answers"]
@@ -27,6 +27,48 @@ pub data KeptPart { key letter: Text, keeping: Text }
 pub data ServedPurpose { key number: Int, words: Text, questions: Text }
 
 pub fn Listing.new(register: Register, edition: Edition, custodian: Str) -> Listing {
+  // There's a row for each of the custodian's parts that's withdrawn, or whose form has choices
+  // recorded, in order of code and then part. There's none for another's part, or another edition.
+  claim every entry in result.entries {
+    is_listed(entry.code, entry.part, register, edition, custodian)
+  }
+
+  claim every code, _ in register.issued {
+    every part in 0..edition.parts.size {
+      if is_listed(code, part, register, edition, custodian) {
+        any entry in result.entries { entry.code == code and entry.part == part }
+      }
+    }
+  }
+
+  claim every at in 1..result.entries.size { result.entries[at - 1].is_before(result.entries[at]) }
+
+  // A row allows a question exactly when its purpose has a recorded Yes, and its part isn't
+  // withdrawn.
+  claim every entry in result.entries { entry.is_true_to(register, edition) }
+
+  // Whatever else goes wrong, nothing is allowed on a part that somebody has withdrawn.
+  claim every withdrawal in register.withdrawals {
+    every entry in result.entries {
+      if entry.code == withdrawal.code and entry.part == withdrawal.part {
+        entry.verdict is :withdrawn
+      }
+    }
+  }
+
+  // Its opening has only the custodian's parts, and the purposes that those serve.
+  claim every kept in result.parts {
+    any at, part in edition.parts {
+      part.custodian == custodian and kept.letter == letter_for(at) and kept.keeping == part.keeping
+    }
+  }
+
+  claim every purpose in result.purposes {
+    edition.purposes.get(purpose.number - 1) == purpose.words and any part in edition.parts {
+      part.custodian == custodian and part.questions.has(purpose.number)
+    }
+  }
+
   own = parts_kept_by(custodian, edition)
   Listing {
     title: edition.title,
@@ -34,6 +76,40 @@ pub fn Listing.new(register: Register, edition: Edition, custodian: Str) -> List
     parts: own.map(at => KeptPart { letter: letter_for(at), keeping: edition.parts[at].keeping }),
     purposes: purposes_served_by(own, edition),
     entries: entries_for(own, edition, register),
+  }
+}
+
+spec fn is_listed(
+  code: Text,
+  part: Int,
+  register: Register,
+  edition: Edition,
+  custodian: Str,
+) -> Bool {
+  register.issued.get(code) is some(run)
+    and register.runs[run].edition == edition
+    and 0 <= part < edition.parts.size
+    and edition.parts[part].custodian == custodian
+    and (register.withdrawals.has(Withdrawal { code, part }) or register.choices.has(code))
+}
+
+spec fn Entry.is_before(self, next: Entry) -> Bool {
+  @code < next.code or (@code == next.code and @part < next.part)
+}
+
+spec fn Entry.is_true_to(self, register: Register, edition: Edition) -> Bool {
+  is_withdrawn = register.withdrawals.has(Withdrawal { code: @code, part: @part })
+  :chosen(allowed) = @verdict else return is_withdrawn
+  yes = register.choices.get(@code) else return false
+  questions = edition.parts[@part].questions
+  not is_withdrawn
+    and allowed.size == questions.size
+    and every at, purpose in questions { allowed[at] == yes.has(purpose) }
+}
+
+spec fn is_rising(numbers: [Int]) -> Bool {
+  every later in 0..numbers.size {
+    every earlier in 0..later { numbers[earlier] < numbers[later] }
   }
 }
 
@@ -48,6 +124,13 @@ pub fn custodians_in(edition: Edition) -> List<Text> {
 }
 
 pub fn parts_kept_by(custodian: Str, edition: Edition) -> List<Int> {
+  claim every at in result {
+    0 <= at < edition.parts.size and edition.parts[at].custodian == custodian
+  }
+
+  claim every at, part in edition.parts { part.custodian != custodian or result.has(at) }
+  claim is_rising(result)
+
   var own = List<Int>()
   for at, part in edition.parts {
     if part.custodian == custodian { own.push(at) }
@@ -57,11 +140,17 @@ pub fn parts_kept_by(custodian: Str, edition: Edition) -> List<Int> {
 }
 
 fn purposes_served_by(own: [Int], edition: Edition) -> List<ServedPurpose> {
+  proved require every part in own { 0 <= part < edition.parts.size }
+  claim every purpose in result {
+    edition.purposes.get(purpose.number - 1) == purpose.words
+      and any part in own { edition.parts[part].questions.has(purpose.number) }
+  }
+
   var served = List<ServedPurpose>()
   for at, words in edition.purposes {
+    if not own.any(part => edition.parts[part].questions.has(at + 1)) { continue }
     ranges =
       own.flat_map(part => ranges_of(part, edition.parts[part].questions.map(it => it == at + 1)))
-    if ranges.is_empty() { continue }
     served.push(ServedPurpose { number: at + 1, words, questions: ranges.join(", ") })
   }
 
@@ -69,13 +158,60 @@ fn purposes_served_by(own: [Int], edition: Edition) -> List<ServedPurpose> {
 }
 
 fn entries_for(own: [Int], edition: Edition, register: Register) -> List<Entry> {
+  proved require is_rising(own) and every part in own { 0 <= part < edition.parts.size }
+  claim every entry in result {
+    own.has(entry.part)
+      and register.edition_of(entry.code) == edition
+      and entry.is_true_to(register, edition)
+  }
+
+  claim every code, _ in register.issued {
+    if register.edition_of(code) == edition { covers(result, code, own, register) }
+  }
+
+  claim every at in 1..result.size { result[at - 1].is_before(result[at]) }
+
+  codes = register.issued.keys().sorted()
   var entries = List<Entry>()
-  for code in register.issued.keys().sorted() {
-    if register.edition_of(code) != edition { continue }
-    for part in own {
-      verdict = verdict_on(code, part, edition.parts[part], register) else continue
-      entries.push(Entry { code, part, verdict })
+  for at, code in codes {
+    invariant every entry in entries { at > 0 and entry.code <= codes[at - 1] }
+    invariant every done in codes[..at] {
+      if register.edition_of(done) == edition { covers(entries, done, own, register) }
     }
+
+    if register.edition_of(code) == edition {
+      entries.append(entries_of(code, own, edition, register))
+    }
+  }
+
+  entries
+}
+
+// Each of these parts of the form has a row, if anything is recorded that bears on it.
+spec fn covers(entries: [Entry], code: Text, parts: [Int], register: Register) -> Bool {
+  every part in parts {
+    if register.is_withdrawn(code, part) or register.choices.has(code) {
+      any entry in entries { entry.code == code and entry.part == part }
+    }
+  }
+}
+
+fn entries_of(code: Text, own: [Int], edition: Edition, register: Register) -> List<Entry> {
+  proved require is_rising(own) and every part in own { 0 <= part < edition.parts.size }
+  claim every entry in result {
+    entry.code == code and own.has(entry.part) and entry.is_true_to(register, edition)
+  }
+
+  claim covers(result, code, own, register)
+  claim every at in 1..result.size { result[at - 1].part < result[at].part }
+
+  var entries = List<Entry>()
+  for at, part in own {
+    invariant every entry in entries { at > 0 and entry.part <= own[at - 1] }
+    invariant covers(entries, code, own[..at], register)
+
+    verdict = verdict_on(code, part, edition.parts[part], register) else continue
+    entries.push(Entry { code, part, verdict })
   }
 
   entries

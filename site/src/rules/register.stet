@@ -24,8 +24,20 @@ pub type Register {
   pub readonly withdrawals: Set<Withdrawal> = Set(),
 }
   claim every _, index in @issued { 0 <= index < @runs.size }
+  claim every method { @keeps(old self) }
 
 pub Register is Json
+
+// No code or withdrawal has been lost, and no form has had its edition changed or its choices
+// erased.
+pub spec fn Register.keeps(self, earlier: Register) -> Bool {
+  (every code, index in earlier.issued { @issued.get(code) == index })
+    and (every at, run in earlier.runs {
+      at < @runs.size and (run.edition is none or @runs[at] == run)
+    })
+    and (every it in earlier.withdrawals { @withdrawals.has(it) })
+    and every code, _ in earlier.choices { @choices.has(code) }
+}
 
 pub fn Register.new() -> Register { Register {} }
 
@@ -39,6 +51,7 @@ pub fn Register.record(edit self, run: Run, codes: [Text]) -> Bool {
 
   claim if result { @runs == old @runs + [run] } else { identical(self, old self) }
   claim every code, index in old @issued { @issued.get(code) == index }
+  claim @choices == old @choices and @withdrawals == old @withdrawals
 
   for at, code in codes {
     if @issued.has(code) or codes[..at].has(code) { return false }
@@ -85,10 +98,22 @@ pub fn Register.is_withdrawn(self, code: Str, part: Int) -> Bool {
 
 // Each run's codes, in sorted order.
 pub fn Register.codes_by_run(self) -> List<List<Text>> {
+  claim result.size == @runs.size
+  claim every at, own in result {
+    every code: Text { own.has(code) == (@issued.get(code) == at) }
+  }
+
   var codes = List.filled(@runs.size, List<Text>())
-  for code, index in @issued { codes[index].push(code) }
-  for edit own in codes { own.sort() }
-  codes
+  for code, index in @issued {
+    invariant codes.size == @runs.size
+    invariant every at, own in codes {
+      every it: Text { own.has(it) == (@issued.get(it) == at and not _rest.has(it)) }
+    }
+
+    codes[index].push(code)
+  }
+
+  codes.map(own => own.sorted())
 }
 
 // As much as the earlier version of the page knows how to keep.
@@ -104,13 +129,66 @@ pub fn Register.runs_and_codes(self) -> Register {
 // Adds what another register has. A run is known by its codes, so none is doubled. Returns the
 // codes whose choices differ on the two sides.
 pub fn Register.merge(edit self, other: Register) -> List<Text> {
+  claim if (any code, _ in other.issued { old @differs_on(code, other) }) { fails }
+  claim if fails { identical(self, old self) }
+  claim if succeeds { @has_forms_of(other) }
+  claim if (every code, _ in other.issued { old @issued.has(code) }) {
+    @runs.size == old @runs.size
+  }
+
+  claim if succeeds {
+    every it: Withdrawal {
+      @withdrawals.has(it) == (old @withdrawals.has(it) or other.withdrawals.has(it))
+    }
+  }
+
+  claim if succeeds {
+    every code: Text {
+      is_agreed(@choices.get(code), old @choices.get(code), other.choices.get(code))
+        and result.has(code) == are_at_odds(old @choices.get(code), other.choices.get(code))
+    }
+  }
+
   if @clash_with(other) is some(code) { fail Clash { code } }
   @add_runs(other)
   for withdrawal in other.withdrawals { @withdrawals.add(withdrawal) }
   @add_choices(other)
 }
 
+// Both know the code, but its run was printed differently, or has other forms in it.
+spec fn Register.differs_on(self, code: Text, other: Register) -> Bool {
+  ours = @issued.get(code) else return false
+  theirs = other.issued.get(code) else return false
+  not @runs[ours].agrees_with(other.runs[theirs]) or any it: Text {
+    (@issued.get(it) == ours) != (other.issued.get(it) == theirs)
+  }
+}
+
+// Each of the other's codes is known, with the edition that it has there.
+spec fn Register.has_forms_of(self, other: Register) -> Bool {
+  every code, index in other.issued { @has_form(code, other.runs[index].edition) }
+}
+
+spec fn Register.has_form(self, code: Text, printed_as: Edition?) -> Bool {
+  @issued.get(code) is some(index) and (printed_as is none or @runs[index].edition == printed_as)
+}
+
+// Where both sides have choices, a purpose keeps its Yes only if both say Yes.
+spec fn is_agreed(merged: List<Int>?, ours: List<Int>?, theirs: List<Int>?) -> Bool {
+  mine = ours else return merged == theirs
+  yours = theirs else return merged == ours
+  merged is some(yes) and every it: Int { yes.has(it) == (mine.has(it) and yours.has(it)) }
+}
+
+spec fn are_at_odds(ours: List<Int>?, theirs: List<Int>?) -> Bool {
+  ours is some(mine) and theirs is some(yours) and any it: Int { mine.has(it) != yours.has(it) }
+}
+
 fn Register.clash_with(self, other: Register) -> Text? {
+  claim if result is none {
+    every code, _ in other.issued { not @differs_on(code, other) }
+  }
+
   (our_codes, their_codes) = (@codes_by_run(), other.codes_by_run())
   for code, theirs in other.issued {
     ours = @issued.get(code) else continue
@@ -130,9 +208,35 @@ fn Run.agrees_with(self, other: Run) -> Bool {
 }
 
 fn Register.add_runs(edit self, other: Register) {
+  proved require every code, _ in other.issued { not @differs_on(code, other) }
+  claim @has_forms_of(other)
+  claim @choices == old @choices and @withdrawals == old @withdrawals
+  claim if (every code, _ in other.issued { old @issued.has(code) }) {
+    @runs.size == old @runs.size
+  }
+
   // Where each of the other's new runs has been put.
   var places = Map<Int, Int>()
   for code, theirs in other.issued {
+    invariant @keeps(old self) and @runs.size >= old @runs.size
+    invariant every _, index in @issued { 0 <= index < @runs.size }
+    invariant every index, place in places {
+      old @runs.size <= place < @runs.size and other.runs.get(index) == @runs[place]
+    }
+
+    invariant every it, _ in _rest { @issued.get(it) == old @issued.get(it) }
+    invariant every it, index in other.issued {
+      if old @issued.get(it) is some(ours) { @runs[ours].agrees_with(other.runs[index]) }
+    }
+
+    invariant every it, index in other.issued {
+      _rest.has(it) or @has_form(it, other.runs[index].edition)
+    }
+
+    invariant if (every it, _ in other.issued { old @issued.has(it) }) {
+      @runs.size == old @runs.size
+    }
+
     if @issued.get(code) is some(ours) {
       if @runs[ours].edition is none { @runs[ours].edition = other.runs[theirs].edition }
     } else if places.get(theirs) is some(place) {
