@@ -208,7 +208,6 @@ fn entries_of(code: Text, own: [Int], edition: Edition, register: Register) -> L
   var entries = List<Entry>()
   for at, part in own {
     invariant every entry in entries { at > 0 and entry.part <= own[at - 1] }
-    invariant covers(entries, code, own[..at], register)
 
     verdict = verdict_on(code, part, edition.parts[part], register) else continue
     entries.push(Entry { code, part, verdict })

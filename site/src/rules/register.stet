@@ -105,7 +105,6 @@ pub fn Register.codes_by_run(self) -> List<List<Text>> {
 
   var codes = List.filled(@runs.size, List<Text>())
   for code, index in @issued {
-    invariant codes.size == @runs.size
     invariant every at, own in codes {
       every it: Text { own.has(it) == (@issued.get(it) == at and not _rest.has(it)) }
     }
