@@ -1,6 +1,7 @@
 import test_tabs { BrowserTab, css, open_tab }
 import ./keeper {
-  counts, look_up, marks_of, print, record, record_three_of_four, withdraw, withdrawn_from,
+  all_rows, counts, look_up, marks_of, print, record, record_three_of_four, withdraw,
+  withdrawn_from,
 }
 
 with test_tabs
@@ -42,18 +43,20 @@ test "a pile can be entered by keyboard alone, and no mark carries over to the n
 }
 
 test "choices that can't be saved are never shown as recorded" {
-  set_time_limit(2m)
+  set_time_limit(3m)
   tab = open_tab("/")
-  code = print(tab, 1)[0]
+  (_, _, _, z) = record_three_of_four(tab)
+  before = all_rows(tab)
   tab.set_storage_full(true)
-  record(tab, code, "YYYY")
+  record(tab, z, "YYYY")
   expect tab.is_visible("These choices weren't saved, since this browser couldn't store them.")
-  expect tab.value("Look up a code") == code and standing(tab) == not_recorded
+  expect tab.value("Look up a code") == z and standing(tab) == not_recorded
   tab.set_storage_full(false)
   _ = print(tab, 1)
-  expect counts(tab) == ["0 of 1", "0 of 1"]
+  expect counts(tab) == ["0 of 1", "3 of 4"] and all_rows(tab) == before
   tab.reload()
-  expect counts(tab) == ["0 of 1", "0 of 1"] and marks_of(tab, code) == "NNNN"
+  expect counts(tab) == ["0 of 1", "3 of 4"] and all_rows(tab) == before
+  expect marks_of(tab, z) == "NNNN"
 }
 
 test "two tabs that are used in turn keep each other's records" {
