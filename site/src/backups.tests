@@ -115,4 +115,8 @@ test "a form's record, its lists and a backup's report all fit a phone" {
   expect open_in(tab, earlier) == added
   tab.click(list_button("View", team))
   expect not tab.overflows_horizontally(css("html, .editor-panel, .editor-panel > *, .listing > *"))
+
+  // No line of a row begins with the "use" of "don't use".
+  (clause, row) = (tab.bounding_box(css(".clause")), tab.bounding_box(css("td:has(.clause)")))
+  expect tab.texts(css(".clause")) == ["don't use C4"] and clause.height < row.height * 0.6
 }

@@ -1,6 +1,7 @@
 .listing, .opening { display: grid; grid-template-columns: minmax(0, 1fr); gap: 0.5rem }
 .listing { padding-block: 0.7rem; border-top: 1px solid var(--border) }
 .listing :global(td:last-child) { white-space: normal }
+.clause { display: inline-block }
 
 .opening { overflow-wrap: anywhere }
 .opening :is(h4, p, ul) { margin: 0; padding: 0; list-style: none }

@@ -32,7 +32,9 @@ pub view ListOnScreen(listing: Listing, day: time.Date) {
       label="List for {listing.custodian}"
       empty={no_rows}
       cards={false}
-    />
+    >
+      view cell(row, field) { <Cell text={@table.cell_text(row, field)}/> }
+    </data_table.Table>
     if @table.page_count > 1 { <data_table.Footer table={@table}/> }
   </div>
 }
@@ -56,7 +58,7 @@ pub view ListOnPaper(listing: Listing, day: time.Date) {
             <tbody>
               for entry in listing.entries key (entry.code, entry.part) {
                 <tr>
-                  for at, cell in entry.cells() key at { <td>{cell}</td> }
+                  for at, cell in entry.cells() key at { <td><Cell text={cell}/></td> }
                 </tr>
               }
             </tbody>
@@ -66,6 +68,12 @@ pub view ListOnPaper(listing: Listing, day: time.Date) {
       </tr>
     </tbody>
   </table>
+}
+
+// A second clause wraps as a whole, or "don't use C4" could leave "use C4" on a line of its own.
+view Cell(text: Text) {
+  (first, rest) = text.cut_text("; ")
+  if rest is some(second) { "{first}; " <span class="clause">{second}</span> } else { {text} }
 }
 
 view Opening(listing: Listing, day: time.Date) {
