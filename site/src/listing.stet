@@ -73,6 +73,7 @@ pub view ListOnPaper(listing: Listing, day: time.Date) {
 // A second clause wraps as a whole, or "don't use C4" could leave "use C4" on a line of its own.
 view Cell(text: Text) {
   (first, rest) = text.cut_text("; ")
+
   if rest is some(second) { "{first}; " <span class="clause">{second}</span> } else { {text} }
 }
 
