@@ -158,9 +158,12 @@ pub fn Register.merge(edit self, other: Register) -> List<Text> {
 spec fn Register.differs_on(self, code: Text, other: Register) -> Bool {
   ours = @issued.get(code) else return false
   theirs = other.issued.get(code) else return false
-  not @runs[ours].agrees_with(other.runs[theirs]) or any it: Text {
-    (@issued.get(it) == ours) != (other.issued.get(it) == theirs)
-  }
+  (here, there) = (@runs[ours], other.runs[theirs])
+  (here.title, here.day, here.holders) != (there.title, there.day, there.holders)
+    or (here.edition is some(mine) and there.edition is some(yours) and mine != yours)
+    or any it: Text {
+      (@issued.get(it) == ours) != (other.issued.get(it) == theirs)
+    }
 }
 
 // Each of the other's codes is known, with the edition that it has there.
