@@ -61,14 +61,16 @@
   .top-bar { gap: 0; padding-inline: 0.6rem }
   .top-bar h1 { font-size: 1.05rem }
 
+  /* The six tabs share a line at 360 pixels, and wrap if there's less room or the text is larger. */
   .editor > [role="tablist"] {
     flex-wrap: wrap;
-    row-gap: 0;
-    column-gap: 0.75rem;
-    padding-inline: 0.75rem;
+    justify-content: space-between;
+    gap: 0 0.3rem;
+    padding-inline: 0.6rem;
   }
 
-  .editor [role="tab"] { font-size: 0.85rem }
+  .editor [role="tab"] { gap: 0.15rem; font-size: 0.78rem }
+  .editor [role="tab"] .badge { padding-inline: 0.2rem; font-size: 0.7rem }
   .editor-panel { padding-inline: 0.75rem }
 }
 

@@ -40,6 +40,21 @@ test "every screen fits a phone" {
   }
 }
 
+test "the six tabs share one line on a phone, even while Print shows a count of problems" {
+  set_time_limit(2m)
+  tab = open_tab("/")
+  tab.resize(360, 740)
+  problems = each(0, 10)
+  for _ in 0..problems { tab.click("Add a block") }
+  expect tab.texts(css("[role=tab] .badge")).join("").size == if problems == 0 { 0 } else { 2 }
+  for step in ["first", "last"] {
+    tab.click(css(".editor [role=tab]:{step}-child"))
+    boxes = tab.bounding_boxes(css(".editor [role=tab]"))
+    expect boxes.size == 6 and boxes.all(box => box.y == boxes[0].y)
+    expect not tab.overflows_horizontally(css("html, [role=tablist], [role=tab]"))
+  }
+}
+
 test "long words stay inside the paper's margins, in the font that the browser really uses" {
   tab = open_tab("/")
   tab.click("Edit Ko wai koe? About you")
