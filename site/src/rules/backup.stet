@@ -20,7 +20,11 @@ pub fn backup_text(register: Register) -> Text {
   json.encode(BackupFile { format: format_name, checksum: checksum_of(register), register })
 }
 
-fn checksum_of(register: Register) -> u32 { crc.crc32(0, json.encode(register)) }
+// A backup from before runs could be removed has no such field, and its checksum has to match
+// still.
+fn checksum_of(register: Register) -> u32 {
+  crc.crc32(0, json.encode(register).replace(`,"removed":[]`, ""))
+}
 
 // Returns what's known already, with the backup added to it.
 pub fn open_backup(text: Str, known: Register) -> Opened {

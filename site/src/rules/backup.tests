@@ -11,12 +11,28 @@ test "a backup has the runs, codes, choices and withdrawals, earlier runs includ
   expect register.codes_by_run() == [["old"], ["a", "b"]]
   expect register.edition_of("old") is none and register.edition_of("a")?.title == "Awa"
   expect register.choices.get("a") == [2] and register.is_withdrawn("b", 0)
-  expect backup_text(register) == first_backup
+  expect backup_text(register) == first_backup.replace(`0}]}}`, `0}],"removed":[]}}`)
 }
 
 test "opening a backup again, or after it has been indented, changes nothing" {
   text = each(first_backup, json.pretty(first_backup))
   expect open_backup(text, opened()) == Opened { register: opened(), disputed: [] }
+}
+
+test "a backup has a removed run's codes and withdrawals alone, and its checksum covers them" {
+  var register = opened()
+  register.remove_run_of("a")
+  text = backup_text(register)
+  expect text.ends_with(
+    `"runs":[{"title":"Old","day":"2026-12-01","holders":[]}],"issued":{"old":0},"choices":{},"withdrawals":[{"code":"b","part":0}],"removed":["a","b"]}}`
+  )
+  expect open_backup(text, Register()).register == register
+  for damaged in [`"removed":["a"]`, `"removed":[]`, `"other":["a","b"]`, `"removed":["old"]`] {
+    expect open_backup(
+      text.replace(`"removed":["a","b"]`, damaged),
+      Register(),
+    ) fails Refusal.damaged
+  }
 }
 
 test "a file that can't be opened is refused with the reason" {

@@ -1,5 +1,5 @@
-// Every code that has been given to a form. Nothing is ever taken out, even for a print that was
-// canceled, since the page can't know what came out of the printer.
+// Every code that has been given to a form. None is ever forgotten, even if its print was canceled
+// or its run is removed, since the page can't know what came out of the printer.
 import json { Json }
 import time
 import ./edition { Edition }
@@ -16,26 +16,36 @@ pub data Clash { code: Text }
 pub data Withdrawal is Json { code: Text, part: Int }
 
 // `issued` has the index of each code's run. For a form whose choices are recorded, `choices` has
-// the numbers of the purposes that were ticked Yes.
+// the numbers of the purposes that were ticked Yes. `removed` has the codes whose runs have been
+// removed. Their withdrawals stay, since a backup from before a withdrawal can bring a run back.
 pub type Register {
   pub readonly runs: List<Run> = [],
   pub readonly issued: Map<Text, Int> = Map(),
   pub readonly choices: Map<Text, List<Int>> = Map(),
   pub readonly withdrawals: Set<Withdrawal> = Set(),
+  pub readonly removed: Set<Text> = Set(),
 }
   claim every _, index in @issued { 0 <= index < @runs.size }
-  claim every method { @keeps(old self) }
+  claim every code in @removed { not @issued.has(code) }
+  claim every method { @remembers(old self) }
+  claim every method except [remove_run_of] { @keeps(old self) }
 
 pub Register is Json
 
-// No code or withdrawal has been lost, and no form has had its edition changed or its choices
-// erased.
+// No code or withdrawal has been lost.
+pub spec fn Register.remembers(self, earlier: Register) -> Bool {
+  (every code, _ in earlier.issued { @issued.has(code) or @removed.has(code) })
+    and (every code in earlier.removed { @issued.has(code) or @removed.has(code) })
+    and every it in earlier.withdrawals { @withdrawals.has(it) }
+}
+
+// Nor has any run been removed, or any form had its edition changed or its choices erased.
 pub spec fn Register.keeps(self, earlier: Register) -> Bool {
-  (every code, index in earlier.issued { @issued.get(code) == index })
+  @remembers(earlier)
+    and (every code, index in earlier.issued { @issued.get(code) == index })
     and (every at, run in earlier.runs {
       at < @runs.size and (run.edition is none or @runs[at] == run)
     })
-    and (every it in earlier.withdrawals { @withdrawals.has(it) })
     and every code, _ in earlier.choices { @choices.has(code) }
 }
 
@@ -43,7 +53,10 @@ pub fn Register.new() -> Register { Register {} }
 
 // Records a run that has one form for each code. Returns false if a code would be on two forms.
 pub fn Register.record(edit self, run: Run, codes: [Text]) -> Bool {
-  spec are_unused = every code in codes { not (old @issued).has(code) }
+  spec are_unused = every code in codes {
+    not (old @issued).has(code) and not (old @removed).has(code)
+  }
+
   claim result == (are_unused and has_no_repeats(codes))
   claim if result {
     every code in codes { @issued.get(code) == old @runs.size }
@@ -54,7 +67,7 @@ pub fn Register.record(edit self, run: Run, codes: [Text]) -> Bool {
   claim @choices == old @choices and @withdrawals == old @withdrawals
 
   for at, code in codes {
-    if @issued.has(code) or codes[..at].has(code) { return false }
+    if @issued.has(code) or @removed.has(code) or codes[..at].has(code) { return false }
   }
 
   @runs.push(run)
@@ -96,6 +109,41 @@ pub fn Register.is_withdrawn(self, code: Str, part: Int) -> Bool {
   @withdrawals.has(Withdrawal { code, part })
 }
 
+// Removes the run that has this code, if there is one, and erases its forms' choices.
+pub fn Register.remove_run_of(edit self, code: Str) {
+  claim @is_without_run_of(code, old self)
+
+  gone = copy @issued.get(code) else return
+  var issued = Map<Text, Int>()
+  for it, index in @issued {
+    if index == gone {
+      @removed.add(it)
+    } else {
+      issued[it] = if index < gone { index } else { index - 1 }
+    }
+  }
+
+  @choices.retain((it, _) => @issued.get(it) != gone)
+  @issued = issued
+  _ = @runs.remove(gone)
+}
+
+// That run and its choices are gone, and every other form is as it was.
+pub spec fn Register.is_without_run_of(self, code: Str, earlier: Register) -> Bool {
+  gone = earlier.issued.get(code) else return self == earlier
+  @runs == earlier.runs[..gone] + earlier.runs[gone + 1..]
+    and @withdrawals == earlier.withdrawals
+    and every it: Text {
+      if earlier.issued.get(it) == gone {
+        @removed.has(it) and not @issued.has(it) and not @choices.has(it)
+      } else {
+        @issued.get(it) == earlier.issued.get(it).map(at => if at < gone { at } else { at - 1 })
+          and @choices.get(it) == earlier.choices.get(it)
+          and @removed.has(it) == earlier.removed.has(it)
+      }
+    }
+}
+
 // Each run's codes, in sorted order.
 pub fn Register.codes_by_run(self) -> List<List<Text>> {
   claim result.size == @runs.size
@@ -122,15 +170,17 @@ pub fn Register.runs_and_codes(self) -> Register {
     issued: @issued,
     choices: Map(),
     withdrawals: Set(),
+    removed: Set(),
   }
 }
 
-// Adds what another register has. A run is known by its codes, so none is doubled. Returns the
-// codes whose choices differ on the two sides.
+// Adds what another register has. A run is known by its codes, so none is doubled, and it's listed
+// if either side lists it. Returns the codes whose choices differ on the two sides.
 pub fn Register.merge(edit self, other: Register) -> List<Text> {
   claim if (any code, _ in other.issued { old @differs_on(code, other) }) { fails }
   claim if fails { identical(self, old self) }
-  claim if succeeds { @has_forms_of(other) }
+  claim if succeeds { @has_forms_of(other) and @remembers(other) }
+  claim every code, _ in @issued { old @issued.has(code) or other.issued.has(code) }
   claim if (every code, _ in other.issued { old @issued.has(code) }) {
     @runs.size == old @runs.size
   }
@@ -150,6 +200,7 @@ pub fn Register.merge(edit self, other: Register) -> List<Text> {
 
   if @clash_with(other) is some(code) { fail Clash { code } }
   @add_runs(other)
+  @add_removed(other.removed)
   for withdrawal in other.withdrawals { @withdrawals.add(withdrawal) }
   @add_choices(other)
 }
@@ -248,6 +299,15 @@ fn Register.add_runs(edit self, other: Register) {
       @issued[code] = @runs.size
       @runs.push(other.runs[theirs])
     }
+  }
+
+  @removed.retain(code => not other.issued.has(code))
+}
+
+// A code whose run is listed here stays listed.
+fn Register.add_removed(edit self, codes: Set<Text>) {
+  for code in codes {
+    if not @issued.has(code) { @removed.add(code) }
   }
 }
 

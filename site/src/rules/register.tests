@@ -106,3 +106,36 @@ test "a merge keeps both sides' withdrawals, and a Yes only if no side says No" 
     and ours.withdrawals.size == 2
   expect backward == ours
 }
+
+test "removing a run erases its choices, and leaves the runs before and after it alone" {
+  var register = register_of([(new_run, ["a"]), (new_run, ["b", "c"]), (run, ["d"])])
+  expect register.choose("a", [1]) and register.choose("c", [2])
+  for code in ["b", "b", "unknown"] {
+    register.remove_run_of(code)
+    expect register.runs == [new_run, run] and register.codes_by_run() == [["a"], ["d"]]
+    expect json.encode(register.choices) == `{"a":[1]}`
+  }
+
+  expect not register.choose("c", [1]) and not register.withdraw("c", [0])
+}
+
+test "a removed run's codes are never given out again, here or after a merge" {
+  var ours = register_of([(new_run, ["a", "b"])]), theirs = Register()
+  ours.remove_run_of("a")
+  expect theirs.merge(json.decode<Register>(json.encode(ours))).is_empty()
+  expect not ours.record(run, ["c", "b"]) and not theirs.record(run, ["c", "b"])
+  expect theirs.runs.is_empty()
+}
+
+test "a merge removes no run, and brings one back with its choices there and all its withdrawals" {
+  var before = register_of([(new_run, ["a", "b"])])
+  expect before.choose("a", [1, 2])
+  var after = copy before
+  expect after.choose("a", [1]) and after.choose("b", [2]) and after.withdraw("a", [1])
+  after.remove_run_of("a")
+
+  var backward = copy before
+  expect backward.merge(after).is_empty() and after.merge(before).is_empty()
+  expect before.withdraw("a", [1])
+  expect after == before and backward == before
+}
