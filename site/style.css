@@ -86,6 +86,7 @@
 
 /* Parts that several screens share. */
 .lead { margin: 0; color: var(--muted-foreground) }
+dialog { overflow-wrap: anywhere }
 .add { border: 1px dashed var(--input); background: none; box-shadow: none }
 
 .part-letter {

@@ -21,9 +21,15 @@ claim before Job.with_codes(_, codes) {
   draw_codes(_) returned codes and Register.record(_, _, codes) returned true
 }
 
-// Whichever handler saves the register, it has read it first, and has lost nothing that it read.
+// Whichever handler saves the register, it has read it first, and has lost nothing that it read,
+// unless it has asked and then removed just one run. Even so, it has lost no code or withdrawal.
 claim before records.save(next) {
-  any records.newest() returned earlier { next.keeps(earlier) }
+  any records.newest() returned earlier {
+    next.remembers(earlier)
+      and (next.keeps(earlier)
+        or (dialog.confirm returned true
+          and any code: Text { next.is_without_run_of(code, earlier) }))
+  }
 }
 
 // Nothing is withdrawn without asking.

@@ -1,30 +1,11 @@
-import test_tabs { BrowserTab, css, open_tab, role }
+import test_tabs { css, open_tab, role }
 import ./keeper {
-  all_rows, counts, list_button, look_up, marks_of, old_code, print, print_in_old_version, record,
-  record_three_of_four, team, withdraw, withdrawn_from,
+  added, all_rows, backup_of, counts, latest_download, list_button, look_up, marks_of, old_code,
+  open_in, print, print_in_old_version, record, record_three_of_four, team, to_check, withdraw,
+  withdrawn_from,
 }
 
 with test_tabs
-
-fn latest_download(tab: BrowserTab) -> Text { tab.downloads().last()?.text() else "" }
-
-fn backup_of(tab: BrowserTab) -> Text {
-  tab.click("Codes")
-  tab.click("Save a backup")
-  latest_download(tab)
-}
-
-// Returns what the page says.
-fn open_in(tab: BrowserTab, contents: [u8]) -> Text {
-  tab.click("Codes")
-  tab.add_file("backup.json", "application/json", contents)
-  tab.type(css(".editor input[type=file]"), "backup.json")
-  tab.texts(css(".outcome")).join("")
-}
-
-fn to_check(tab: BrowserTab) -> List<Text> { tab.texts(css(".disputed button")) }
-
-const added = "The backup has been added to what was here."
 
 test "a backup adds to another browser's records, and choices that differ are named" {
   set_time_limit(4m)

@@ -26,7 +26,7 @@ pub view Handouts() {
       "A list tells one custodian which answers they may use. Give each only their own."
     </p>
   }
-  for at, edition in @editions key at {
+  for at, edition in @editions key edition {
     <section class="edition" aria-label={name_of(@editions, at)}>
       <h3>{name_of(@editions, at)}</h3>
       <small>{printings_of(edition)}</small>

@@ -110,3 +110,35 @@ pub fn rows_for(tab: BrowserTab, custodian: Str, edition: Int = 1) -> List<Text>
 pub fn all_rows(tab: BrowserTab) -> List<List<Text>> {
   [marae, elders, team].map(custodian => rows_for(tab, custodian))
 }
+
+pub fn latest_download(tab: BrowserTab) -> Text { tab.downloads().last()?.text() else "" }
+
+pub fn backup_of(tab: BrowserTab) -> Text {
+  tab.click("Codes")
+  tab.click("Save a backup")
+  latest_download(tab)
+}
+
+// Returns what the page says.
+pub fn open_in(tab: BrowserTab, contents: [u8]) -> Text {
+  tab.click("Codes")
+  tab.add_file("backup.json", "application/json", contents)
+  tab.type(css(".editor input[type=file]"), "backup.json")
+  tab.texts(css(".outcome")).join("")
+}
+
+pub fn to_check(tab: BrowserTab) -> List<Text> { tab.texts(css(".disputed button")) }
+
+pub const added = "The backup has been added to what was here."
+
+// Runs are numbered from 1, in the order that this browser got them. Returns the page's question.
+pub fn ask_to_remove(tab: BrowserTab, run: Int) -> Text {
+  tab.click("Codes")
+  tab.click("Remove run {run}")
+  tab.texts(css("dialog :is(h2, p)")).join(" ")
+}
+
+pub fn remove(tab: BrowserTab, run: Int) {
+  _ = ask_to_remove(tab, run)
+  tab.click(css("dialog button", text: "Remove"))
+}

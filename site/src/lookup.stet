@@ -8,6 +8,7 @@ import ./backups { Backups }
 import ./handouts { Handouts }
 import ./recording { Choices, Withdrawals }
 import ./records
+import ./removal
 import ./rules/codes { Misreading, read_code }
 import ./rules/register { Run }
 
@@ -19,6 +20,7 @@ type Finding =
   | nothing_typed
   | misread(Misreading)
   | unknown(code: Text)
+  | removed(code: Text)
   | found(code: Text, run: Run)
 
 const why_earlier_runs_differ = "An earlier run takes no choices or withdrawals, and has no lists. It was printed by an earlier version of this page, which didn't remember its purposes and questions."
@@ -29,6 +31,7 @@ const columns = [
   data_table.column("forms", "Forms", sortable: false, numeric: true),
   data_table.column("recorded", "Recorded", sortable: false),
   data_table.column("number", "Codes", sortable: false),
+  data_table.actions_column("Actions", width: 68),
 ]
 
 live run_codes = records.register.codes_by_run()
@@ -79,7 +82,9 @@ pub view Lookup() {
     />
   </label>
   <div class="finding" role="status">
-    if @just_saved is some(code) { <p>"The choices for " <b>{code}</b> " are saved."</p> }
+    if @just_saved is some(code) and records.register.choices.has(code) {
+      <p>"The choices for " <b>{code}</b> " are saved."</p>
+    }
     <Found finding={@finding}/>
   </div>
   if @finding is :found(code, run) and run.edition is some(edition) {
@@ -94,7 +99,7 @@ pub view Lookup() {
     />
     <Withdrawals key={code} code={code} edition={edition}/>
   }
-  <h2>"Print runs"</h2>
+  <h2 id="print-runs" tabindex="-1">"Print runs"</h2>
   if @rows.is_empty() {
     <p class="empty">"No forms have been printed yet."</p>
   } else {
@@ -108,6 +113,14 @@ pub view Lookup() {
           >
             "Download"
           </button>
+        } else if field == "actions" {
+          <button
+            class="link"
+            aria-label="Remove run {row.number}"
+            on.click={removal.remove_run_of(@run_codes[row.number - 1][0])}
+          >
+            "Remove"
+          </button>
         } else {
           {@table.cell_text(row, field)}
         }
@@ -117,7 +130,9 @@ pub view Lookup() {
     if records.register.runs.any(run => run.edition is none) {
       <p class="lead">{why_earlier_runs_differ}</p>
     }
-    <p class="lead">"A code is never given out again, even if its print was canceled."</p>
+    <p class="lead">
+      "A code is never given out again, even if its print was canceled or its run is removed."
+    </p>
   }
   <Handouts/>
   <Backups on.look_up={start_on(value)}/>
@@ -126,6 +141,7 @@ pub view Lookup() {
 fn look_up(typed: Str) -> Finding {
   if typed.is_blank() { return :nothing_typed }
   code = read_code(typed) catch misreading { return :misread(misreading) }
+  if records.register.removed.has(code) { return :removed(code) }
   run = records.register.run_of(code) else return :unknown(code)
   :found(code, run)
 }
@@ -139,6 +155,7 @@ view Found(finding: Finding) {
       "That isn't a real code. Check for a letter that was misread, or two that were swapped."
     </p>
     :unknown(code) => <p>"{code} looks right, but this browser has no record of printing it."</p>
+    :removed(code) => <p>"{code} belongs to no run that's listed here. Its run was removed."</p>
     :found(code, run) => {
       <p><b>{code}</b>" is a form of “{run.title}”, printed on {locale.date(run.day)}."</p>
       <ul>

@@ -32,8 +32,8 @@ test "runs are listed newest first, and each one's codes can be downloaded" {
   tab.click("Print a sample")
   tab.click("Codes")
   expect tab.texts(css("tbody tr:has(button)")) == [
-    "Our awa, our whānau Mar 1, 2027 1 0 of 1 Download",
-    "Our awa, our whānau Mar 1, 2027 3 0 of 3 Download",
+    "Our awa, our whānau Mar 1, 2027 1 0 of 1 Download Remove",
+    "Our awa, our whānau Mar 1, 2027 3 0 of 3 Download Remove",
   ]
   tab.click("Download the codes of run 1")
   expect tab.downloads()[0].text() == codes.sorted().join("\n") + "\n"
@@ -53,7 +53,8 @@ test "a run that the old version printed is listed and found, and says why it ta
   tab = open_tab("/")
   _ = print_in_old_version(tab)
   tab.click("Codes")
-  expect tab.texts(css("tbody tr:has(button)")) == ["Old survey Dec 1, 2026 1 Earlier run Download"]
+  expect tab.texts(css("tbody tr:has(button)"))
+    == ["Old survey Dec 1, 2026 1 Earlier run Download Remove"]
   expect tab.is_visible(why_earlier_runs_differ)
   expect finding(tab, old_code) == [
     "{old_code} is a form of “Old survey”, printed on Dec 1, 2026.",

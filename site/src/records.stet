@@ -53,6 +53,14 @@ pub fn withdraw(code: Str, parts: [Int]) -> Bool {
   next.withdraw(code, parts) and save(next)
 }
 
+// Returns whether the run is gone, which another tab may have seen to already.
+pub fn remove_run_of(code: Str) -> Bool {
+  var next = newest()
+  if not next.issued.has(code) { return true }
+  next.remove_run_of(code)
+  save(next)
+}
+
 // Returns false if the browser can't save it, and then nothing has changed.
 pub fn save(next: Register) -> Bool {
   // Records that can't be read may have withdrawals, so they're never written over without a copy.

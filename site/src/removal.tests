@@ -1,0 +1,125 @@
+import csv
+import test_tabs { BrowserTab, css, open_tab }
+import ./keeper {
+  all_rows, ask_to_remove, counts, latest_download, list_button, look_up, marae, marks_of, print,
+  record, remove, rows_for, team,
+}
+
+with test_tabs
+
+const title = "Our awa, our whānau"
+const warning = "Removing it erases its choices and takes its forms off every list. Only a backup can bring it back."
+
+fn versions(tab: BrowserTab) -> List<Text> { tab.texts(css(".edition > h3")) }
+
+fn reword_first_purpose(tab: BrowserTab, words: Str) {
+  tab.click("Purposes")
+  tab.type("Purpose 1", words)
+}
+
+test "a run is only removed after asking, and then neither Undo nor a reload brings it back" {
+  set_time_limit(3m)
+  tab = open_tab("/")
+  _ = print(tab, 3)
+  reword_first_purpose(tab, "To send you the results")
+  _ = print(tab, 2)
+  saved = tab.stored(:unsent, "records")
+  expect ask_to_remove(tab, 1)
+    == "Remove this run of “{title}”? It was printed on Mar 1, 2027, and has 3 forms, none with choices recorded. {warning}"
+  tab.click("Cancel")
+  _ = ask_to_remove(tab, 1)
+  tab.press("escape")
+  expect counts(tab) == ["0 of 2", "0 of 3"] and tab.count(css(".handout")) == 6
+  expect tab.stored(:unsent, "records") == saved
+
+  remove(tab, 1)
+  for step in ["look", "undo", "reload"] {
+    if step == "undo" { tab.click("Undo") }
+    if step == "reload" { tab.reload() }
+    expect counts(tab) == ["0 of 2"] and tab.count(css(".handout")) == 3
+    expect versions(tab) == [title]
+  }
+}
+
+test "a removed run's forms are on no list and take no choices, and another run is as it was" {
+  set_time_limit(3m)
+  tab = open_tab("/")
+  w = print(tab, 2)[0]
+  [y, z] = print(tab, 2) else panic("two forms weren't printed")
+  record(tab, y, "YNYN")
+  record(tab, w, "YYYY")
+  expect tab.is_visible("The choices for {w} are saved.")
+  expect ask_to_remove(tab, 1).contains("has 2 forms, 1 with choices recorded.")
+  tab.click(css("dialog button", text: "Remove"))
+  expect not tab.is_visible("The choices for {w} are saved.")
+
+  expect counts(tab) == ["1 of 2"]
+  tab.click("Download the codes of run 1")
+  expect latest_download(tab) == "{y}\n{z}\n"
+  row = "{y} C Use C1–C3; don't use C4"
+  expect rows_for(tab, team) == [row]
+  tab.click(list_button("Download", team))
+  lines = csv.rows(latest_download(tab), ',').map(cells => cells.join(" "))
+  expect lines[7..] == ["Code Part Answers", row]
+  tab.click(list_button("Print", team))
+  tab.set_printing(true)
+  expect tab.texts(css(".entries > tbody > tr")) == [row]
+  tab.set_printing(false)
+
+  look_up(tab, w)
+  expect tab.texts(css(".finding p"))
+    == ["{w} belongs to no run that's listed here. Its run was removed."]
+  expect tab.count(css(".choices, .withdrawals")) == 0
+  expect marks_of(tab, y) == "YNYN"
+}
+
+test "the versions that are left are numbered anew, and a list that's open stays the same list" {
+  set_time_limit(3m)
+  tab = open_tab("/")
+  for words in ["To write", "To call", "To visit"] {
+    reword_first_purpose(tab, words)
+    _ = print(tab, 1)
+  }
+
+  tab.click("Codes")
+  tab.click(list_button("View", marae, edition: 2))
+  remove(tab, 1)
+  expect versions(tab) == ["{title}, version 1", "{title}, version 2"]
+  expect tab.texts(css(".listing ul + ul")) == ["Purpose 1. To call (A1–A3)"]
+}
+
+test "a removal that can't be saved says so, and isn't saved with a later change" {
+  set_time_limit(3m)
+  tab = open_tab("/")
+  record(tab, print(tab, 2)[0], "YNYN")
+  before = all_rows(tab)
+  tab.set_storage_full(true)
+  remove(tab, 1)
+  expect tab.is_visible("That run wasn't removed, since this browser couldn't save the change.")
+  expect counts(tab) == ["1 of 2"] and all_rows(tab) == before
+  tab.set_storage_full(false)
+  _ = print(tab, 1)
+  expect counts(tab) == ["0 of 1", "1 of 2"] and all_rows(tab) == before
+  tab.reload()
+  expect counts(tab) == ["0 of 1", "1 of 2"] and all_rows(tab) == before
+}
+
+test "a run can be removed on a phone by keyboard alone, however long its title" {
+  set_time_limit(2m)
+  tab = open_tab("/")
+  tab.resize(360, 740)
+  tab.paste("Survey title", each("", "Whakawhanaungatanga".repeat(5)))
+  _ = print(tab, 1)
+  tab.press_in("Print", "right")
+  for _ in 0..8 {
+    if not tab.is_focused("Remove run 1") { tab.press("tab") }
+  }
+
+  expect not tab.overflows_horizontally(css("html, .editor-panel, .editor-panel > *"))
+  tab.press("enter")
+  question = tab.bounding_box(css("dialog"))
+  expect question.x >= 0.0 and question.x + question.width <= 360.0
+  expect not tab.overflows_horizontally(css("dialog")) and tab.is_focused("Cancel")
+  for key in ["tab", "enter"] { tab.press(key) }
+  expect tab.is_visible("No forms have been printed yet.") and tab.is_focused(css("#print-runs"))
+}
