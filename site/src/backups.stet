@@ -10,6 +10,9 @@ type Outcome = opened | unreadable | refused(Refusal) | unsaved
 var outcome: Outcome? = none
 var disputed = List<Text>()
 
+// A form whose run has been removed since has no choices left to check.
+live to_check = @disputed.filter(code => records.register.choices.has(code))
+
 fn save_file() {
   Files.download(File([backup_text(records.newest())], "codes-backup-{today()}.json"))
 }
@@ -59,13 +62,13 @@ pub view Backups(on.look_up: Text) {
     some(:opened) => <p class="outcome alert success" role="status">{explain(:opened)}</p>
     some(failure) => <p class="outcome alert danger" role="alert">{explain(failure)}</p>
   }
-  if not @disputed.is_empty() {
+  if not @to_check.is_empty() {
     <div class="disputed alert warning" role="alert">
       <p>
         "The backup had different choices for these forms, so a purpose kept its Yes only if both said Yes. Check them against the paper before you close this page or open another backup."
       </p>
       <div class="row">
-        for code in @disputed {
+        for code in @to_check {
           <button class="link" on.click={on.look_up(code)}>{code}</button>
         }
       </div>

@@ -1,8 +1,8 @@
 import test_tabs { css, open_tab, role }
 import ./keeper {
   added, all_rows, backup_of, counts, latest_download, list_button, look_up, marks_of, old_code,
-  open_in, print, print_in_old_version, record, record_three_of_four, team, to_check, withdraw,
-  withdrawn_from,
+  open_in, print, print_in_old_version, record, record_three_of_four, remove, rows_for, team,
+  to_check, withdraw, withdrawn_from,
 }
 
 with test_tabs
@@ -100,4 +100,70 @@ test "a form's record, its lists and a backup's report all fit a phone" {
   // No line of a row begins with the "use" of "don't use".
   (clause, row) = (tab.bounding_box(css(".clause")), tab.bounding_box(css("td:has(.clause)")))
   expect tab.texts(css(".clause")) == ["don't use C4"] and clause.height < row.height * 0.6
+}
+
+test "a removed run stays gone in a later backup, and an earlier backup brings it back" {
+  set_time_limit(4m)
+  (first, second) = (open_tab("/"), open_tab("/", browser: "laptop"))
+  (w, y) = (print(first, 2)[0], print(first, 2)[0])
+  record(first, w, "YYYY")
+  record(first, y, "YNYN")
+  (earlier, both) = (backup_of(first), all_rows(first))
+  remove(first, 1)
+  later = backup_of(first)
+  expect earlier.contains("\"{w}\":[") and not later.contains("\"{w}\":")
+  expect open_in(second, later) == added
+  expect counts(second) == ["1 of 2"] and all_rows(second) == all_rows(first)
+
+  for backup in [earlier, later] {
+    expect open_in(first, backup) == added and to_check(first).is_empty()
+    expect counts(first) == ["1 of 2", "1 of 2"] and marks_of(first, w) == "YYYY"
+    expect all_rows(first) == both and both.all(rows => rows.size == 2)
+  }
+
+  first.reload()
+  expect counts(first) == ["1 of 2", "1 of 2"]
+}
+
+test "removing a run and bringing it back undoes no withdrawal, here or in a new browser" {
+  set_time_limit(3m)
+  (first, second) = (open_tab("/"), open_tab("/", browser: "laptop"))
+  code = print(first, 1)[0]
+  record(first, code, "YYYY")
+  earlier = backup_of(first)
+  withdraw(first, code, "part C")
+  remove(first, 1)
+  expect open_in(second, backup_of(first)) == added and counts(second).is_empty()
+  for tab in [first, second] {
+    expect open_in(tab, earlier) == added
+    expect withdrawn_from(tab, code) == "C" and rows_for(tab, team) == ["{code} C Withdrawn"]
+  }
+}
+
+test "a code is no longer named for checking once its run is removed" {
+  set_time_limit(3m)
+  tab = open_tab("/")
+  codes = [print(tab, 1)[0], print(tab, 1)[0]]
+  for code in codes { record(tab, code, "YYYY") }
+  earlier = backup_of(tab)
+  for code in codes { record(tab, code, "YNYN") }
+  expect open_in(tab, earlier) == added and to_check(tab) == codes.sorted()
+  remove(tab, 1)
+  expect to_check(tab) == [codes[1]]
+}
+
+// The page saved this before runs could be removed.
+const older_backup = `{"format":"forms-that-come-apart-backup","checksum":311380740,"register":{"runs":[{"title":"Our awa, our whānau","day":"2027-01-09","holders":["Consent page: The marae office","Part A: The marae office (Until the results hui, then shredded)","Part B: Kāhui kaumātua (For as long as your whānau wishes)","Part C: The river project team (Five years)"],"edition":{"title":"Our awa, our whānau","purposes":["To send you the results, and invite you to the hui","To pass on whānau knowledge of the awa to our mokopuna","To decide which parts of the awa to restore first","To report totals, with no names, to the regional council"],"parts":[{"custodian":"The marae office","keeping":"Until the results hui, then shredded","questions":[1,1,1]},{"custodian":"Kāhui kaumātua","keeping":"For as long as your whānau wishes","questions":[2,2,2]},{"custodian":"The river project team","keeping":"Five years","questions":[3,3,3,4]}]}}],"issued":{"B47C7-R9TAD":0,"FE3DC-ZWQPG":0},"choices":{"B47C7-R9TAD":[1,3]},"withdrawals":[]}}`
+
+test "a backup from before runs could be removed opens, and an earlier run can be removed" {
+  set_time_limit(3m)
+  tab = open_tab("/")
+  _ = print_in_old_version(tab)
+  expect open_in(tab, older_backup) == added and counts(tab) == ["1 of 2", "Earlier run"]
+  expect rows_for(tab, team) == ["B47C7-R9TAD C Use C1–C3; don't use C4"]
+  for _ in 0..2 { remove(tab, 1) }
+  expect counts(tab).is_empty() and tab.count(css(".handout")) == 0
+  _ = print(tab, 1)
+  tab.reload()
+  expect counts(tab) == ["0 of 1"]
 }
