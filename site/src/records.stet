@@ -4,7 +4,7 @@ import json
 import locale
 import storage
 import time
-import ./rules/register { Register }
+import ./rules/register { Register, without_runs_of }
 
 // The whole register is saved in one write, under a key that the earlier version never touches.
 const whole_key = "records"
@@ -22,8 +22,14 @@ pub live register = @joined else @whole.value
 pub live are_records_lost = @whole.is_unreadable
 pub live are_codes_lost = @codes.is_unreadable or @joined is none
 
+// The earlier version's copy may be out of date, so unlike a backup, it brings no removed run back.
 fn join(take ours: Register, theirs: Register) -> Register? {
-  _ = ours.merge(theirs) catch _ { return none }
+  claim if result is some(both) {
+    both.keeps(old ours) and every code in old ours.removed { both.removed.has(code) }
+  }
+
+  listed = without_runs_of(theirs, ours.removed)
+  _ = ours.merge(listed) catch _ { return none }
   ours
 }
 

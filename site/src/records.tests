@@ -1,5 +1,5 @@
 import test_tabs { BrowserTab, open_tab }
-import ./keeper { old_code, print, print_in_old_version }
+import ./keeper { counts, old_code, print, print_in_old_version, remove }
 
 with test_tabs
 
@@ -45,4 +45,18 @@ test "records that can't be read are reported and set aside, and their codes are
   later = print(tab, 1)
   expect saved_in(tab).codes_by_run() == [printed, later] and not tab.is_visible(records_lost)
   expect tab.stored(:unsent, "records.unread") == "oops"
+}
+
+test "a removed run stays gone, though the old version's copy still has it" {
+  set_time_limit(2m)
+  tab = open_tab("/")
+  _ = print(tab, 2)
+  stale = tab.stored(:unsent, "register") else panic("no register was saved")
+  remove(tab, 1)
+  tab.store(:unsent, "register", stale)
+  _ = print_in_old_version(tab)
+  expect counts(tab) == ["Earlier run"]
+  later = print(tab, 1)
+  tab.reload()
+  expect saved_in(tab).codes_by_run() == [[old_code], later] and counts(tab).size == 2
 }

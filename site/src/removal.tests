@@ -1,8 +1,8 @@
 import csv
 import test_tabs { BrowserTab, css, open_tab }
 import ./keeper {
-  all_rows, ask_to_remove, counts, latest_download, list_button, look_up, marae, marks_of, print,
-  record, remove, rows_for, team,
+  added, all_rows, ask_to_remove, backup_of, counts, latest_download, list_button, look_up, marae,
+  marks_of, open_in, print, record, remove, rows_for, team,
 }
 
 with test_tabs
@@ -102,6 +102,44 @@ test "a removal that can't be saved says so, and isn't saved with a later change
   expect counts(tab) == ["0 of 1", "1 of 2"] and all_rows(tab) == before
   tab.reload()
   expect counts(tab) == ["0 of 1", "1 of 2"] and all_rows(tab) == before
+}
+
+test "another tab stops offering a removed form's choices, and its print brings nothing back" {
+  set_time_limit(3m)
+  (first, second) = (open_tab("/"), open_tab("/"))
+  look_up(second, print(first, 2)[0])
+  expect second.is_visible("Save choices")
+  remove(first, 1)
+  expect not second.is_visible("Save choices")
+  _ = print(second, 1)
+  expect counts(first) == ["0 of 1"] and counts(second) == ["0 of 1"]
+}
+
+test "the run that was asked about is the one removed, whatever another tab does meanwhile" {
+  set_time_limit(3m)
+  (first, second) = (open_tab("/"), open_tab("/"))
+  codes = [1, 2, 3].map(count => print(first, count)[0])
+  _ = ask_to_remove(first, 2)
+  taken = each(1, 2)
+  remove(second, taken)
+  record(second, codes[2], "YNYN")
+  first.click(css("dialog button", text: "Remove"))
+  left: List<Text> = if taken == 1 { ["1 of 3"] } else { ["1 of 3", "0 of 1"] }
+  expect counts(first) == left and counts(second) == left
+}
+
+test "a tab that missed a removal doesn't bring the run back" {
+  set_time_limit(3m)
+  (tab, other) = (open_tab("/"), open_tab("/", browser: "laptop"))
+  code = print(tab, 2)[0]
+  expect open_in(other, backup_of(tab)) == added
+  remove(other, 1)
+  look_up(tab, code)
+  tab.store(:unsent, "records", other.stored(:unsent, "records") else "", is_heard: false)
+  tab.click(each("Save choices", "Remove run 1"))
+  expect counts(tab).is_empty() and tab.count(css("dialog, .choices")) == 0
+  _ = print(tab, 1)
+  expect counts(tab) == ["0 of 1"] and not backup_of(tab).contains("\"{code}\":")
 }
 
 test "a run can be removed on a phone by keyboard alone, however long its title" {

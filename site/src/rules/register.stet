@@ -144,6 +144,13 @@ pub spec fn Register.is_without_run_of(self, code: Str, earlier: Register) -> Bo
     }
 }
 
+pub fn without_runs_of(take register: Register, codes: Set<Text>) -> Register {
+  claim every code in codes { not result.issued.has(code) }
+
+  for code in codes { register.remove_run_of(code) }
+  register
+}
+
 // Each run's codes, in sorted order.
 pub fn Register.codes_by_run(self) -> List<List<Text>> {
   claim result.size == @runs.size
