@@ -1,4 +1,5 @@
 import test_tabs { BrowserTab, css, open_tab, role }
+import ./keeper
 import ./navigation { Step }
 import ./rules/codes { read_code }
 import ./rules/plan { distinct }
@@ -60,6 +61,20 @@ test "a page that draws codes that the register already has draws again" {
 
     (again, _) = print_after(stored.replace(codes[0], "a"), "third")
     expect distinct(codes + again).size == 4
+  }
+}
+
+test "a removed run's codes aren't printed again, even in a browser that only has its backup" {
+  set_time_limit(2m)
+  with Random = SameSeed {} {
+    first = open_tab("/", browser: "first")
+    codes = keeper.print(first, 2)
+    keeper.remove(first, 1)
+    expect keeper.print(open_tab("/", browser: "second"), 2) == codes
+
+    third = open_tab("/", browser: "third")
+    expect keeper.open_in(third, keeper.backup_of(first)) == keeper.added
+    expect distinct(codes + keeper.print(third, 2)).size == 4
   }
 }
 

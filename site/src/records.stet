@@ -1,6 +1,6 @@
 // The register that the browser keeps. It's apart from the survey, so neither Undo nor another
 // survey changes it.
-import json
+import json { Json }
 import locale
 import storage
 import time
@@ -12,15 +12,27 @@ const whole_key = "records"
 // A tab that still runs the earlier version adds its runs here, and drops whatever else it finds.
 const codes_key = "register"
 
+// A tab from before runs could be removed drops their codes from the whole register as it saves, so
+// they're copied here.
+const removed_key = "removed"
+
+data Removed is Json { codes: Set<Text> = Set() }
+
 // These only read. A slot would show a change that it had failed to save, and save it with the
 // next.
 live whole = storage.slot(whole_key, Register(), area: :unsent)
 live codes = storage.slot(codes_key, Register(), area: :unsent)
-live joined = join(@whole.value, @codes.value)
+live removed = storage.slot(removed_key, Removed {}, area: :unsent)
+live joined = join(with_removed(@whole.value, @removed.value), @codes.value)
 
-pub live register = @joined else @whole.value
+pub live register = @joined else with_removed(@whole.value, @removed.value)
 pub live are_records_lost = @whole.is_unreadable
 pub live are_codes_lost = @codes.is_unreadable or @joined is none
+
+fn with_removed(take ours: Register, gone: Removed) -> Register {
+  ours.add_removed(gone.codes)
+  ours
+}
 
 // The earlier version's copy may be out of date, so unlike a backup, it brings no removed run back.
 fn join(take ours: Register, theirs: Register) -> Register? {
@@ -39,6 +51,7 @@ pub fn today() -> time.Date { locale.local_date(Clock.now()) else time.date(Cloc
 pub fn catch_up() {
   @whole.read_again()
   @codes.read_again()
+  @removed.read_again()
 }
 
 // Every change starts from this.
@@ -76,6 +89,10 @@ pub fn save(next: Register) -> Bool {
   // If there's room, the earlier version is told of the codes too, so that it won't repeat one.
   if @are_codes_lost { _ = set_aside(codes_key) }
   _ = Storage.set(:unsent, codes_key, json.encode(next.runs_and_codes()))
+  if next.removed != @removed.value.codes {
+    _ = Storage.set(:unsent, removed_key, json.encode(Removed { codes: next.removed }))
+  }
+
   catch_up()
   true
 }

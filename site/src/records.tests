@@ -60,3 +60,14 @@ test "a removed run stays gone, though the old version's copy still has it" {
   tab.reload()
   expect saved_in(tab).codes_by_run() == [[old_code], later] and counts(tab).size == 2
 }
+
+test "removed codes outlast a save by a tab from before runs could be removed, and damage" {
+  set_time_limit(2m)
+  tab = open_tab("/")
+  printed = print(tab, 2)
+  remove(tab, 1)
+  (key, text) = each(("records", `{}`), ("records", "oops"), ("removed", "oops"))
+  tab.store(:unsent, key, text, is_heard: false)
+  later = print(tab, 1)
+  expect saved_in(tab).removed == Set.of(printed) and saved_in(tab).codes_by_run() == [later]
+}

@@ -311,8 +311,8 @@ fn Register.add_runs(edit self, other: Register) {
   @removed.retain(code => not other.issued.has(code))
 }
 
-// A code whose run is listed here stays listed.
-fn Register.add_removed(edit self, codes: Set<Text>) {
+// Notes codes whose runs were removed. One whose run is listed here stays listed.
+pub fn Register.add_removed(edit self, codes: Set<Text>) {
   for code in codes {
     if not @issued.has(code) { @removed.add(code) }
   }
