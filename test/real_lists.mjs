@@ -6,6 +6,7 @@ import { ask, close, openAfresh } from "./support/chromium.mjs";
 import { pageTexts } from "./support/pdf.mjs";
 
 const title = "Our awa, our whānau", team = "The river project team";
+const rowCodes = /\w{5}-\w{5}(?=C(Use|Don't))/g;
 
 // These four run in the page.
 async function find(selector, text = "") {
@@ -105,6 +106,18 @@ async function assertBackupTravels() {
   return backup.length;
 }
 
+// Removes the run at the top of Print runs, and returns how many milliseconds that took.
+function removeNewestRun() {
+  return inPage(async () => {
+    await click("[role=tab]", "Codes");
+    const button = await find(".runs button", "Remove"), start = performance.now();
+    button.click();
+    await click("dialog button", "Remove");
+    while (button.isConnected) await new Promise((resolve) => setTimeout(resolve, 5));
+    return performance.now() - start;
+  });
+}
+
 function assertEachPageNames(pages, ...names) {
   assert.ok(pages.length > 2);
   for (const page of pages) {
@@ -131,8 +144,12 @@ try {
 
   const pages = await printedList(team);
   assertEachPageNames(pages, title, team);
-  assert.deepEqual(pages.join("").match(/\w{5}-\w{5}(?=C(Use|Don't))/g), codes.toSorted());
+  assert.deepEqual(pages.join("").match(rowCodes), codes.toSorted());
   await assertBackupTravels();
+
+  const removal = await removeNewestRun();
+  assert.ok(removal < 1000, `A removal took ${removal} ms.`);
+  assert.deepEqual((await printedList(team)).join("").match(rowCodes), codes.slice(0, 1900).toSorted());
 
   // Names that are too long to repeat whole, and purposes that run over pages, are no exception.
   const long = (words) => `${words} `.repeat(150).trim();
@@ -146,6 +163,9 @@ try {
   // This is about as much as a browser's storage holds, and far more than a survey's file may.
   await openWith(codesFor(100_000));
   assert.ok((await assertBackupTravels()) > 4_000_000);
+  await removeNewestRun();
+  const { register } = JSON.parse(await download("button", "Save a backup"));
+  assert.deepEqual([Object.keys(register.choices).length, register.removed.length], [99_900, 100]);
 } finally {
   await close();
 }
