@@ -79,6 +79,45 @@ pub fn Listing.new(register: Register, edition: Edition, custodian: Str) -> List
   }
 }
 
+// Removing a run takes its forms off every list, and changes no other form's rows.
+pub proof fn removal_takes_only_its_rows(
+  earlier: Register,
+  later: Register,
+  code: Text,
+  edition: Edition,
+  custodian: Text,
+) {
+  require earlier.issued.has(code) and later.is_without_run_of(code, earlier)
+
+  spec was = Listing(earlier, edition, custodian).entries
+  spec now = Listing(later, edition, custodian).entries
+  claim every entry in was {
+    now.has(entry) == (earlier.issued.get(entry.code) != earlier.issued.get(code))
+  }
+
+  claim every entry in now { was.has(entry) }
+
+  prove every entry: Entry {
+    now.has(entry)
+      == (was.has(entry) and earlier.issued.get(entry.code) != earlier.issued.get(code))
+  } by {
+    rows_are_exactly_the_true_ones(earlier, edition, custodian, entry)
+    rows_are_exactly_the_true_ones(later, edition, custodian, entry)
+  }
+}
+
+proof fn rows_are_exactly_the_true_ones(
+  register: Register,
+  edition: Edition,
+  custodian: Text,
+  entry: Entry,
+) {
+  spec rows = Listing(register, edition, custodian).entries
+  claim rows.has(entry)
+    == (is_listed(entry.code, entry.part, register, edition, custodian)
+      and entry.is_true_to(register, edition))
+}
+
 spec fn is_listed(
   code: Text,
   part: Int,

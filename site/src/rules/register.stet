@@ -116,6 +116,16 @@ pub fn Register.remove_run_of(edit self, code: Str) {
   gone = copy @issued.get(code) else return
   var issued = Map<Text, Int>()
   for it, index in @issued {
+    invariant every other: Text {
+      if @issued.get(other) is some(at) and not _rest.has(other) {
+        issued.get(other)
+            == (if at == gone { none } else if at < gone { some(at) } else { some(at - 1) })
+          and @removed.has(other) == (at == gone)
+      } else {
+        not issued.has(other) and @removed.has(other) == old @removed.has(other)
+      }
+    }
+
     if index == gone {
       @removed.add(it)
     } else {
@@ -270,6 +280,7 @@ fn Run.agrees_with(self, other: Run) -> Bool {
 fn Register.add_runs(edit self, other: Register) {
   proved require every code, _ in other.issued { not @differs_on(code, other) }
   claim @has_forms_of(other)
+  claim every code, _ in @issued { old @issued.has(code) or other.issued.has(code) }
   claim @choices == old @choices and @withdrawals == old @withdrawals
   claim if (every code, _ in other.issued { old @issued.has(code) }) {
     @runs.size == old @runs.size
@@ -280,6 +291,7 @@ fn Register.add_runs(edit self, other: Register) {
   for code, theirs in other.issued {
     invariant @keeps(old self) and @runs.size >= old @runs.size
     invariant every _, index in @issued { 0 <= index < @runs.size }
+    invariant every it, _ in @issued { old @issued.has(it) or other.issued.has(it) }
     invariant every index, place in places {
       old @runs.size <= place < @runs.size and other.runs.get(index) == @runs[place]
     }
@@ -313,12 +325,23 @@ fn Register.add_runs(edit self, other: Register) {
 
 // Notes codes whose runs were removed. One whose run is listed here stays listed.
 pub fn Register.add_removed(edit self, codes: Set<Text>) {
+  claim identical(self, Register { ..old self, removed: @removed })
+  claim every code: Text {
+    @removed.has(code) == (old @removed.has(code) or (codes.has(code) and not @issued.has(code)))
+  }
+
   for code in codes {
     if not @issued.has(code) { @removed.add(code) }
   }
 }
 
 fn Register.add_choices(edit self, other: Register) -> List<Text> {
+  claim identical(self, Register { ..old self, choices: @choices })
+  claim every code: Text {
+    is_agreed(@choices.get(code), old @choices.get(code), other.choices.get(code))
+      and result.has(code) == are_at_odds(old @choices.get(code), other.choices.get(code))
+  }
+
   var disputed = List<Text>()
   for code, theirs in other.choices {
     ours = copy @choices.get(code) else theirs
