@@ -246,6 +246,7 @@ fn entries_of(code: Text, own: [Int], edition: Edition, register: Register) -> L
 
   var entries = List<Entry>()
   for at, part in own {
+    // The rows stay in order, since those so far are all for earlier parts.
     invariant every entry in entries { at > 0 and entry.part <= own[at - 1] }
 
     verdict = verdict_on(code, part, edition.parts[part], register) else continue
