@@ -31,3 +31,40 @@ Each of these was seen. They follow the ticket or README.md, but could hurt some
 7. **The warning about damaged records goes at the next print,** before any backup has been opened. A withdrawal that was made after the last backup is then missing, and nothing on the page still says so.
 8. **A swapped Yes and No can be printed.** The Yes box may say "No." or "Kāo / No", with "Yes." or "Āe / Yes" on the No box. Only the bare English words are caught.
 9. **Two tabs that save at the same instant lose one of the saves.** It happened in all 10 scripted tries, and is unlikely by hand.
+
+## 2027-01-09, at 8808985
+
+A second review of the same code, which looked where the first didn't. Two small bugs were found, and each needs unusual input. Nothing mixed custodians or repeated a code. The bug above is still open.
+
+### What was tried
+
+All of it was on the built page, in headless Chromium, mostly by real clicks and keys.
+- 1,000 random steps in the editor: adding, removing, moving and assigning, with Undo, Redo and reloads. The saved survey was compared with a separate model after each. So were 70 prints, for what the run remembers, and for each question's name, purpose and custodian on the printout.
+- Dragging, double clicks, a held Enter, Ctrl+Z and Ctrl+P in dialogs, macrons by dead key, pasted control characters, and 60 forms entered at about 8 ms a key.
+- Survey files that were cut short, doubled, too large or had a byte-order mark. Undoing a replaced survey, a damaged saved one, unsaved edits beside another tab, and blocked storage.
+- The pages and codes of PDFs on the wrong paper, in landscape, scaled and with headers. A form with 60 custodians, large fonts, high contrast, another time zone, and formulas in a downloaded list.
+- Whether a removed run's choices are left in localStorage or IndexedDB. They aren't.
+
+The browser's own print dialog couldn't be driven here, so it's still untried.
+
+### Bugs
+
+**1. A confirmed withdrawal is dropped if another tab has just removed the run.**
+- Input: print 1 form of the example, record it as all Yes, and save a backup. Look it up, choose "Withdraw the whole form", and leave the question open. Remove the run in a second tab. Go back, choose Withdraw, and then open the backup.
+- Right answer: the form is Withdrawn, or the page says that the withdrawal wasn't saved. README.md has the page say when a change isn't saved, and has a withdrawal outlast bringing a run back.
+- What it did: the question stayed open, saying "This is final", and took the answer. Nothing was saved, and the page said only that the code's run was removed. After the backup, the river team's list said "Use C1–C4" for that form.
+
+**2. Runs that are alike on paper can get two sets of lists, with no version numbers.**
+- Input: print 1 form of the example. Paste its title in again with the ā as "a" and a combining macron (U+0304), as copied text can have it. Print 1 more, and record both as all Yes.
+- Right answer: three lists, each with both forms. README.md says "Runs that are alike as printed share lists", and pictures of the two consent pages in the preview matched to the pixel.
+- What it did: Codes showed "Our awa, our whānau" twice, with no version numbers, and six lists. The river team's two lists read the same apart from their one row. Each left out the other's form, and said that a part which isn't listed must not be used. A zero-width space (U+200B) after the title doubles the lists too.
+
+### For the owner to decide
+
+Each of these was seen. No rule forbids them, but they could hurt someone.
+1. **A form that's recorded by mistake can't be made unrecorded.** Type a code and press Enter twice. The form is saved as all No, counts as recorded, and is "Don't use" on the lists. Its choices can be corrected, but only removing its whole run erases them.
+2. **Opening a backup twice clears the codes to check.** Record a No, save a backup, correct it to Yes, and open the backup. The form is No again, and is named for checking. Open the same file again, and it's still No, but is no longer named.
+3. **A doubled space splits a part.** Type "Five years" with two spaces for "Using the river". The form gains a part D and a fourth sheet, though C and D have the same custodian and keeping period on paper. A no-break space or "five years" does it too, with no warning, and the next print starts a new version.
+4. **A run's downloaded codes don't say which run they're from.** The file has only codes, and after a removal, "codes-1.txt" is the name of a different run's.
+5. **A survey's file that's over 1 MB is refused without giving its size as the reason.** The page says "That file isn't a survey that this page can open", so a sound file could be thrown away as damaged.
+6. **With the browser's font at 20 pixels, the Codes tab is out of sight** in a window 1,400 pixels wide, until the tabs are scrolled sideways.
