@@ -1,7 +1,7 @@
 import test_tabs { BrowserTab, css, open_tab }
 import ./keeper {
-  all_rows, counts, look_up, marks_of, print, record, record_three_of_four, withdraw,
-  withdrawn_from,
+  added, all_rows, backup_of, counts, look_up, marks_of, open_in, print, record,
+  record_three_of_four, remove, withdraw, withdrawn_from,
 }
 
 with test_tabs
@@ -133,4 +133,26 @@ test "what another tab records while a withdrawal is being asked about is kept" 
   for tab in [first, second] {
     expect withdrawn_from(tab, code) == "AB" and marks_of(tab, code) == "NNYN"
   }
+}
+
+test "a withdrawal is saved though another tab has just removed its run" {
+  set_time_limit(3m)
+  (what, answer, [a, b, c]) = each(
+    ("part B", "Withdraw", ["Use A1–A3", "Withdrawn", "Use C1–C4"]),
+    ("the whole form", "Withdraw", ["Withdrawn", "Withdrawn", "Withdrawn"]),
+    ("the whole form", "Cancel", ["Use A1–A3", "Use B1–B3", "Use C1–C4"]),
+  )
+
+  (first, second) = (open_tab("/"), open_tab("/"))
+  code = print(first, 1)[0]
+  record(first, code, "YYYY")
+  backup = backup_of(first)
+  look_up(first, code)
+  first.click("Withdraw {what}")
+  remove(second, 1)
+  first.click(answer)
+  expect counts(first).is_empty() and counts(second).is_empty()
+  first.reload()
+  expect counts(first).is_empty() and open_in(first, backup) == added
+  expect all_rows(first) == [["{code} A {a}"], ["{code} B {b}"], ["{code} C {c}"]]
 }
