@@ -156,3 +156,36 @@ test "a withdrawal is saved though another tab has just removed its run" {
   expect counts(first).is_empty() and open_in(first, backup) == added
   expect all_rows(first) == [["{code} A {a}"], ["{code} B {b}"], ["{code} C {c}"]]
 }
+
+// All that can become of a form's record while a question about it is open.
+type Meanwhile = nothing | corrected | removed | brought_back | records_damaged | all_cleared
+
+test "whatever becomes of its form, a confirmed withdrawal is saved, or the page says it wasn't" {
+  set_time_limit(4m)
+  (meanwhile, is_full) = (each(Meanwhile.all), each(false, true))
+  (first, second) = (open_tab("/"), open_tab("/"))
+  code = print(first, 1)[0]
+  backup = backup_of(first)
+  look_up(first, code)
+  first.click("Withdraw part B")
+  match meanwhile {
+    :nothing => {}
+    :corrected => record(second, code, "YYYY")
+    :removed => remove(second, 1)
+    :brought_back => {
+      remove(second, 1)
+      expect open_in(second, backup) == added
+    }
+    :records_damaged => first.store(:unsent, "records", "oops")
+    :all_cleared => for key in ["records", "register"] { first.store(:unsent, key, `{}`) }
+  }
+
+  first.set_storage_full(is_full)
+  first.click("Withdraw")
+  is_told = first.is_visible("That withdrawal wasn't saved, since this browser couldn't store it.")
+  first.set_storage_full(false)
+  first.reload()
+  expect open_in(first, backup) == added
+  expect withdrawn_from(first, code) == if is_told { "" } else { "B" }
+  expect is_told == (is_full or meanwhile is :records_damaged | :all_cleared)
+}

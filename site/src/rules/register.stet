@@ -94,7 +94,8 @@ pub fn Register.choose(edit self, code: Str, yes: [Int]) -> Bool {
 
 // Withdraws some of a form's parts, for good. Returns false if it can't take a withdrawal.
 pub fn Register.withdraw(edit self, code: Str, parts: [Int]) -> Bool {
-  claim result == (old @edition_of(code) is not none)
+  // A removed run can come back, so its forms take withdrawals as a listed run's do.
+  claim result == (old @edition_of(code) is not none or old @removed.has(code))
   claim every it: Withdrawal {
     @withdrawals.has(it)
       == (old @withdrawals.has(it) or (result and it.code == code and parts.has(it.part)))
