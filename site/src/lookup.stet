@@ -97,7 +97,9 @@ pub view Lookup() {
       recorded={recorded}
       on.save={start_on("", saved: code)}
     />
-    <Withdrawals key={code} code={code} edition={edition}/>
+  }
+  if @finding is :found(code, _) | :removed(code) | :unknown(code) {
+    <Withdrawals key={code} code={code}/>
   }
   <h2 id="print-runs" tabindex="-1">"Print runs"</h2>
   if @rows.is_empty() {

@@ -48,11 +48,10 @@ fn in_words(edition: Edition, yes: [Int]) -> Text {
   List.filled_by(edition.purposes.size, at => if yes.has(at + 1) { "Yes" } else { "No" }).join(", ")
 }
 
-pub view Withdrawals(code: Text, edition: Edition) {
+// This is drawn for any code, so that it can still report a failure if the form's run goes while
+// the question is open.
+pub view Withdrawals(code: Text) {
   var has_failed = false
-  live kept = List
-    .filled_by(edition.parts.size, part => part)
-    .filter(part => not records.register.is_withdrawn(code, part))
 
   action withdraw(what: Text, parts: List<Int>) {
     skip if running
@@ -66,29 +65,34 @@ pub view Withdrawals(code: Text, edition: Edition) {
     if is_sure { @has_failed = not records.withdraw(code, parts) }
   }
 
-  <section class="withdrawals" aria-label="Withdrawals" tabindex="-1">
-    <ul>
-      for at, part in edition.parts key at {
-        letter = letter_for(at)
-        <li>
-          <span>"Part {letter}: {part.custodian}"</span>
-          if @kept.has(at) {
-            <button class="small" on.click={withdraw("part {letter}", [at])}>
-              "Withdraw part {letter}"
-            </button>
-          } else {
-            <span class="badge danger">"Withdrawn"</span>
-          }
-        </li>
+  if records.register.edition_of(code) is some(edition) {
+    kept = List
+      .filled_by(edition.parts.size, part => part)
+      .filter(part => not records.register.is_withdrawn(code, part))
+    <section class="withdrawals" aria-label="Withdrawals" tabindex="-1">
+      <ul>
+        for at, part in edition.parts key at {
+          letter = letter_for(at)
+          <li>
+            <span>"Part {letter}: {part.custodian}"</span>
+            if kept.has(at) {
+              <button class="small" on.click={withdraw("part {letter}", [at])}>
+                "Withdraw part {letter}"
+              </button>
+            } else {
+              <span class="badge danger">"Withdrawn"</span>
+            }
+          </li>
+        }
+      </ul>
+      if not kept.is_empty() {
+        <button on.click={withdraw("all", kept)}>"Withdraw the whole form"</button>
       }
-    </ul>
-    if @has_failed {
-      <p class="alert danger" role="alert">
-        "That withdrawal wasn't saved, since this browser couldn't store it."
-      </p>
-    }
-    if not @kept.is_empty() {
-      <button on.click={withdraw("all", @kept)}>"Withdraw the whole form"</button>
-    }
-  </section>
+    </section>
+  }
+  if @has_failed {
+    <p class="alert danger" role="alert">
+      "That withdrawal wasn't saved, since this browser couldn't store it."
+    </p>
+  }
 }

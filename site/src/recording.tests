@@ -158,7 +158,14 @@ test "a withdrawal is saved though another tab has just removed its run" {
 }
 
 // All that can become of a form's record while a question about it is open.
-type Meanwhile = nothing | corrected | removed | brought_back | records_damaged | all_cleared
+type Meanwhile =
+  | nothing
+  | corrected
+  | removed
+  | brought_back
+  | records_damaged
+  | records_cleared
+  | all_cleared
 
 test "whatever becomes of its form, a confirmed withdrawal is saved, or the page says it wasn't" {
   set_time_limit(4m)
@@ -177,6 +184,7 @@ test "whatever becomes of its form, a confirmed withdrawal is saved, or the page
       expect open_in(second, backup) == added
     }
     :records_damaged => first.store(:unsent, "records", "oops")
+    :records_cleared => first.store(:unsent, "records", `{}`)
     :all_cleared => for key in ["records", "register"] { first.store(:unsent, key, `{}`) }
   }
 
@@ -187,5 +195,5 @@ test "whatever becomes of its form, a confirmed withdrawal is saved, or the page
   first.reload()
   expect open_in(first, backup) == added
   expect withdrawn_from(first, code) == if is_told { "" } else { "B" }
-  expect is_told == (is_full or meanwhile is :records_damaged | :all_cleared)
+  expect is_told == (is_full or meanwhile is :records_cleared | :all_cleared)
 }

@@ -101,7 +101,7 @@ pub fn Register.withdraw(edit self, code: Str, parts: [Int]) -> Bool {
       == (old @withdrawals.has(it) or (result and it.code == code and parts.has(it.part)))
   }
 
-  if @edition_of(code) is none { return false }
+  if @edition_of(code) is none and not @removed.has(code) { return false }
   for part in parts { @withdrawals.add(Withdrawal { code, part }) }
   true
 }

@@ -116,7 +116,8 @@ test "removing a run erases its choices, and leaves the runs before and after it
     expect json.encode(register.choices) == `{"a":[1]}`
   }
 
-  expect not register.choose("c", [1]) and not register.withdraw("c", [0])
+  expect not register.choose("c", [1])
+  expect register.withdraw("c", [0]) and register.is_withdrawn("c", 0)
 }
 
 test "a removed run's codes are never given out again, here or after a merge" {
