@@ -1,4 +1,4 @@
-import test_tabs { css, open_tab, role }
+import test_tabs { BrowserTab, css, open_tab, role }
 import ./keeper {
   added, all_rows, backup_of, counts, latest_download, list_button, look_up, marks_of, old_code,
   open_in, print, print_in_old_version, record, record_three_of_four, remove, rows_for, team,
@@ -116,7 +116,8 @@ test "a removed run stays gone in a later backup, and an earlier backup brings i
   expect counts(second) == ["1 of 2"] and all_rows(second) == all_rows(first)
 
   for backup in [earlier, later] {
-    expect open_in(first, backup) == added and to_check(first).is_empty()
+    expect open_in(first, backup) == added
+    expect to_check(first) == if backup == earlier { [w] } else { [] }
     expect counts(first) == ["1 of 2", "1 of 2"] and marks_of(first, w) == "YYYY"
     expect all_rows(first) == both and both.all(rows => rows.size == 2)
   }
@@ -138,6 +139,44 @@ test "removing a run and bringing it back undoes no withdrawal, here or in a new
     expect open_in(tab, earlier) == added
     expect withdrawn_from(tab, code) == "C" and rows_for(tab, team) == ["{code} C Withdrawn"]
   }
+}
+
+fn runs_brought_back(tab: BrowserTab) -> List<Text> { tab.texts(css(".brought-back li")) }
+
+test "a removed run that comes back is announced, and its forms that have a Yes are named" {
+  set_time_limit(4m)
+  (first, second) = (open_tab("/"), open_tab("/", browser: "laptop"))
+  [w, x, y, _] = print(first, 4) else panic("four forms weren't printed")
+  for (code, choices) in [(w, "YYYY"), (x, "YNYN"), (y, "NNNN")] { record(first, code, choices) }
+  backup = backup_of(first)
+  record(first, w, "NNNN")
+  remove(first, 1)
+  first.reload()
+  expect open_in(first, backup) == added and to_check(first) == [w, x]
+  expect runs_brought_back(first) == [
+    "The run of “Our awa, our whānau” from Mar 1, 2027 had been removed. It has come back without any later corrections.",
+  ]
+  expect marks_of(first, w) == "YYYY"
+
+  expect open_in(second, backup) == added
+  expect to_check(second).is_empty() and runs_brought_back(second).is_empty()
+  remove(first, 1)
+  expect to_check(first).is_empty() and runs_brought_back(first).is_empty()
+}
+
+test "a form is named if one backup brings its run back, and another gives it a Yes" {
+  set_time_limit(3m)
+  tab = open_tab("/")
+  code = print(tab, 1)[0]
+  unrecorded = backup_of(tab)
+  record(tab, code, "YYYY")
+  recorded = backup_of(tab)
+  record(tab, code, "NNNN")
+  remove(tab, 1)
+  expect open_in(tab, unrecorded) == added and to_check(tab).is_empty()
+  tab.reload()
+  expect open_in(tab, recorded) == added and to_check(tab) == [code]
+  expect runs_brought_back(tab).is_empty()
 }
 
 test "a code is no longer named for checking once its run is removed" {
