@@ -30,6 +30,17 @@ fn checksum_of(register: Register) -> u32 {
 pub fn open_backup(text: Str, known: Register) -> Opened {
   claim if succeeds { result.register.keeps(known) }
 
+  // A form that had choices here, or may have had before a removal, gains no Yes unless it's named.
+  claim if succeeds {
+    every code, yes in result.register.choices {
+      if known.choices.get(code) is some(was) {
+        every purpose in yes { was.has(purpose) }
+      } else {
+        yes.is_empty() or not known.removed.has(code) or result.disputed.has(code)
+      }
+    }
+  }
+
   file = json.try_decode<BackupFile>(text) else fail why_unreadable(text)
   if file.format != format_name { fail Refusal.other_kind }
 

@@ -54,3 +54,32 @@ test "a backup that's cut short anywhere, or has lost or changed any byte, is re
     }
   }
 }
+
+type Slot = Int where 0 <= it < 3
+type Deed = choose(ticks: [Bool; 2]) | save(Slot) | remove | open(Slot)
+
+test "whatever was done before, no backup turns a form's last No into a Yes without naming it" (
+  deeds: [Deed; 30],
+) {
+  var register = opened(), backups = List.filled(3, Text(first_backup))
+
+  // The form's last choices, which the test remembers even while its run is removed.
+  var last: List<Int>? = none
+  for deed in deeds {
+    match deed {
+      :choose(ticks) => _ = register.choose("b", [1, 2].filter(it => ticks[it - 1]))
+      :save(slot) => backups[slot] = backup_text(register)
+      :remove => register.remove_run_of("b")
+      :open(slot) => {
+        outcome = open_backup(backups[slot], register)
+        if last is some(was) and outcome.register.choices.get("b") is some(now) {
+          expect now.all(it => was.has(it)) or outcome.disputed.has("b")
+        }
+
+        register = outcome.register
+      }
+    }
+
+    if register.choices.get("b") is some(yes) { last = yes }
+  }
+}
