@@ -1,5 +1,6 @@
 // Saves and opens backups of the register.
 import browser
+import locale
 import uploads { FileButton }
 import ./records { today }
 import ./rules/backup { Refusal, backup_text, open_backup }
@@ -8,10 +9,11 @@ type Outcome = opened | unreadable | refused(Refusal) | unsaved
 
 // These outlast the view, since checking the codes against the paper takes a while.
 var outcome: Outcome? = none
+var brought_back = List<Text>()
 var disputed = List<Text>()
+var doubtful = List<Text>()
 
-// A form whose run has been removed since has no choices left to check.
-live to_check = @disputed.filter(code => records.register.choices.has(code))
+live runs_back = @brought_back.filter(code => records.register.issued.has(code))
 
 fn save_file() {
   Files.download(File([backup_text(records.newest())], "codes-backup-{today()}.json"))
@@ -28,7 +30,9 @@ action open_file(file: File) {
 fn add_backup(text: Str) -> Outcome {
   opened = open_backup(text, records.newest()) catch refusal { return :refused(refusal) }
   if not records.save(opened.register) { return :unsaved }
+  @brought_back = opened.brought_back
   @disputed = opened.disputed.sorted()
+  @doubtful = opened.doubtful.sorted()
   :opened
 }
 
@@ -62,13 +66,39 @@ pub view Backups(on.look_up: Text) {
     some(:opened) => <p class="outcome alert success" role="status">{explain(:opened)}</p>
     some(failure) => <p class="outcome alert danger" role="alert">{explain(failure)}</p>
   }
-  if not @to_check.is_empty() {
+  if not @runs_back.is_empty() {
+    <div class="brought-back alert warning" role="alert">
+      <ul>
+        for code in @runs_back {
+          run = records.register.run_of(code) else continue
+          <li>
+            "The run of “{run.title}” from {locale.date(run.day)} had been removed. It has come back without any later corrections."
+          </li>
+        }
+      </ul>
+    </div>
+  }
+  <ToCheck
+    codes={@doubtful}
+    why="These forms have a Yes from the backup. Their run had been removed, so any later correction is missing."
+    on.look_up={on.look_up(value)}
+  />
+  <ToCheck
+    codes={@disputed}
+    why="The backup had different choices for these forms, so a purpose kept its Yes only if both said Yes."
+    on.look_up={on.look_up(value)}
+  />
+}
+
+view ToCheck(codes: List<Text>, why: Str, on.look_up: Text) {
+  // A form whose run has been removed since has no choices left to check.
+  live recorded = codes.filter(code => records.register.choices.has(code))
+
+  if not @recorded.is_empty() {
     <div class="disputed alert warning" role="alert">
-      <p>
-        "The backup had different choices for these forms, so a purpose kept its Yes only if both said Yes. Check them against the paper before you close this page or open another backup."
-      </p>
+      <p>"{why} Check them against the paper before you close this page or open another backup."</p>
       <div class="row">
-        for code in @to_check {
+        for code in @recorded {
           <button class="link" on.click={on.look_up(code)}>{code}</button>
         }
       </div>

@@ -16,6 +16,9 @@ const codes_key = "register"
 // they're copied here.
 const removed_key = "removed"
 
+// Later tabs write over that copy, but still drop the codes that are listed again.
+const once_removed_key = "once-removed"
+
 data Removed is Json { codes: Set<Text> = Set() }
 
 // These only read. A slot would show a change that it had failed to save, and save it with the
@@ -23,14 +26,16 @@ data Removed is Json { codes: Set<Text> = Set() }
 live whole = storage.slot(whole_key, Register(), area: :unsent)
 live codes = storage.slot(codes_key, Register(), area: :unsent)
 live removed = storage.slot(removed_key, Removed {}, area: :unsent)
-live joined = join(with_removed(@whole.value, @removed.value), @codes.value)
+live once_removed = storage.slot(once_removed_key, Removed {}, area: :unsent)
+live joined = join(with_removed(@whole.value, @removed.value, @once_removed.value), @codes.value)
 
-pub live register = @joined else with_removed(@whole.value, @removed.value)
+pub live register = @joined else with_removed(@whole.value, @removed.value, @once_removed.value)
 pub live are_records_lost = @whole.is_unreadable
 pub live are_codes_lost = @codes.is_unreadable or @joined is none
 
-fn with_removed(take ours: Register, gone: Removed) -> Register {
+fn with_removed(take ours: Register, gone: Removed, once_gone: Removed) -> Register {
   ours.add_removed(gone.codes)
+  ours.add_once_removed(once_gone.codes)
   ours
 }
 
@@ -52,6 +57,7 @@ pub fn catch_up() {
   @whole.read_again()
   @codes.read_again()
   @removed.read_again()
+  @once_removed.read_again()
 }
 
 // Every change starts from this.
@@ -89,12 +95,17 @@ pub fn save(next: Register) -> Bool {
   // If there's room, the earlier version is told of the codes too, so that it won't repeat one.
   if @are_codes_lost { _ = set_aside(codes_key) }
   _ = Storage.set(:unsent, codes_key, json.encode(next.runs_and_codes()))
-  if next.removed != @removed.value.codes {
-    _ = Storage.set(:unsent, removed_key, json.encode(Removed { codes: next.removed }))
+  if next.removed != @removed.value.codes { save_copy(removed_key, next.removed) }
+  if next.once_removed != @once_removed.value.codes {
+    save_copy(once_removed_key, next.once_removed)
   }
 
   catch_up()
   true
+}
+
+fn save_copy(key: Str, gone: Set<Text>) {
+  _ = Storage.set(:unsent, key, json.encode(Removed { codes: gone }))
 }
 
 // Keeps a text that couldn't be read, for someone to mend by hand.

@@ -1,5 +1,5 @@
 import test_tabs { BrowserTab, open_tab }
-import ./keeper { counts, old_code, print, print_in_old_version, remove }
+import ./keeper { added, backup_of, counts, old_code, open_in, print, print_in_old_version, remove }
 
 with test_tabs
 
@@ -70,4 +70,17 @@ test "removed codes outlast a save by a tab from before runs could be removed, a
   tab.store(:unsent, key, text, is_heard: false)
   later = print(tab, 1)
   expect saved_in(tab).removed == Set.of(printed) and saved_in(tab).codes_by_run() == [later]
+}
+
+test "that a run was once removed outlasts a save by a tab from before that was kept" {
+  set_time_limit(2m)
+  tab = open_tab("/")
+  printed = print(tab, 2)
+  (backup, unmarked) = (backup_of(tab), json.encode(saved_in(tab)))
+  remove(tab, 1)
+  expect open_in(tab, backup) == added
+  tab.store(:unsent, "records", unmarked, is_heard: false)
+  later = print(tab, 1)
+  expect saved_in(tab).once_removed == Set.of(printed)
+  expect saved_in(tab).codes_by_run() == [printed, later]
 }

@@ -13,17 +13,23 @@ BackupFile is Json { is_saved = true }
 
 pub type Refusal = survey_file | other_kind | damaged | clash(code: Text)
 
-// `disputed` has the codes whose choices differed, to be checked against the paper.
-pub data Opened { register: Register, disputed: List<Text> }
+// `brought_back` has one code of each removed run that's listed again. The other two have codes to
+// check against the paper: `disputed` those whose choices differed, and `doubtful` those that were
+// given a Yes, where a removal may have erased a later No.
+pub data Opened {
+  register: Register,
+  brought_back: List<Text>,
+  disputed: List<Text>,
+  doubtful: List<Text>,
+}
 
 pub fn backup_text(register: Register) -> Text {
   json.encode(BackupFile { format: format_name, checksum: checksum_of(register), register })
 }
 
-// A backup from before runs could be removed has no such field, and its checksum has to match
-// still.
+// An older backup has no fields for removals, and its checksum has to match still.
 fn checksum_of(register: Register) -> u32 {
-  crc.crc32(0, json.encode(register).replace(`,"removed":[]`, ""))
+  crc.crc32(0, json.encode(register).replace(`,"removed":[]`, "").replace(`,"once_removed":[]`, ""))
 }
 
 // Returns what's known already, with the backup added to it.
@@ -36,7 +42,7 @@ pub fn open_backup(text: Str, known: Register) -> Opened {
       if known.choices.get(code) is some(was) {
         every purpose in yes { was.has(purpose) }
       } else {
-        yes.is_empty() or not known.removed.has(code) or result.disputed.has(code)
+        yes.is_empty() or not known.was_removed(code) or result.doubtful.has(code)
       }
     }
   }
@@ -48,7 +54,33 @@ pub fn open_backup(text: Str, known: Register) -> Opened {
   var register = copy known
   disputed = register.merge(file.register) catch clash { fail Refusal.clash(clash.code) }
   if file.checksum != checksum_of(file.register) { fail Refusal.damaged }
-  Opened { register, disputed }
+  Opened {
+    register,
+    brought_back: register.codes_by_run()
+      .filter_map(own => own.first_where(it => known.removed.has(it))),
+    disputed,
+    doubtful: doubtful_in(file.register, known),
+  }
+}
+
+// A run can come back from one backup and a form's old choices from another, so a form is in doubt
+// for as long as it has none here.
+fn doubtful_in(backup: Register, known: Register) -> List<Text> {
+  claim every code: Text {
+    result.has(code)
+      == (backup.choices.get(code) is some(yes)
+        and not yes.is_empty()
+        and known.was_removed(code)
+        and not known.choices.has(code))
+  }
+
+  var doubtful = List<Text>()
+  for code, yes in backup.choices {
+    is_in_doubt = known.was_removed(code) and not known.choices.has(code)
+    if is_in_doubt and not yes.is_empty() { doubtful.push(code) }
+  }
+
+  doubtful
 }
 
 fn why_unreadable(text: Str) -> Refusal {

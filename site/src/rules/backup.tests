@@ -1,4 +1,5 @@
 import ./files { file_text }
+import ./plan { distinct }
 import ./survey { Survey }
 
 // A change to the register's types mustn't stop a file like this from opening.
@@ -11,12 +12,14 @@ test "a backup has the runs, codes, choices and withdrawals, earlier runs includ
   expect register.codes_by_run() == [["old"], ["a", "b"]]
   expect register.edition_of("old") is none and register.edition_of("a")?.title == "Awa"
   expect register.choices.get("a") == [2] and register.is_withdrawn("b", 0)
-  expect backup_text(register) == first_backup.replace(`0}]}}`, `0}],"removed":[]}}`)
+  expect backup_text(register)
+    == first_backup.replace(`0}]}}`, `0}],"removed":[],"once_removed":[]}}`)
 }
 
 test "opening a backup again, or after it has been indented, changes nothing" {
   text = each(first_backup, json.pretty(first_backup))
-  expect open_backup(text, opened()) == Opened { register: opened(), disputed: [] }
+  expect open_backup(text, opened())
+    == Opened { register: opened(), brought_back: [], disputed: [], doubtful: [] }
 }
 
 test "a backup has a removed run's codes and withdrawals alone, and its checksum covers them" {
@@ -24,7 +27,7 @@ test "a backup has a removed run's codes and withdrawals alone, and its checksum
   register.remove_run_of("a")
   text = backup_text(register)
   expect text.ends_with(
-    `"runs":[{"title":"Old","day":"2026-12-01","holders":[]}],"issued":{"old":0},"choices":{},"withdrawals":[{"code":"b","part":0}],"removed":["a","b"]}}`
+    `"runs":[{"title":"Old","day":"2026-12-01","holders":[]}],"issued":{"old":0},"choices":{},"withdrawals":[{"code":"b","part":0}],"removed":["a","b"],"once_removed":[]}}`
   )
   expect open_backup(text, Register()).register == register
   for damaged in [`"removed":["a"]`, `"removed":[]`, `"other":["a","b"]`, `"removed":["old"]`] {
@@ -33,6 +36,18 @@ test "a backup has a removed run's codes and withdrawals alone, and its checksum
       Register(),
     ) fails Refusal.damaged
   }
+}
+
+test "a backup remembers that a run was once removed, and its checksum covers that" {
+  var register = opened()
+  register.remove_run_of("a")
+  back = open_backup(first_backup, register)
+  expect back.brought_back == ["a"] and back.doubtful == ["a"] and back.disputed.is_empty()
+  text = backup_text(back.register)
+  expect open_backup(text, Register())
+    == Opened { register: back.register, brought_back: [], disputed: [], doubtful: [] }
+  damaged = text.replace(`"once_removed":["a","b"]`, `"once_removed":[]`)
+  expect open_backup(damaged, Register()) fails Refusal.damaged
 }
 
 test "a file that can't be opened is refused with the reason" {
@@ -55,31 +70,29 @@ test "a backup that's cut short anywhere, or has lost or changed any byte, is re
   }
 }
 
-type Slot = Int where 0 <= it < 3
-type Deed = choose(ticks: [Bool; 2]) | save(Slot) | remove | open(Slot)
-
-test "whatever was done before, no backup turns a form's last No into a Yes without naming it" (
-  deeds: [Deed; 30],
-) {
-  var register = opened(), backups = List.filled(3, Text(first_backup))
-
-  // The form's last choices, which the test remembers even while its run is removed.
-  var last: List<Int>? = none
-  for deed in deeds {
-    match deed {
-      :choose(ticks) => _ = register.choose("b", [1, 2].filter(it => ticks[it - 1]))
-      :save(slot) => backups[slot] = backup_text(register)
-      :remove => register.remove_run_of("b")
-      :open(slot) => {
-        outcome = open_backup(backups[slot], register)
-        if last is some(was) and outcome.register.choices.get("b") is some(now) {
-          expect now.all(it => was.has(it)) or outcome.disputed.has("b")
-        }
-
-        register = outcome.register
-      }
+// Tries every way to go on for some more steps, each of which records the form "b", removes its
+// run, or opens a backup from any earlier moment. `last` is the form's last choices, even if
+// erased.
+fn explore(register: Register, last: List<Int>?, earlier: List<Text>, steps: Int) {
+  if steps == 0 { return }
+  backups = distinct(earlier + [backup_text(register)])
+  var futures = List.filled(4, register)
+  for at, yes in [List<Int>(), [1], [1, 2]] { _ = futures[at].choose("b", yes) }
+  futures[3].remove_run_of("b")
+  for backup in backups {
+    outcome = open_backup(backup, register)
+    if last is some(was) and outcome.register.choices.get("b") is some(now) {
+      expect now.all(it => was.has(it)) or outcome.doubtful.has("b")
     }
 
-    if register.choices.get("b") is some(yes) { last = yes }
+    futures.push(outcome.register)
   }
+
+  for next in distinct(futures) {
+    explore(next, if next.choices.get("b") is some(yes) { yes } else { last }, backups, steps - 1)
+  }
+}
+
+test "whatever was done before, no backup turns a form's last No into a Yes without naming it" {
+  explore(opened(), none, [], 6)
 }

@@ -18,12 +18,15 @@ pub data Withdrawal is Json { code: Text, part: Int }
 // `issued` has the index of each code's run. For a form whose choices are recorded, `choices` has
 // the numbers of the purposes that were ticked Yes. `removed` has the codes whose runs have been
 // removed. Their withdrawals stay, since a backup from before a withdrawal can bring a run back.
+// `once_removed` has those that are listed again, since a backup can't give back all that a removal
+// erased.
 pub type Register {
   pub readonly runs: List<Run> = [],
   pub readonly issued: Map<Text, Int> = Map(),
   pub readonly choices: Map<Text, List<Int>> = Map(),
   pub readonly withdrawals: Set<Withdrawal> = Set(),
   pub readonly removed: Set<Text> = Set(),
+  pub readonly once_removed: Set<Text> = Set(),
 }
   claim every _, index in @issued { 0 <= index < @runs.size }
   claim every code in @removed { not @issued.has(code) }
@@ -32,10 +35,11 @@ pub type Register {
 
 pub Register is Json
 
-// No code or withdrawal has been lost.
+// No code or withdrawal has been lost, and no removal has been forgotten.
 pub spec fn Register.remembers(self, earlier: Register) -> Bool {
   (every code, _ in earlier.issued { @issued.has(code) or @removed.has(code) })
     and (every code in earlier.removed { @issued.has(code) or @removed.has(code) })
+    and (every code: Text { not earlier.was_removed(code) or @was_removed(code) })
     and every it in earlier.withdrawals { @withdrawals.has(it) }
 }
 
@@ -108,6 +112,11 @@ pub fn Register.withdraw(edit self, code: Str, parts: [Int]) -> Bool {
 
 pub fn Register.is_withdrawn(self, code: Str, part: Int) -> Bool {
   @withdrawals.has(Withdrawal { code, part })
+}
+
+// Whether this form's run has ever been removed, here or where a backup came from.
+pub fn Register.was_removed(self, code: Str) -> Bool {
+  @removed.has(code) or @once_removed.has(code)
 }
 
 // Removes the run that has this code, if there is one, and erases its forms' choices.
@@ -189,6 +198,7 @@ pub fn Register.runs_and_codes(self) -> Register {
     choices: Map(),
     withdrawals: Set(),
     removed: Set(),
+    once_removed: Set(),
   }
 }
 
@@ -219,6 +229,7 @@ pub fn Register.merge(edit self, other: Register) -> List<Text> {
   if @clash_with(other) is some(code) { fail Clash { code } }
   @add_runs(other)
   @add_removed(other.removed)
+  @add_once_removed(other.once_removed)
   for withdrawal in other.withdrawals { @withdrawals.add(withdrawal) }
   @add_choices(other)
 }
@@ -321,20 +332,32 @@ fn Register.add_runs(edit self, other: Register) {
     }
   }
 
+  for code in @removed {
+    invariant every it in old @once_removed { @once_removed.has(it) }
+    invariant every it in @removed {
+      _rest.has(it) or not other.issued.has(it) or @once_removed.has(it)
+    }
+
+    if other.issued.has(code) { @once_removed.add(code) }
+  }
+
   @removed.retain(code => not other.issued.has(code))
 }
 
 // Notes codes whose runs were removed. One whose run is listed here stays listed.
 pub fn Register.add_removed(edit self, codes: Set<Text>) {
-  claim identical(self, Register { ..old self, removed: @removed })
+  claim identical(self, Register { ..old self, removed: @removed, once_removed: @once_removed })
+  claim every code in codes { @was_removed(code) }
   claim every code: Text {
     @removed.has(code) == (old @removed.has(code) or (codes.has(code) and not @issued.has(code)))
   }
 
   for code in codes {
-    if not @issued.has(code) { @removed.add(code) }
+    if @issued.has(code) { @once_removed.add(code) } else { @removed.add(code) }
   }
 }
+
+pub fn Register.add_once_removed(edit self, codes: Set<Text>) { @once_removed.add_all(codes) }
 
 fn Register.add_choices(edit self, other: Register) -> List<Text> {
   claim identical(self, Register { ..old self, choices: @choices })

@@ -138,5 +138,6 @@ test "a merge removes no run, and brings one back with its choices there and all
   var backward = copy before
   expect backward.merge(after).is_empty() and after.merge(before).is_empty()
   expect before.withdraw("a", [1])
+  before.add_once_removed(Set.of(["a", "b"]))
   expect after == before and backward == before
 }
