@@ -128,6 +128,21 @@ test "the run that was asked about is the one removed, whatever another tab does
   expect counts(first) == left and counts(second) == left
 }
 
+test "if another tab records forms while the question is open, it's asked again with that count" {
+  set_time_limit(3m)
+  (first, second) = (open_tab("/"), open_tab("/"))
+  codes = print(first, 2)
+  expect ask_to_remove(first, 1).contains("has 2 forms, none with choices recorded.")
+  for code in codes { record(second, code, "YYYY") }
+  first.click(css("dialog button", text: "Remove"))
+  expect counts(second) == ["2 of 2"]
+  expect first.has_text(css("dialog"), "has 2 forms, 2 with choices recorded.")
+  answer = each("Cancel", "Remove")
+  first.click(css("dialog button", text: answer))
+  left: List<Text> = if answer == "Cancel" { ["2 of 2"] } else { [] }
+  expect counts(first) == left and counts(second) == left
+}
+
 test "a tab that missed a removal doesn't bring the run back" {
   set_time_limit(3m)
   (tab, other) = (open_tab("/"), open_tab("/", browser: "laptop"))
