@@ -10,6 +10,7 @@ import ./navigation
 import ./press { Printout }
 import ./preview { Preview }
 import ./records
+import ./removal
 import ./rules/codes { draw_codes }
 import ./rules/job { Job }
 import ./rules/register { Register }
@@ -22,13 +23,17 @@ claim before Job.with_codes(_, codes) {
 }
 
 // Whichever handler saves the register, it has read it first, and has lost nothing that it read,
-// unless it has asked and then removed just one run. Even so, it has lost no code or withdrawal.
+// unless it has removed just one run, after a yes to a question that gave the number of forms
+// whose choices that erases. Even so, it has lost no code or withdrawal.
 claim before records.save(next) {
   any records.newest() returned earlier {
     next.remembers(earlier)
       and (next.keeps(earlier)
-        or (dialog.confirm returned true
-          and any code: Text { next.is_without_run_of(code, earlier) }))
+        or (dialog.confirm returned true and any code: Text {
+          next.is_without_run_of(code, earlier) and any removal.ask(_, _, recorded) returned true {
+            recorded == earlier.recorded_in_run_of(code)
+          }
+        }))
   }
 }
 

@@ -11,15 +11,8 @@ pub action remove_run_of(code: Text) {
 
   register = records.newest()
   index = register.issued.get(code) else return
-  run = register.runs[index]
-  codes = register.codes_by_run()[index]
-  is_sure = await dialog.confirm(
-    "Remove this run of “{run.title}”?",
-    detail: describe(run, codes.size, codes.count(it => register.choices.has(it))),
-    accept: "Remove",
-    is_destructive: true,
-  )
-  if not is_sure { return }
+  forms = register.codes_by_run()[index].size
+  if not await ask(register.runs[index], forms, register.recorded_in_run_of(code)) { return }
 
   if records.remove_run_of(code) {
     Window.focus("print-runs")
@@ -29,6 +22,15 @@ pub action remove_run_of(code: Text) {
       kind: :error,
     )
   }
+}
+
+fn ask(run: Run, forms: Int, recorded: Int) -> Bool {
+  await dialog.confirm(
+    "Remove this run of “{run.title}”?",
+    detail: describe(run, forms, recorded),
+    accept: "Remove",
+    is_destructive: true,
+  )
 }
 
 fn describe(run: Run, forms: Int, recorded: Int) -> Text {

@@ -114,6 +114,12 @@ pub fn Register.is_withdrawn(self, code: Str, part: Int) -> Bool {
   @withdrawals.has(Withdrawal { code, part })
 }
 
+// How many forms would have their choices erased if this code's run were removed.
+pub fn Register.recorded_in_run_of(self, code: Str) -> Int {
+  run = @issued.get(code) else return 0
+  @choices.count((it, _) => @issued.get(it) == run)
+}
+
 // Whether this form's run has ever been removed, here or where a backup came from.
 pub fn Register.was_removed(self, code: Str) -> Bool {
   @removed.has(code) or @once_removed.has(code)
