@@ -78,12 +78,16 @@ pub fn withdraw(code: Str, parts: [Int]) -> Bool {
   next.withdraw(code, parts) and save(next)
 }
 
-// Returns whether the run is gone, which another tab may have seen to already.
-pub fn remove_run_of(code: Str) -> Bool {
+pub type Removal = gone | miscounted | unsaved
+
+// `recorded` is how many forms' choices it may erase. Another tab may have recorded more since they
+// were counted, or have removed the run already.
+pub fn remove_run_of(code: Str, recorded: Int) -> Removal {
   var next = newest()
-  if not next.issued.has(code) { return true }
+  if not next.issued.has(code) { return :gone }
+  if next.recorded_in_run_of(code) != recorded { return :miscounted }
   next.remove_run_of(code)
-  save(next)
+  if save(next) { :gone } else { :unsaved }
 }
 
 // Returns false if the browser can't save it, and then nothing has changed.

@@ -9,25 +9,33 @@ import ./rules/register { Register, Run }
 pub action remove_run_of(code: Text) {
   skip if running
 
-  register = records.newest()
-  index = register.issued.get(code) else return
-  forms = register.codes_by_run()[index].size
-  if not await ask(register.runs[index], forms, register.recorded_in_run_of(code)) { return }
-
-  if records.remove_run_of(code) {
-    Window.focus("print-runs")
-  } else {
-    toasts.show(
-      "That run wasn't removed, since this browser couldn't save the change.",
-      kind: :error,
-    )
+  var is_again = false
+  loop {
+    register = records.newest()
+    index = register.issued.get(code) else return
+    (forms, recorded) = (register.codes_by_run()[index].size, register.recorded_in_run_of(code))
+    if not await ask(register.runs[index], forms, recorded, is_again) { return }
+    match records.remove_run_of(code, recorded) {
+      :gone => return Window.focus("print-runs")
+      :miscounted => is_again = true
+      :unsaved => return toasts.show(
+        "That run wasn't removed, since this browser couldn't save the change.",
+        kind: :error,
+      )
+    }
   }
 }
 
-fn ask(run: Run, forms: Int, recorded: Int) -> Bool {
+fn ask(run: Run, forms: Int, recorded: Int, is_again: Bool) -> Bool {
+  why_again = if is_again {
+    "Another tab has changed this run, so it hasn't been removed. "
+  } else {
+    ""
+  }
+
   await dialog.confirm(
     "Remove this run of “{run.title}”?",
-    detail: describe(run, forms, recorded),
+    detail: why_again + describe(run, forms, recorded),
     accept: "Remove",
     is_destructive: true,
   )

@@ -143,6 +143,20 @@ test "if another tab records forms while the question is open, it's asked again 
   expect counts(first) == left and counts(second) == left
 }
 
+test "a double click doesn't accept the second question, though this tab missed the change" {
+  set_time_limit(3m)
+  (tab, other) = (open_tab("/"), open_tab("/", browser: "laptop"))
+  codes = print(tab, 2)
+  expect open_in(other, backup_of(tab)) == added
+  record(other, codes[0], "YNYN")
+  _ = ask_to_remove(tab, 1)
+  tab.store(:unsent, "records", other.stored(:unsent, "records") else "", is_heard: false)
+  tab.double_click(css("dialog button", text: "Remove"))
+  expect tab.texts(css("dialog p")) == [
+    "Another tab has changed this run, so it hasn't been removed. It was printed on Mar 1, 2027, and has 2 forms, 1 with choices recorded. {warning}",
+  ]
+}
+
 test "a tab that missed a removal doesn't bring the run back" {
   set_time_limit(3m)
   (tab, other) = (open_tab("/"), open_tab("/", browser: "laptop"))
