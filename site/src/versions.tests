@@ -61,3 +61,34 @@ test "two versions of a title are told apart, and one that's left reads as it di
   expect_list_named(tab, 1, title, alone)
   expect not tab.screen().contains("version")
 }
+
+test "each run has the version of the lists that it's on, as runs are printed and removed" {
+  set_time_limit(4m)
+  tab = open_tab("/")
+  var codes = List<Text>()
+  for (name, words) in [
+    ("Awa", "To write"), ("Awa", "To call"), ("Roto", "To call"), ("Awa", "To write"),
+  ] {
+    tab.click("Questions")
+    tab.type("Survey title", name)
+    codes.push(print_with_purpose(tab, 1, words))
+  }
+
+  stages: List<List<(Text, Text)>> = [
+    [("Awa", ", version 1"), ("Awa", ", version 2"), ("Roto", ""), ("Awa", ", version 1")],
+    [("Awa", ", version 1"), ("Roto", ""), ("Awa", ", version 2")],
+    [("Roto", ""), ("Awa", "")],
+  ]
+  for code in codes { record(tab, code, "YYYY") }
+  for runs in stages {
+    for at, (name, version) in runs {
+      expect_run_named(tab, at + 1, codes[at], name, version)
+      edition =
+        tab.texts(css(".edition > h3")).find("{name}{version}") else panic("it has no lists")
+      expect rows_for(tab, team, edition + 1).has("{codes[at]} C Use C1–C4")
+    }
+
+    remove(tab, 1)
+    _ = codes.remove(0)
+  }
+}

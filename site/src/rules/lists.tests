@@ -140,3 +140,33 @@ test "others' withdrawals, and choices for others' purposes, make no difference 
 
   expect Listing(after(deeds), river, "Elders") == Listing(after(own), river, "Elders")
 }
+
+type Few = Int where 0 <= it < 3
+
+test "each list is headed by its own title and version, and never forbids what another allows" (
+  prints: List<(Few, Few)>,
+) {
+  var register = Register()
+  for at, (survey, wording) in prints {
+    edition = Edition {
+      ..river,
+      title: "River {survey}",
+      purposes: ["Why {wording}", "b", "c", "d"],
+    }
+
+    run = Run { title: edition.title, day: time.date(Moment.from_ms(0)), holders: [], edition }
+    expect register.record(run, ["{at}"])
+  }
+
+  firsts = distinct(prints)
+  expect editions_in(register).size == firsts.size
+  for at, edition in editions_in(register) {
+    survey = firsts[at].0
+    versions = firsts.filter(it => it.0 == survey)
+    number = (versions.find(firsts[at]) else panic("it's among them")) + 1
+    lines = csv.rows(Listing(register, edition, "Elders").spreadsheet(""), ',')
+    expect lines[0][1]
+      == if versions.size == 1 { "River {survey}" } else { "River {survey}, version {number}" }
+    expect lines[6][0].ends_with("must not be used.") == (versions.size == 1)
+  }
+}
