@@ -47,10 +47,11 @@ function codeFor(number) {
 
 const codesFor = (count) => Array.from({ length: count }, (_, at) => codeFor((at * 13_000_000_019) % 31 ** 9));
 
-// Prints one real form, and then saves runs like it in its place, with every form recorded.
-async function openWith(codes, changes = {}) {
+// Prints one real form, and then saves runs like it in its place, with every form recorded. The
+// last run can be changed further.
+async function openWith(codes, changes = {}, lastChanges = {}) {
   await openAfresh();
-  await inPage(async (codes, changes) => {
+  await inPage(async (codes, changes, lastChanges) => {
     await click("[role=tab]", "Print");
     await fill("How many", 1);
     await printBy("button", "Print forms");
@@ -59,12 +60,12 @@ async function openWith(codes, changes = {}) {
     Object.assign(run.edition, changes);
     localStorage.clear();
     localStorage[key] = JSON.stringify({
-      runs: Array(Math.ceil(codes.length / 100)).fill(run),
+      runs: [...Array(Math.ceil(codes.length / 100) - 1).fill(run), { ...run, edition: { ...run.edition, ...lastChanges } }],
       issued: Object.fromEntries(codes.map((code, at) => [code, Math.floor(at / 100)])),
       choices: Object.fromEntries(codes.map((code, at) => [code, [1, 2, 3, 4].filter((it) => (at >> (it - 1)) & 1)])),
     });
     dispatchEvent(new StorageEvent("storage", { key: null, storageArea: localStorage }));
-  }, codes, changes);
+  }, codes, changes, lastChanges);
 }
 
 async function printedList(custodian) {
@@ -153,12 +154,17 @@ try {
 
   // Names that are too long to repeat whole, and purposes that run over pages, are no exception.
   const long = (words) => `${words} `.repeat(150).trim();
-  await openWith(codes.slice(0, 100), {
+  const wordy = {
     title: long(title),
     purposes: Array(4).fill(long("To plan the care of the river, and to tell everyone about it")),
     parts: [{ custodian: long(team), keeping: "Five years", questions: [1, 2, 3, 4] }],
-  });
+  };
+  await openWith(codes.slice(0, 100), wordy);
   assertEachPageNames(await printedList(long(team)), title, team);
+
+  // Nor is a version cut off with its title.
+  await openWith(codes.slice(0, 101), wordy, { purposes: ["To write", "To call", "To plan", "To report"] });
+  assertEachPageNames(await printedList(long(team)), title, "version 1", team);
 
   // This is about as much as a browser's storage holds, and far more than a survey's file may.
   await openWith(codesFor(100_000));

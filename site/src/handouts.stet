@@ -6,17 +6,15 @@ import ./press
 import ./records { today }
 import ./rules/edition { Edition }
 import ./rules/labels { letter_for }
-import ./rules/lists { Listing, custodians_in, editions_in, parts_kept_by }
+import ./rules/lists { Listing, custodians_in, parts_kept_by }
+import ./rules/versions { editions_in }
 
 live editions = editions_in(records.register)
 
 fn download(edition: Edition, custodian: Str) {
   day = today()
-  text = Listing(records.newest(), edition, custodian).spreadsheet(locale.date(day))
-
-  // A disk allows a name of 255 bytes.
-  name = "{edition.title.first_bytes(80)} - {custodian.first_bytes(80)} - {day}.csv"
-  Files.download(File([text], name))
+  list = Listing(records.newest(), edition, custodian)
+  Files.download(File([list.spreadsheet(locale.date(day))], list.file_name(day)))
 }
 
 pub view Handouts() {
@@ -26,19 +24,14 @@ pub view Handouts() {
       "A list tells one custodian which answers they may use. Give each only their own."
     </p>
   }
-  for at, edition in @editions key edition {
-    <section class="edition" aria-label={name_of(@editions, at)}>
-      <h3>{name_of(@editions, at)}</h3>
+  for edition in @editions key edition {
+    name = "{edition.title}{records.version_of(edition)}"
+    <section class="edition" aria-label={name}>
+      <h3>{name}</h3>
       <small>{printings_of(edition)}</small>
       for custodian in custodians_in(edition) { <Handout edition={edition} custodian={custodian}/> }
     </section>
   }
-}
-
-fn name_of(all: [Edition], at: Int) -> Text {
-  title = all[at].title
-  if all.count(it => it.title == title) == 1 { return title }
-  "{title}, version {all[..=at].count(it => it.title == title)}"
 }
 
 fn printings_of(edition: Edition) -> Text {

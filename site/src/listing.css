@@ -27,6 +27,10 @@
   overflow-wrap: anywhere;
 }
 
+/* The version stands beside the title, so that it's never cut with it. */
+.running-head div { display: flex; align-items: end }
+.running-head .version { flex: none }
+
 .entries { table-layout: fixed }
 .entries :is(th, td) { height: auto; padding: 1mm 2mm 1mm 0; color: #000; white-space: normal }
 .entries th:nth-child(1) { width: 38mm }

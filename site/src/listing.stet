@@ -3,7 +3,8 @@ import fields
 import locale
 import time
 import extra/data_table
-import ./rules/lists { Listing, headings, unlisted_warning }
+import ./rules/lists { Listing, headings }
+import ./rules/versions { version_suffix }
 
 data ListRow { code: Text, part: Text, answers: Text }
 
@@ -43,7 +44,15 @@ pub view ListOnScreen(listing: Listing, day: time.Date) {
 pub view ListOnPaper(listing: Listing, day: time.Date) {
   <table class="paper-list">
     <thead>
-      <tr><th class="running-head"><p>{listing.title}</p><p>{listing.custodian}</p></th></tr>
+      <tr>
+        <th class="running-head">
+          <div>
+            <p>{listing.title}</p>
+            if listing.version is not none { <p class="version">{version_suffix(listing.version)}</p> }
+          </div>
+          <p>{listing.custodian}</p>
+        </th>
+      </tr>
     </thead>
     <tbody>
       <tr>
@@ -79,7 +88,7 @@ view Cell(text: Text) {
 
 view Opening(listing: Listing, day: time.Date) {
   <div class="opening">
-    <h4>{listing.title}</h4>
+    <h4>{listing.heading()}</h4>
     <p>"List for " <b>{listing.custodian}</b> ", {locale.date(day)}"</p>
     <ul>
       for part in listing.parts {
@@ -91,6 +100,6 @@ view Opening(listing: Listing, day: time.Date) {
         <li><b>"Purpose {purpose.number}."</b> " {purpose.words} ({purpose.questions})"</li>
       }
     </ul>
-    <p><b>{unlisted_warning}</b></p>
+    <p><b>{listing.unlisted_warning()}</b></p>
   </div>
 }

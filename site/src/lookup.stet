@@ -43,7 +43,8 @@ live rows = List
     forms = @run_codes[index].size
     count = @run_codes[index].count(code => records.register.choices.has(code))
     recorded = if run.edition is none { "Earlier run" } else { "{count} of {forms}" }
-    RunRow { number: index + 1, title: run.title, day: locale.date(run.day), forms, recorded }
+    title = "{run.title}{records.version_of(run.edition)}"
+    RunRow { number: index + 1, title, day: locale.date(run.day), forms, recorded }
   })
   .sorted_by(row => records.register.runs[row.number - 1].day)
   .reversed()
@@ -159,7 +160,10 @@ view Found(finding: Finding) {
     :unknown(code) => <p>"{code} looks right, but this browser has no record of printing it."</p>
     :removed(code) => <p>"{code} belongs to no run that's listed here. Its run was removed."</p>
     :found(code, run) => {
-      <p><b>{code}</b>" is a form of “{run.title}”, printed on {locale.date(run.day)}."</p>
+      <p>
+        <b>{code}</b>
+        " is a form of “{run.title}”{records.version_of(run.edition)}, printed on {locale.date(run.day)}."
+      </p>
       <ul>
         for at, holder in run.holders key at { <li>{holder}</li> }
       </ul>

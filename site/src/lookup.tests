@@ -17,7 +17,7 @@ test "a code says who had each part when it was printed, though the survey has c
   tab.click("Undo")
   tab.click("Codes")
   expect finding(tab, code.lower_ascii()) == [
-    "{code} is a form of “Our awa, our whānau”, printed on Mar 1, 2027.",
+    "{code} is a form of “Our awa, our whānau”, version 1, printed on Mar 1, 2027.",
     "Consent page: The marae office",
     "Part A: The marae office (Until the results hui, then shredded)",
     "Part B: Kāhui kaumātua (For as long as your whānau wishes)",

@@ -4,7 +4,9 @@ import json { Json }
 import locale
 import storage
 import time
+import ./rules/edition { Edition }
 import ./rules/register { Register, without_runs_of }
+import ./rules/versions { Versions, version_suffix }
 
 // The whole register is saved in one write, under a key that the earlier version never touches.
 const whole_key = "records"
@@ -32,6 +34,11 @@ live joined = join(with_removed(@whole.value, @removed.value, @once_removed.valu
 pub live register = @joined else with_removed(@whole.value, @removed.value, @once_removed.value)
 pub live are_records_lost = @whole.is_unreadable
 pub live are_codes_lost = @codes.is_unreadable or @joined is none
+
+live versions = Versions(@register)
+
+// As in ", version 2", to follow its title. It's empty if that has no other version.
+pub fn version_of(printed_as: read Edition?) -> Text { version_suffix(@versions.number_of(printed_as)) }
 
 fn with_removed(take ours: Register, gone: Removed, once_gone: Removed) -> Register {
   ours.add_removed(gone.codes)

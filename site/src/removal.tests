@@ -25,7 +25,7 @@ test "a run is only removed after asking, and then neither Undo nor a reload bri
   _ = print(tab, 2)
   saved = tab.stored(:unsent, "records")
   expect ask_to_remove(tab, 1)
-    == "Remove this run of “{title}”? It was printed on Mar 1, 2027, and has 3 forms, none with choices recorded. {warning}"
+    == "Remove this run of “{title}”, version 1? It was printed on Mar 1, 2027, and has 3 forms, none with choices recorded. {warning}"
   tab.click("Cancel")
   _ = ask_to_remove(tab, 1)
   tab.press("escape")

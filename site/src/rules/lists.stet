@@ -1,11 +1,12 @@
 // Tells one custodian which answers they may use, on the forms of one edition.
 import csv
+import time
 import ./edition { Edition, PrintedPart }
 import ./labels { letter_for }
 import ./plan { distinct }
 import ./register { Register, Withdrawal }
+import ./versions { Versions, version_suffix }
 
-pub const unlisted_warning = "A part that isn't listed here must not be used."
 pub const headings: List<Text> = ["Code", "Part", "Answers"]
 
 // `allowed` says, for each of the part's questions, whether its answer may be used.
@@ -17,6 +18,7 @@ pub data Entry { code: Text, part: Int, verdict: Verdict }
 // All that a list shows, on screen, on paper or in a spreadsheet.
 pub type Listing {
   pub readonly title: Text,
+  pub readonly version: Int?,
   pub readonly custodian: Text,
   pub readonly parts: List<KeptPart>,
   pub readonly purposes: List<ServedPurpose>,
@@ -72,6 +74,7 @@ pub fn Listing.new(register: Register, edition: Edition, custodian: Str) -> List
   own = parts_kept_by(custodian, edition)
   Listing {
     title: edition.title,
+    version: Versions(register).number_of(edition),
     custodian,
     parts: own.map(at => KeptPart { letter: letter_for(at), keeping: edition.parts[at].keeping }),
     purposes: purposes_served_by(own, edition),
@@ -150,11 +153,6 @@ spec fn is_rising(numbers: [Int]) -> Bool {
   every later in 0..numbers.size {
     every earlier in 0..later { numbers[earlier] < numbers[later] }
   }
-}
-
-// In the order that each was first printed.
-pub fn editions_in(register: Register) -> List<Edition> {
-  distinct(register.runs.filter_map(run => run.edition))
 }
 
 // Those who keep a part. Keeping the consent page doesn't count.
@@ -290,9 +288,22 @@ fn ranges_of(part: Int, picked: [Bool]) -> List<Text> {
   ranges
 }
 
+pub fn Listing.heading(self) -> Text { "{@title}{version_suffix(@version)}" }
+
+pub fn Listing.unlisted_warning(self) -> Text {
+  rule = "A part that isn't listed here must not be used"
+  if @version is none { return "{rule}." }
+  "{rule} unless this custodian's list for another version allows it."
+}
+
+// A disk allows a name of 255 bytes.
+pub fn Listing.file_name(self, day: time.Date) -> Text {
+  "{@title.first_bytes(80)}{version_suffix(@version)} - {@custodian.first_bytes(80)} - {day}.csv"
+}
+
 pub fn Listing.spreadsheet(self, date: Str) -> Text {
   var sheet = csv.Writer.for_people(',', [:general, :words])
-  sheet.write_row(["Survey", @title])
+  sheet.write_row(["Survey", @heading()])
   sheet.write_row(["Custodian", @custodian])
   sheet.write_row(["Date", date])
   for part in @parts { sheet.write_row(["Part {part.letter}", part.keeping]) }
@@ -300,7 +311,7 @@ pub fn Listing.spreadsheet(self, date: Str) -> Text {
     sheet.write_row(["Purpose {it.number}", it.words, it.questions])
   }
 
-  sheet.write_row([unlisted_warning])
+  sheet.write_row([@unlisted_warning()])
   sheet.write_row(headings)
   for entry in @entries { sheet.write_row(entry.cells()) }
 

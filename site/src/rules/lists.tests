@@ -1,5 +1,5 @@
-import time
 import ./register { Run }
+import ./versions { editions_in }
 
 // The team keeps parts A and C, and shares purpose 2 with the elders.
 const river = Edition {
@@ -60,7 +60,7 @@ test "a spreadsheet has only the custodian's own parts, purposes and questions" 
   var register = printed()
   expect register.choose("a", [1, 3, 4])
   expect Listing(register, river, "Team").spreadsheet("Mar 1, 2027").split_text("\r\n").list() == [
-    "\u{feff}Survey,River",
+    "\u{feff}Survey,\"River, version 1\"",
     "Custodian,Team",
     `Date,"Mar 1, 2027"`,
     "Part A,Five years",
@@ -68,7 +68,7 @@ test "a spreadsheet has only the custodian's own parts, purposes and questions" 
     `Purpose 1,To plan,"A1, A3–A4"`,
     "Purpose 2,To teach,C1",
     "Purpose 3,To report,A2",
-    "A part that isn't listed here must not be used.",
+    "A part that isn't listed here must not be used unless this custodian's list for another version allows it.",
     "Code,Part,Answers",
     "a,A,Use A1–A4",
     "a,C,Don't use C1",
