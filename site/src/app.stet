@@ -30,9 +30,10 @@ claim before records.save(next) {
     next.remembers(earlier)
       and (next.keeps(earlier)
         or (dialog.confirm returned true and any code: Text {
-          next.is_without_run_of(code, earlier) and any removal.ask(_, _, recorded, _) returned true {
-            recorded == earlier.recorded_in_run_of(code)
-          }
+          next.is_without_run_of(code, earlier)
+            and any removal.ask(_, _, recorded, _) returned true {
+              recorded == earlier.recorded_in_run_of(code)
+            }
         }))
   }
 }

@@ -48,7 +48,9 @@ pub view ListOnPaper(listing: Listing, day: time.Date) {
         <th class="running-head">
           <div>
             <p>{listing.title}</p>
-            if listing.version is not none { <p class="version">{version_suffix(listing.version)}</p> }
+            if listing.version is not none {
+              <p class="version">{version_suffix(listing.version)}</p>
+            }
           </div>
           <p>{listing.custodian}</p>
         </th>

@@ -38,7 +38,9 @@ pub live are_codes_lost = @codes.is_unreadable or @joined is none
 live versions = Versions(@register)
 
 // As in ", version 2", to follow its title. It's empty if that has no other version.
-pub fn version_of(printed_as: read Edition?) -> Text { version_suffix(@versions.number_of(printed_as)) }
+pub fn version_of(printed_as: read Edition?) -> Text {
+  version_suffix(@versions.number_of(printed_as))
+}
 
 fn with_removed(take ours: Register, gone: Removed, once_gone: Removed) -> Register {
   ours.add_removed(gone.codes)
