@@ -4,7 +4,9 @@ import ./consent { choices, consent_page, participant_copy }
 import ./labels { Label, consent_label, copy_label, labels_of }
 import ./paper { Holder }
 import ./pieces { Column, Piece }
-import ./plan { Part, blocks_for, has_no_repeats, parts_of, purposes_in_use, sections_of }
+import ./plan {
+  Part, are_split_as_read, blocks_for, has_no_repeats, parts_of, purposes_in_use, sections_of,
+}
 import ./problems { problems_of }
 import ./sheets { Sheet, lay_out, rows_from }
 import ./signs { signs_on }
@@ -54,6 +56,7 @@ pub fn Form.new(survey: Survey) -> Form {
   }
 
   claim has_no_repeats(result.parts.map(part => part.care))
+  claim are_split_as_read(result.parts)
 
   claim identical(result.survey, survey) and result.labels.size == result.parts.size + 2
 

@@ -1,6 +1,6 @@
 // What a survey really asks: which blocks go on which part, and which purposes need consent.
 import unicode
-import ./survey { Block, Custodian, Purpose, Survey, has_words }
+import ./survey { Block, Custodian, Purpose, Survey, as_read, has_words }
 
 // A block that can go on paper, with the purpose and the custodian that it names.
 pub type Section {
@@ -119,9 +119,25 @@ pub fn parts_of(sections: [Section]) -> List<Part> {
   }
 
   claim has_no_repeats(result.map(part => part.care))
+  claim are_split_as_read(result)
 
   distinct(sections.map(section => section.care()))
     .map(care => Part { care, sections: sections.filter(section => section.care() == care) })
+}
+
+// Two blocks share a part exactly when they have one custodian, and periods that read the same.
+pub spec fn are_split_as_read(parts: [Part]) -> Bool {
+  every here, part in parts {
+    every there, other in parts {
+      every ours in part.sections {
+        every theirs in other.sections {
+          (here == there)
+            == (ours.custodian == theirs.custodian
+              and as_read(ours.block.keeping) == as_read(theirs.block.keeping))
+        }
+      }
+    }
+  }
 }
 
 pub spec fn has_no_repeats<T: Equal>(items: [T]) -> Bool {
