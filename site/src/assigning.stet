@@ -92,7 +92,8 @@ view NewButton(title: Str, prompt: Str, on.add: Text) {
   }
 }
 
-// It offers the periods that other blocks have, since blocks only share a part if the words match.
+// It offers the periods that other blocks have, since blocks only share a part if those read the
+// same.
 pub view KeepingField(block: Block) {
   live offered = edits.keeping_periods(draft.survey).filter(
     period => period != block.keeping.trim() and text_search.contains(period, block.keeping)

@@ -150,7 +150,7 @@ fn set_use(edit galley: Galley, survey: Survey, purpose: Purpose, part: Part, le
   galley.skip(2)
   galley.write("{survey.say(:part)} {letter}: {numbers.join(", ")}", :body, from: indent)
   galley.write("{survey.say(:kept_by)}: {part.care.custodian.name}", :note, from: indent)
-  galley.write("{survey.say(:how_long)}: {part.care.keeping}", :note, from: indent)
+  galley.write("{survey.say(:how_long)}: {part.keeping()}", :note, from: indent)
 }
 
 fn set_custodians(edit galley: Galley, survey: Survey, parts: [Part]) {

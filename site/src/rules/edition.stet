@@ -22,7 +22,7 @@ pub fn edition_of(form: Form) -> Edition {
 fn printed_part(part: Part, purposes: [Purpose]) -> PrintedPart {
   PrintedPart {
     custodian: as_printed(part.care.custodian.name),
-    keeping: as_printed(part.care.keeping),
+    keeping: as_printed(part.keeping()),
     questions: part.sections.flat_map(section => purpose_numbers(section, purposes)),
   }
 }

@@ -1,7 +1,6 @@
 // The changes that organizers make to a survey, apart from typing in its fields.
 import unicode
-import ./plan { distinct }
-import ./survey { Block, Custodian, Kind, LineCount, Purpose, Question, Survey, has_words }
+import ./survey { Block, Custodian, Kind, LineCount, Purpose, Question, Survey, as_read, has_words }
 
 // It takes the lowest, since one more than the highest could be too large to be read back.
 pub fn unused_id(ids: [Int]) -> Int {
@@ -27,10 +26,16 @@ pub fn change_block(edit survey: Survey, id: Int, make_change: fn(edit Block)) {
   }
 }
 
+// Of periods that read the same, this has only the first.
 pub fn keeping_periods(survey: Survey) -> List<Text> {
-  distinct(
-    survey.blocks.map(block => Text(unicode.trim(block.keeping))).filter(it => has_words(it))
-  )
+  var seen = Set<Text>(), periods = List<Text>()
+  for block in survey.blocks {
+    if has_words(block.keeping) and seen.add(as_read(block.keeping)) {
+      periods.push(unicode.trim(block.keeping))
+    }
+  }
+
+  periods
 }
 
 // The usual shapes of question, to begin from.

@@ -17,3 +17,9 @@ test "a survey from a file with the largest ids can be added to, and still be re
   survey.blocks[0].questions.push(question)
   expect read_stored(json.encode(survey)) == survey
 }
+
+test "periods that read the same are offered once" {
+  periods: List<Text> = ["A year ", "…", "Always", "a  year"]
+  survey = survey_of(periods.map(period => block(1, 1, 1, keeping: period)))
+  expect keeping_periods(survey) == ["A year", "Always"]
+}

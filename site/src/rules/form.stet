@@ -210,7 +210,7 @@ pub fn Form.holders(self) -> List<Text> {
   }
 
   for at, part in @parts {
-    lines.push("Part {@labels[at + 1].letter}: {part.care.custodian.name} ({part.care.keeping})")
+    lines.push("Part {@labels[at + 1].letter}: {part.care.custodian.name} ({part.keeping()})")
   }
 
   lines

@@ -30,7 +30,7 @@ pub spec fn Label.names(self, holder: Holder, survey: Survey) -> Bool {
 pub spec fn Label.is_for(self, part: Part, index: Int, survey: Survey) -> Bool {
   @letter == letter_for(index)
     and @names(:custodian(part.care.custodian.id), survey)
-    and @detail == "{survey.say(:how_long)}: {part.care.keeping}"
+    and @detail == "{survey.say(:how_long)}: {part.keeping()}"
 }
 
 // Parts are lettered like a spreadsheet's columns, so Z is followed by AA.
@@ -46,6 +46,7 @@ pub fn labels_of(survey: Survey, parts: [Part]) -> List<Label> {
   }
 
   claim result.size == parts.size + 2
+  claim result[0] == consent_label(survey) and result[parts.size + 1] == copy_label(survey)
   claim result[0].names(:consent_keeper, survey)
     and result[parts.size + 1].names(:participant, survey)
   claim every at, part in parts { result[at + 1].is_for(part, at, survey) }
@@ -58,7 +59,7 @@ pub fn label_for(part: Part, index: Int, survey: Survey) -> Label {
   Label {
     letter: letter_for(index),
     title: "{survey.say(:kept_by)}: {part.care.custodian.name}",
-    detail: "{survey.say(:how_long)}: {part.care.keeping}",
+    detail: "{survey.say(:how_long)}: {part.keeping()}",
   }
 }
 

@@ -7,21 +7,23 @@ pub type Section {
   pub readonly block: Block,
   pub readonly purpose: Purpose,
   pub readonly custodian: Custodian,
+  pub readonly care: Care,
 }
+  claim @care == Care { custodian: @custodian, period_as_read: as_read(@block.keeping) }
   claim @block.purpose == @purpose.id and has_words(@purpose.words)
   claim @block.custodian == @custodian.id and has_words(@custodian.name)
   claim has_words(@block.keeping) and not @block.questions.is_empty()
 
 // Where some answers go, and for how long. Answers that are kept for different times get different
 // parts, so that a custodian can destroy one and keep the other.
-pub data Care { custodian: Custodian, keeping: Text }
+pub data Care { custodian: Custodian, period_as_read: Text }
 
 pub type Part { pub readonly care: Care, pub readonly sections: List<Section> }
-  claim every section in @sections { section.care() == @care }
+  claim every section in @sections { section.care == @care }
+  claim not @sections.is_empty()
 
-pub fn Section.care(self) -> Care {
-  Care { custodian: @custodian, keeping: unicode.trim(@block.keeping) }
-}
+// The keeping period as it's printed, which is in the first block's words.
+pub fn Part.keeping(self) -> Str { unicode.trim(@sections[0].block.keeping) }
 
 pub spec fn is_ready(survey: Survey, block: Block) -> Bool {
   survey.purpose(block.purpose) is not none
@@ -42,10 +44,11 @@ pub fn section_of(survey: Survey, block: Block) -> Section? {
   purpose = try survey.purpose(block.purpose)
   custodian = try survey.custodian(block.custodian)
   if block.questions.is_empty() or not has_words(block.keeping) { return none }
-  Section { block, purpose, custodian }
+  care = Care { custodian, period_as_read: as_read(block.keeping) }
+  Section { block, purpose, custodian, care }
 }
 
-// The blocks that are ready, and that name this custodian and this keeping period.
+// The blocks that are ready, and that name this custodian and a period that reads as this one.
 pub spec fn blocks_for(care: Care, survey: Survey) -> [Block] {
   survey.blocks.filter(block => belongs_in(block, care, survey))
 }
@@ -53,7 +56,7 @@ pub spec fn blocks_for(care: Care, survey: Survey) -> [Block] {
 spec fn belongs_in(block: Block, care: Care, survey: Survey) -> Bool {
   is_ready(survey, block)
     and survey.custodian(block.custodian) == care.custodian
-    and unicode.trim(block.keeping) == care.keeping
+    and as_read(block.keeping) == care.period_as_read
 }
 
 pub fn sections_of(survey: Survey) -> List<Section> {
@@ -70,13 +73,13 @@ pub fn sections_of(survey: Survey) -> List<Section> {
   }
 
   claim every care: Care {
-    result.filter(it => it.care() == care).map(it => it.block) == blocks_for(care, survey)
+    result.filter(it => it.care == care).map(it => it.block) == blocks_for(care, survey)
   }
 
   var sections = List<Section>()
   for at, block in survey.blocks {
     invariant every care: Care {
-      sections.filter(it => it.care() == care).map(it => it.block)
+      sections.filter(it => it.care == care).map(it => it.block)
         == survey.blocks[..at].filter(it => belongs_in(it, care, survey))
     }
 
@@ -107,22 +110,20 @@ pub fn purposes_in_use(sections: [Section]) -> List<Purpose> {
 // A part comes where its first block does, and its blocks stay in the organizers' order.
 pub fn parts_of(sections: [Section]) -> List<Part> {
   claim every section in sections {
-    any part in result { part.care == section.care() }
+    any part in result { part.care == section.care }
   }
 
   claim every part in result {
-    any section in sections { section.care() == part.care }
+    any section in sections { section.care == part.care }
   }
 
-  claim every part in result {
-    part.sections == sections.filter(it => it.care() == part.care)
-  }
+  claim every part in result { part.sections == sections.filter(it => it.care == part.care) }
 
   claim has_no_repeats(result.map(part => part.care))
   claim are_split_as_read(result)
 
-  distinct(sections.map(section => section.care()))
-    .map(care => Part { care, sections: sections.filter(section => section.care() == care) })
+  distinct(sections.map(section => section.care))
+    .map(care => Part { care, sections: sections.filter(section => section.care == care) })
 }
 
 // Two blocks share a part exactly when they have one custodian, and periods that read the same.

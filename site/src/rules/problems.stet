@@ -56,7 +56,7 @@ pub fn gaps_in(survey: Survey, block: Block) -> List<Gap> {
 
 pub fn problems_of(survey: Survey) -> List<Problem> {
   claim if result.is_empty() {
-    every block in survey.blocks { section_of(survey, block) is not none }
+    every block in survey.blocks { is_ready(survey, block) }
   }
 
   // Whatever the wording, a participant can tell the box that agrees from the box that refuses.
