@@ -2,7 +2,8 @@
 import csv
 import test_tabs { BrowserTab, css, open_tab }
 import ./keeper {
-  ask_to_remove, list_button, look_up, print, read_list, record, remove, rows_for, team,
+  added, all_rows, ask_to_remove, list_button, look_up, open_in, print, read_list, record, remove,
+  rows_for, team,
 }
 
 with test_tabs
@@ -91,4 +92,60 @@ test "each run has the version of the lists that it's on, as runs are printed an
     remove(tab, 1)
     _ = codes.remove(0)
   }
+}
+
+const spellings: List<Text> = [title, "Our awa, our wha\u{304}nau", "{title}\u{200b}"]
+
+// The page saved a run like this for each spelling, while it took them for different titles.
+const older_run = `{"title":"TITLE","day":"2027-03-01","holders":["Consent page: The marae office","Part A: The marae office (Until the results hui, then shredded)","Part B: Kāhui kaumātua (For as long as your whānau wishes)","Part C: The river project team (Five years)"],"edition":{"title":"TITLE","purposes":["To send you the results, and invite you to the hui","To pass on whānau knowledge of the awa to our mokopuna","To decide which parts of the awa to restore first","To report totals, with no names, to the regional council"],"parts":[{"custodian":"The marae office","keeping":"Until the results hui, then shredded","questions":[1,1,1]},{"custodian":"Kāhui kaumātua","keeping":"For as long as your whānau wishes","questions":[2,2,2]},{"custodian":"The river project team","keeping":"Five years","questions":[3,3,3,4]}]}}`
+
+fn older_records() -> Text {
+  runs = spellings.map(it => older_run.replace("TITLE", it)).join(",")
+  `{"runs":[`
+    + runs
+    + `],"issued":{"H7QS2-CY6JZ":0,"92YGY-FRPVR":1,"6CQ29-8SE6K":2},"choices":{"H7QS2-CY6JZ":[1,2,3,4],"92YGY-FRPVR":[1,2,3,4],"6CQ29-8SE6K":[1,2,3,4]},"withdrawals":[],"removed":[]}`
+}
+
+fn print_with_title(tab: BrowserTab, words: Str) -> Text {
+  tab.click("Questions")
+  tab.type("Survey title", words)
+  print(tab, 1)[0]
+}
+
+fn headings(tab: BrowserTab) -> List<Text> {
+  tab.click("Codes")
+  tab.texts(css(".edition > h3"))
+}
+
+type Source = printed_now | saved_before | older_backup
+
+test "runs whose titles read the same share lists, wherever they came from" {
+  set_time_limit(4m)
+  tab = open_tab("/")
+  match each(Source.all) {
+    :printed_now => for it in spellings { record(tab, print_with_title(tab, it), "YYYY") }
+    :saved_before => tab.store(:unsent, "records", older_records())
+    :older_backup => {
+      head = `{"format":"forms-that-come-apart-backup","checksum":3003563658,"register":`
+      expect open_in(tab, head + older_records() + "}") == added
+    }
+  }
+
+  expect headings(tab) == [title] and not tab.screen().contains("version")
+  expect tab.texts(css(".edition > small")) == ["3 runs, first printed on Mar 1, 2027"]
+  expect all_rows(tab).map(rows => rows.size) == [3, 3, 3]
+  expect_list_named(tab, 1, title, alone)
+}
+
+test "a title in capitals is a version of the same survey, and one without its macron is another" {
+  set_time_limit(3m)
+  tab = open_tab("/")
+  tab.store(:unsent, "records", older_records())
+  (capitals, plain) = ("OUR AWA, OUR WHĀNAU", "Our awa, our whanau")
+  tab.type("Survey title", capitals)
+  codes = [print_with_purpose(tab, 1, "To send you the results"), print_with_title(tab, plain)]
+  expect headings(tab) == ["{title}, version 1", "{capitals}, version 2", plain]
+  expect_run_named(tab, 2, "92YGY-FRPVR", spellings[1], ", version 1")
+  expect_run_named(tab, 4, codes[0], capitals, ", version 2")
+  expect_run_named(tab, 5, codes[1], plain, "")
 }
