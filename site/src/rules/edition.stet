@@ -3,13 +3,26 @@ import json { Json }
 import unicode
 import ./form { Form }
 import ./plan { Part, Section }
-import ./survey { Purpose }
+import ./survey { Purpose, as_read }
 
 // `questions` has the number of each question's purpose, in the order that they're asked.
 pub data PrintedPart is Json { custodian: Text, keeping: Text, questions: List<Int> }
 
 // As on paper, the purposes are numbered from 1, and the parts are lettered from A.
 pub data Edition is Json { title: Text, purposes: List<Text>, parts: List<PrintedPart> }
+
+// A reader couldn't tell the two apart by anything that a run remembers.
+pub spec fn are_alike(one: Edition, other: Edition) -> Bool {
+  as_read(one.title) == as_read(other.title)
+    and one.purposes.size == other.purposes.size
+    and (every at, words in one.purposes { as_read(words) == as_read(other.purposes[at]) })
+    and one.parts.size == other.parts.size
+    and every at, part in one.parts {
+      as_read(part.custodian) == as_read(other.parts[at].custodian)
+        and as_read(part.keeping) == as_read(other.parts[at].keeping)
+        and part.questions == other.parts[at].questions
+    }
+}
 
 pub fn edition_of(form: Form) -> Edition {
   Edition {

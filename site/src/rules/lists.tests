@@ -170,3 +170,63 @@ test "each list is headed by its own title and version, and never forbids what a
     expect lines[6][0].ends_with("must not be used.") == (versions.size == 1)
   }
 }
+
+// Three ways to type a text that all read the same.
+fn respelled(text: Str, way: Few) -> Text {
+  match way {
+    0 => "{text} ā"
+    1 => "{text.upper_ascii()}\u{a0}Ā"
+    else => "{text}\u{200b} a\u{304}"
+  }
+}
+
+// The title, the purposes, the custodians and the periods are each typed in one of those ways.
+fn typed(edition: Edition, ways: [Few; 4]) -> Edition {
+  Edition {
+    title: respelled(edition.title, ways[0]),
+    purposes: edition.purposes.map(words => respelled(words, ways[1])),
+    parts: edition.parts.map(part => PrintedPart {
+      ..part,
+      custodian: respelled(part.custodian, ways[2]),
+      keeping: respelled(part.keeping, ways[3]),
+    }),
+  }
+}
+
+// Each differs from the river's edition in just one thing that a reader would see.
+fn variants() -> List<Edition> {
+  var all = List.filled(6, river)
+  all[1].title = "Rīver"
+  all[2].purposes[3] = "To call"
+  all[3].parts[1].custodian = "Kaumātua"
+  all[4].parts[2].keeping = "Two years"
+  all[5].parts[0].questions[0] = 3
+  all
+}
+
+type Variant = Int where 0 <= it < 6
+
+test "however its words were typed, a form is on just the lists of the runs that read like its own" (
+  prints: List<(Variant, [Few; 4])>,
+) {
+  var register = Register()
+  editions = prints.map(((variant, ways)) => typed(variants()[variant], ways))
+  for at, edition in editions {
+    run = Run { title: edition.title, day: time.date(Moment.from_ms(0)), holders: [], edition }
+    expect register.record(run, ["{at}"]) and register.choose("{at}", [1])
+  }
+
+  kinds = distinct(prints.map(it => it.0))
+  expect editions_in(register).size == kinds.size
+  for place, edition in editions_in(register) {
+    forms = List.filled_by(prints.size, at => at).filter(at => prints[at].0 == kinds[place])
+    expect edition == editions[forms[0]] and custodians_in(edition).size == 2
+    for custodian in custodians_in(edition) {
+      list = Listing(register, edition, custodian)
+      expect distinct(list.entries.map(it => it.code)) == forms.map(at => "{at}").sorted()
+      rivers = kinds.filter(kind => (kind == 1) == (kinds[place] == 1))
+      expect list.version
+        == if rivers.size == 1 { none } else { rivers.find(kinds[place]).map(at => at + 1) }
+    }
+  }
+}

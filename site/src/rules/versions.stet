@@ -1,10 +1,19 @@
 // Numbers the editions of each title that has several, in the order that they were first printed.
-import ./edition { Edition }
+import ./edition { Edition, are_alike }
 import ./plan { distinct }
 import ./register { Register }
 
 // In the order that each was first printed.
 pub fn editions_in(register: Register) -> List<Edition> {
+  // Each run is like one of them, and no two of them are alike.
+  claim every run in register.runs {
+    if run.edition is some(own) { any edition in result { are_alike(own, edition) } }
+  }
+
+  claim every later, edition in result {
+    every earlier in result[..later] { not are_alike(earlier, edition) }
+  }
+
   distinct(register.runs.filter_map(run => run.edition))
 }
 
