@@ -1,15 +1,27 @@
 // The lists that there are to hand to custodians, for each edition that has been printed.
 import browser
 import locale
+import time
 import ./listing { ListOnScreen }
 import ./press
 import ./records { today }
 import ./rules/edition { Edition }
 import ./rules/labels { letter_for }
 import ./rules/lists { Listing, custodians_in, parts_kept_by }
-import ./rules/versions { editions_in }
+import ./rules/register { Run }
+import ./rules/versions { Versions }
 
-live editions = editions_in(records.register)
+// For each edition, the day of each run that's like it.
+live printing_days = days_by_place(records.register.runs, records.versions)
+
+fn days_by_place(runs: [Run], versions: Versions) -> List<List<time.Date>> {
+  var days = List.filled(versions.editions.size, List<time.Date>())
+  for run in runs {
+    if versions.place_of(run.edition) is some(at) { days[at].push(run.day) }
+  }
+
+  days
+}
 
 fn download(edition: Edition, custodian: Str) {
   day = today()
@@ -18,24 +30,23 @@ fn download(edition: Edition, custodian: Str) {
 }
 
 pub view Handouts() {
-  if not @editions.is_empty() {
+  if not records.versions.editions.is_empty() {
     <h2>"Lists for custodians"</h2>
     <p class="lead">
       "A list tells one custodian which answers they may use. Give each only their own."
     </p>
   }
-  for edition in @editions key edition {
+  for at, edition in records.versions.editions key edition {
     name = "{edition.title}{records.version_of(edition)}"
     <section class="edition" aria-label={name}>
       <h3>{name}</h3>
-      <small>{printings_of(edition)}</small>
+      <small>{in_words(@printing_days[at])}</small>
       for custodian in custodians_in(edition) { <Handout edition={edition} custodian={custodian}/> }
     </section>
   }
 }
 
-fn printings_of(edition: Edition) -> Text {
-  days = records.register.runs.filter(run => run.edition == edition).map(run => run.day)
+fn in_words(days: [time.Date]) -> Text {
   first = days.min() else return ""
   "{days.size.with_noun("run", "runs")}, first printed on {locale.date(first)}"
 }

@@ -34,8 +34,7 @@ live joined = join(with_removed(@whole.value, @removed.value, @once_removed.valu
 pub live register = @joined else with_removed(@whole.value, @removed.value, @once_removed.value)
 pub live are_records_lost = @whole.is_unreadable
 pub live are_codes_lost = @codes.is_unreadable or @joined is none
-
-live versions = Versions(@register)
+pub live versions = Versions(@register)
 
 // As in ", version 2", to follow its title. It's empty if that has no other version.
 pub fn version_of(printed_as: read Edition?) -> Text {

@@ -1,4 +1,4 @@
-// What a run remembers of its form. Runs that are alike as printed are of one edition.
+// What a run remembers of its form, and which runs are alike as printed.
 import json { Json }
 import unicode
 import ./form { Form }
@@ -13,6 +13,8 @@ pub data Edition is Json { title: Text, purposes: List<Text>, parts: List<Printe
 
 // A reader couldn't tell the two apart by anything that a run remembers.
 pub spec fn are_alike(one: Edition, other: Edition) -> Bool {
+  opaque
+
   as_read(one.title) == as_read(other.title)
     and one.purposes.size == other.purposes.size
     and (every at, words in one.purposes { as_read(words) == as_read(other.purposes[at]) })
@@ -21,6 +23,33 @@ pub spec fn are_alike(one: Edition, other: Edition) -> Bool {
       as_read(part.custodian) == as_read(other.parts[at].custodian)
         and as_read(part.keeping) == as_read(other.parts[at].keeping)
         and part.questions == other.parts[at].questions
+    }
+}
+
+// Two editions are alike if this is the same for both.
+pub fn Edition.as_read(self) -> Edition {
+  claim is_reading_of(result, self)
+
+  Edition {
+    title: as_read(@title),
+    purposes: @purposes.map(words => as_read(words)),
+    parts: @parts.map(part => PrintedPart {
+      ..part,
+      custodian: as_read(part.custodian),
+      keeping: as_read(part.keeping),
+    }),
+  }
+}
+
+pub spec fn is_reading_of(reading: Edition, edition: Edition) -> Bool {
+  reading.title == as_read(edition.title)
+    and reading.purposes.size == edition.purposes.size
+    and (every at, words in edition.purposes { reading.purposes[at] == as_read(words) })
+    and reading.parts.size == edition.parts.size
+    and every at, part in edition.parts {
+      reading.parts[at].custodian == as_read(part.custodian)
+        and reading.parts[at].keeping == as_read(part.keeping)
+        and reading.parts[at].questions == part.questions
     }
 }
 
@@ -45,5 +74,5 @@ fn purpose_numbers(section: Section, purposes: [Purpose]) -> List<Int> {
   List.filled(section.block.questions.size, at + 1)
 }
 
-// A stray space doesn't show on paper, so it mustn't make another edition.
+// A stray space doesn't show on paper, so it's left off the lists too.
 fn as_printed(text: Str) -> Text { unicode.words(text).join(" ") }

@@ -1,11 +1,12 @@
-// Tells one custodian which answers they may use, on the forms of one edition.
+// Tells one custodian which answers they may use, on the forms of the runs that are like one
+// edition.
 import csv
 import time
-import ./edition { Edition, PrintedPart }
+import ./edition { Edition, PrintedPart, are_alike }
 import ./labels { letter_for }
 import ./plan { distinct }
 import ./register { Register, Withdrawal }
-import ./versions { Versions, version_suffix }
+import ./versions { Versions, runs_like, version_suffix }
 
 pub const headings: List<Text> = ["Code", "Part", "Answers"]
 
@@ -30,7 +31,7 @@ pub data ServedPurpose { key number: Int, words: Text, questions: Text }
 
 pub fn Listing.new(register: Register, edition: Edition, custodian: Str) -> Listing {
   // There's a row for each of the custodian's parts that's withdrawn, or whose form has choices
-  // recorded, in order of code and then part. There's none for another's part, or another edition.
+  // recorded, in order of code and then part. There's none for another's part, or an unlike run.
   claim every entry in result.entries {
     is_listed(entry.code, entry.part, register, edition, custodian)
   }
@@ -100,6 +101,11 @@ pub proof fn removal_takes_only_its_rows(
 
   claim every entry in now { was.has(entry) }
 
+  prove every it: Text {
+    is_form_like(it, edition, later)
+      == (is_form_like(it, edition, earlier) and earlier.issued.get(it) != earlier.issued.get(code))
+  }
+
   prove every entry: Entry {
     now.has(entry)
       == (was.has(entry) and earlier.issued.get(entry.code) != earlier.issued.get(code))
@@ -128,11 +134,16 @@ spec fn is_listed(
   edition: Edition,
   custodian: Str,
 ) -> Bool {
-  register.issued.get(code) is some(run)
-    and register.runs[run].edition == edition
+  is_form_like(code, edition, register)
     and 0 <= part < edition.parts.size
     and edition.parts[part].custodian == custodian
     and (register.withdrawals.has(Withdrawal { code, part }) or register.choices.has(code))
+}
+
+spec fn is_form_like(code: Text, edition: Edition, register: Register) -> Bool {
+  register.issued.get(code) is some(run)
+    and register.runs[run].edition is some(own)
+    and are_alike(own, edition)
 }
 
 spec fn Entry.is_before(self, next: Entry) -> Bool {
@@ -198,25 +209,25 @@ fn entries_for(own: [Int], edition: Edition, register: Register) -> List<Entry> 
   proved require is_rising(own) and every part in own { 0 <= part < edition.parts.size }
   claim every entry in result {
     own.has(entry.part)
-      and register.edition_of(entry.code) == edition
+      and is_form_like(entry.code, edition, register)
       and entry.is_true_to(register, edition)
   }
 
   claim every code, _ in register.issued {
-    if register.edition_of(code) == edition { covers(result, code, own, register) }
+    if is_form_like(code, edition, register) { covers(result, code, own, register) }
   }
 
   claim every at in 1..result.size { result[at - 1].is_before(result[at]) }
 
-  codes = register.issued.keys().sorted()
+  (codes, alike) = (register.issued.keys().sorted(), runs_like(edition, register))
   var entries = List<Entry>()
   for at, code in codes {
     invariant every entry in entries { at > 0 and entry.code <= codes[at - 1] }
     invariant every done in codes[..at] {
-      if register.edition_of(done) == edition { covers(entries, done, own, register) }
+      if is_form_like(done, edition, register) { covers(entries, done, own, register) }
     }
 
-    if register.edition_of(code) == edition {
+    if register.issued.get(code) is some(run) and alike[run] {
       entries.append(entries_of(code, own, edition, register))
     }
   }
