@@ -6,7 +6,8 @@ import ./edition { Edition, PrintedPart, are_alike }
 import ./labels { letter_for }
 import ./plan { distinct }
 import ./register { Register, Withdrawal }
-import ./versions { Versions, runs_like, version_suffix }
+import ./survey { as_read }
+import ./versions { Versions, editions_in, runs_like, version_suffix }
 
 pub const headings: List<Text> = ["Code", "Part", "Answers"]
 
@@ -50,6 +51,14 @@ pub fn Listing.new(register: Register, edition: Edition, custodian: Str) -> List
   // withdrawn.
   claim every entry in result.entries { entry.is_true_to(register, edition) }
 
+  // Sharing a list with other runs gives no form their custodians or their purposes.
+  claim every entry in result.entries {
+    register.edition_of(entry.code) is some(printed_as)
+      and printed_as.parts.get(entry.part) is some(part)
+      and as_read(part.custodian) == as_read(custodian)
+      and entry.is_true_to(register, printed_as)
+  }
+
   // Whatever else goes wrong, nothing is allowed on a part that somebody has withdrawn.
   claim every withdrawal in register.withdrawals {
     every entry in result.entries {
@@ -81,6 +90,28 @@ pub fn Listing.new(register: Register, edition: Edition, custodian: Str) -> List
     purposes: purposes_served_by(own, edition),
     entries: entries_for(own, edition, register),
   }
+}
+
+// Each part of a recorded form is on one of the lists that there are, under its custodian's name.
+pub proof fn recorded_part_is_on_a_list(register: Register, code: Text, own: Edition, part: Int) {
+  require register.edition_of(code) == own and register.choices.has(code)
+  require 0 <= part < own.parts.size
+  claim any edition in editions_in(register) {
+    edition.parts.get(part) is some(kept)
+      and as_read(kept.custodian) == as_read(own.parts[part].custodian)
+      and custodians_in(edition).has(kept.custodian)
+      and is_listed(code, part, register, edition, kept.custodian)
+  }
+}
+
+// No form is on the lists of two versions.
+pub proof fn form_is_in_one_version(register: Register, code: Text, here: Int, there: Int) {
+  spec editions = editions_in(register)
+
+  require 0 <= here < there < editions.size
+
+  claim not (is_form_like(code, editions[here], register)
+    and is_form_like(code, editions[there], register))
 }
 
 // Removing a run takes its forms off every list, and changes no other form's rows.

@@ -1,5 +1,4 @@
 import ./register { Run }
-import ./versions { editions_in }
 
 // The team keeps parts A and C, and shares purpose 2 with the elders.
 const river = Edition {
