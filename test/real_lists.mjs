@@ -88,12 +88,7 @@ function download(selector, text = "") {
   }, selector, text);
 }
 
-// Opens a backup in a new browser, which then has to give the same backup and the same list.
-async function assertBackupTravels() {
-  const contents = async () =>
-    [await download("button", "Save a backup"), await download(`[aria-label^="Download the list for ${team}"]`)];
-  const [backup, list] = await contents();
-  await openAfresh();
+async function openBackup(backup) {
   const outcome = await inPage(async (backup) => {
     await click("[role=tab]", "Codes");
     const field = await find(".editor input[type=file]"), chosen = new DataTransfer();
@@ -103,8 +98,17 @@ async function assertBackupTravels() {
     return (await find(".outcome")).textContent;
   }, backup);
   assert.equal(outcome, "The backup has been added to what was here.");
+}
+
+// Opens a backup in a new browser, which then has to give the same backup and the same list.
+async function assertBackupTravels() {
+  const contents = async () =>
+    [await download("button", "Save a backup"), await download(`[aria-label^="Download the list for ${team}"]`)];
+  const [backup, list] = await contents();
+  await openAfresh();
+  await openBackup(backup);
   assert.deepEqual(await contents(), [backup, list]);
-  return backup.length;
+  return backup;
 }
 
 // Removes the run at the top of Print runs, and returns how many milliseconds that took.
@@ -167,11 +171,18 @@ try {
   assertEachPageNames(await printedList(long(team)), title, "version 1", team);
 
   // This is about as much as a browser's storage holds, and far more than a survey's file may.
-  await openWith(codesFor(100_000));
-  assert.ok((await assertBackupTravels()) > 4_000_000);
+  const most = codesFor(100_000);
+  await openWith(most);
+  const backup = await assertBackupTravels();
+  assert.ok(backup.length > 4_000_000);
   await removeNewestRun();
   const { register } = JSON.parse(await download("button", "Save a backup"));
   assert.deepEqual([Object.keys(register.choices).length, register.removed.length], [99_900, 100]);
+
+  // When that run comes back, all its forms are named but the ones that are all No.
+  await openBackup(backup);
+  const named = await inPage(async () => [...(await find(".disputed")).querySelectorAll("button")].map((it) => it.textContent));
+  assert.deepEqual(named, most.filter((_, at) => at >= 99_900 && at % 16 !== 0).toSorted());
 } finally {
   await close();
 }
