@@ -83,6 +83,7 @@ pub fn sections_of(survey: Survey) -> List<Section> {
         == survey.blocks[..at].filter(it => belongs_in(it, care, survey))
     }
 
+    // No block that's ready has been passed over.
     invariant every done in survey.blocks[..at] {
       if is_ready(survey, done) {
         any section in sections { section.block == done }

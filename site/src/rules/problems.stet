@@ -118,10 +118,6 @@ fn missing_contacts(survey: Survey) -> List<Problem> {
     every section in sections { has_words(section.custodian.contact) }
   }
 
-  prove if can_all_be_reached(survey) {
-    every part in parts { has_words(part.care.custodian.contact) }
-  }
-
   custodians_of(survey, parts)
     .filter(custodian => not has_words(custodian.contact))
     .map(custodian => Problem.no_contact(custodian))
