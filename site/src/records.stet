@@ -18,7 +18,8 @@ const codes_key = "register"
 // they're copied here.
 const removed_key = "removed"
 
-// Later tabs write over that copy, but still drop the codes that are listed again.
+// The same goes for the codes that are listed again. They need a key of their own, since a tab from
+// before they were kept writes over that one.
 const once_removed_key = "once-removed"
 
 data Removed is Json { codes: Set<Text> = Set() }
