@@ -1,9 +1,10 @@
 import test_tabs { BrowserTab, css, open_tab, role }
 import ./keeper {
   added, all_rows, backup_of, counts, latest_download, list_button, look_up, marks_of, old_code,
-  open_in, print, print_in_old_version, record, record_three_of_four, remove, rows_for, team,
-  to_check, withdraw, withdrawn_from,
+  open_in, print_in_old_version, record, record_three_of_four, remove, rows_for, team, to_check,
+  withdraw, withdrawn_from,
 }
+import ./organizer { print }
 
 with test_tabs
 

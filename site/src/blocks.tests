@@ -1,9 +1,7 @@
-import test_tabs { BrowserTab, css, open_tab, role }
-import ./reading { consent_choices, figures, labels_on }
+import test_tabs { css, open_tab, role }
+import ./reading { consent_choices, figures, labels_on, letters }
 
 with test_tabs
-
-fn letters(tab: BrowserTab) -> List<Text> { tab.texts(css(".blocks .part-letter")) }
 
 test "each block says which part it's in, who keeps it and for how long" {
   tab = open_tab("/")

@@ -1,9 +1,10 @@
 import csv
 import test_tabs { BrowserTab, css, open_tab, role, wait }
 import ./keeper {
-  all_rows, counts, elders, list_button, look_up, marae, print, print_in_old_version, read_list,
-  record, record_three_of_four, rows_for, team, withdraw,
+  all_rows, counts, elders, list_button, look_up, marae, print_in_old_version, read_list, record,
+  record_three_of_four, rows_for, team, withdraw,
 }
+import ./organizer { print }
 
 with test_tabs
 

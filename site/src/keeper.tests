@@ -2,17 +2,7 @@
 import json { Json }
 import test_tabs { BrowserTab, css }
 import time
-
-// Returns the codes that are on the paper, in sorted order.
-pub fn print(tab: BrowserTab, count: Int) -> List<Text> {
-  tab.click("Print")
-  tab.type("How many forms?", "{count}")
-  tab.click("Print forms")
-  tab.set_printing(true)
-  codes = tab.texts(css(".printed-page:first-child .code"))
-  tab.set_printing(false)
-  codes.sorted()
-}
+import ./organizer { print }
 
 // The register as the earlier version of the page knows it.
 data OldRun is Json { title: Text, day: time.Date, holders: List<Text> }
@@ -70,13 +60,19 @@ pub fn withdrawn_from(tab: BrowserTab, code: Str) -> Text {
   parts.map(part => Text(part[5..6])).join("")
 }
 
-// How many forms of each run are recorded, newest first.
-pub fn counts(tab: BrowserTab) -> List<Text> {
-  tab.click("Codes")
-  tab.texts(css("tbody tr:has(button) > :nth-child(4)"))
+pub table RunColumn | place: Int {
+  forms             | 3
+  recorded          | 4
 }
 
-// The ticket's first case, which most of the others follow. Returns the codes W, X, Y and Z.
+// A column of Print runs, newest first.
+pub fn counts(tab: BrowserTab, column: RunColumn = :recorded) -> List<Text> {
+  tab.click("Codes")
+  tab.texts(css("tbody tr:has(button) > :nth-child({column.place})"))
+}
+
+// Prints four forms, and returns their codes in sorted order, as W, X, Y and Z. W is recorded as
+// Yes, No, Yes, No, X as all No, and Y as all Yes. Z isn't recorded.
 pub fn record_three_of_four(tab: BrowserTab) -> (Text, Text, Text, Text) {
   [w, x, y, z] = print(tab, 4) else panic("four forms weren't printed")
   record(tab, y, "YYYY")
@@ -88,6 +84,12 @@ pub fn record_three_of_four(tab: BrowserTab) -> (Text, Text, Text, Text) {
 pub const marae = "The marae office"
 pub const elders = "Kāhui kaumātua"
 pub const team = "The river project team"
+
+// The title and any version of each set of lists.
+pub fn list_headings(tab: BrowserTab) -> List<Text> {
+  tab.click("Codes")
+  tab.texts(css(".edition > h3"))
+}
 
 // `action` is "View", "Print" or "Download". Editions are counted from 1.
 pub fn list_button(action: Str, custodian: Str, edition: Int = 1) -> Text {

@@ -1,7 +1,7 @@
 // No proof covers what's drawn, so this reads back the printout of a form that's far larger than
 // the example.
-import json
-import test_tabs { BrowserTab, css, open_tab }
+import test_tabs { css }
+import ./organizer { open_with, order }
 import ./rules/paper { Sides }
 import ./rules/survey { Block, Custodian, Purpose, Question, Survey }
 
@@ -19,8 +19,8 @@ fn questions_in(block: Int) -> List<Question> {
   })
 }
 
-fn print_large_form(sides: Sides) -> BrowserTab {
-  survey = Survey {
+fn large_survey(sides: Sides) -> Survey {
+  Survey {
     title: "Large",
     consent_keeper: 0,
     custodians: List.filled_by(custodian_count, id => Custodian {
@@ -39,19 +39,13 @@ fn print_large_form(sides: Sides) -> BrowserTab {
     }),
     sides,
   }
-
-  tab = open_tab("/")
-  tab.store(:unsent, "survey", json.encode(survey))
-  tab.click("Print")
-  tab.type("How many forms?", "1")
-  tab.click("Print forms")
-  tab.set_printing(true)
-  tab
 }
 
 test "a large printout has every choice and every question, each under its keeper's label" {
   set_time_limit(2m)
-  tab = print_large_form(each(Sides.long_edge, Sides.short_edge, Sides.fronts_only))
+  tab = open_with(large_survey(each(Sides.long_edge, Sides.short_edge, Sides.fronts_only)))
+  order(tab, 1)
+  tab.set_printing(true)
 
   // These are on the consent page, and again on the copy.
   choices = List.filled_by(purpose_count, at => "{at + 1}YesNoPurpose{at}")

@@ -1,5 +1,5 @@
-import json
 import test_tabs { BrowserTab, css, open_tab }
+import ./organizer { open_with }
 import ./rules/fixtures { block, survey_of }
 
 with test_tabs
@@ -50,8 +50,7 @@ test "fronts only, and whole sheets, are safe even on the wrong edge" {
 }
 
 test "a wrong flip that would put one custodian's label behind another's answers isn't all clear" {
-  tab = open_tab("/")
-  tab.store(:unsent, "survey", json.encode(survey_of([block(1, 1, 1), block(2, 1, 2)])))
+  tab = open_with(survey_of([block(1, 1, 1), block(2, 1, 2)]))
   tab.click("Against the light")
   expect tab.texts(css(".through .pointer")) == List.filled(2, "Nothing goes on this side")
   expect tab.is_visible(all_clear)

@@ -1,5 +1,5 @@
-import json
-import test_tabs { BrowserTab, css, open_tab }
+import test_tabs { BrowserTab, css }
+import ./organizer { open_with }
 import ./reading { on_sheet }
 import ./rules/fixtures { block, survey_of }
 import ./rules/survey { Block, Question }
@@ -12,9 +12,7 @@ fn open_long_part(name: Str, keeping: Str) -> BrowserTab {
   questions = List.filled_by(5, id => Question { id, prompt: "Where?", kind: :drawing, lines: 12 })
   var survey = survey_of([block(1, 1, 2), Block { ..block(2, 1, 1, keeping: keeping), questions }])
   survey.custodians[0].name = name
-  tab = open_tab("/")
-  tab.store(:unsent, "survey", json.encode(survey))
-  tab
+  open_with(survey)
 }
 
 test "a part's second sheet says in full who keeps it, and for how long" {

@@ -1,5 +1,6 @@
 import test_tabs { BrowserTab, css, open_tab }
-import ./keeper { old_code, print, print_in_old_version }
+import ./keeper { counts, old_code, print_in_old_version }
+import ./organizer { order, print }
 
 with test_tabs
 
@@ -71,36 +72,26 @@ test "a register that can't be read is reported" {
   expect tab.is_visible("The codes that this browser saved earlier can't be read.")
 }
 
-// How many forms each run under "Print runs" has.
-fn listed_runs(tab: BrowserTab) -> List<Text> {
-  tab.click("Codes")
-  tab.texts(css("tbody tr:has(button) > :nth-child(3)"))
-}
-
 test "a run that was refused isn't listed, then or after a later print" {
   tab = open_tab("/")
   _ = print(tab, 2)
   tab.set_storage_full(true)
-  tab.type("How many forms?", "10")
-  tab.click("Print forms")
+  order(tab, 10)
   expect tab.count(css(".printed-page")) == 0
-  expect listed_runs(tab) == ["2"]
+  expect counts(tab, column: :forms) == ["2"]
 
   tab.set_storage_full(false)
   expect print(tab, 3).size == 3
-  expect listed_runs(tab) == ["3", "2"]
+  expect counts(tab, column: :forms) == ["3", "2"]
   tab.reload()
-  expect listed_runs(tab) == ["3", "2"]
+  expect counts(tab, column: :forms) == ["3", "2"]
 }
 
 type Happening = order | refused_order | order_in_other_tab | damage | reload
 
-// Asks for forms while the storage is full or free. No test of the register needs to see them.
-fn order(tab: BrowserTab, count: Int, is_full: Bool = false) {
-  tab.set_storage_full(is_full)
-  tab.click("Print")
-  tab.type("How many forms?", "{count}")
-  tab.click("Print forms")
+fn order_without_room(tab: BrowserTab, count: Int) {
+  tab.set_storage_full(true)
+  order(tab, count)
   tab.set_storage_full(false)
 }
 
@@ -117,7 +108,7 @@ test "whatever happens around a refusal, each tab lists exactly the runs that we
         printed.insert(0, "{at + 1}")
         is_damaged = false
       }
-      :refused_order => order(tab, at + 1, is_full: true)
+      :refused_order => order_without_room(tab, at + 1)
       :damage => {
         for key in ["records", "register"] { tab.store(:unsent, key, "oops") }
         tab.reload()
@@ -127,7 +118,7 @@ test "whatever happens around a refusal, each tab lists exactly the runs that we
       :reload => tab.reload()
     }
 
-    expect listed_runs(tab) == printed and listed_runs(other) == printed
+    expect counts(tab, column: :forms) == printed and counts(other, column: :forms) == printed
     expect tab.is_visible("The codes that this browser saved earlier can't be read.") == is_damaged
   }
 }
@@ -138,5 +129,6 @@ test "a print that replaces an unreadable register keeps its text, and the runs 
   tab.store(:unsent, "register", "oops")
   order(tab, 2)
   tab.reload()
-  expect listed_runs(tab) == ["2", "1"] and tab.stored(:unsent, "register.unread") == "oops"
+  expect counts(tab, column: :forms) == ["2", "1"]
+    and tab.stored(:unsent, "register.unread") == "oops"
 }

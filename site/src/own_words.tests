@@ -1,5 +1,5 @@
-import json
 import test_tabs { css, open_tab }
+import ./organizer { open_with }
 import ./reading { on_sheet }
 import ./rules/fixtures { block, survey_of }
 import ./rules/survey { Block, Question }
@@ -36,8 +36,7 @@ test "once every phrase is replaced, each is on the form, and none of the Englis
   ]
   var survey = survey_of([block(1, 1, 1), Block { ..block(2, 1, 2), questions }, block(3, 1, 3)])
   for phrase in Phrase.all { survey.own_wording[phrase] = "Kupu {Int(phrase)}." }
-  tab = open_tab("/")
-  tab.store(:unsent, "survey", json.encode(survey))
+  tab = open_with(survey)
 
   printed = tab.texts(css(".page text")).join(" ")
   for phrase in Phrase.all {

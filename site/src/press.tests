@@ -1,6 +1,7 @@
 import test_tabs { BrowserTab, css, open_tab, role }
-import ./keeper
+import ./keeper { added, backup_of, open_in, remove }
 import ./navigation { Step }
+import ./organizer { order, print }
 import ./rules/codes { read_code }
 import ./rules/plan { distinct }
 
@@ -13,9 +14,8 @@ fn open_print_tab() -> BrowserTab {
 }
 
 // Prints some forms, and returns the code on each side of each piece of each one.
-fn print(tab: BrowserTab, count: Int) -> List<List<Text>> {
-  tab.type("How many forms?", "{count}")
-  tab.click("Print forms")
+fn codes_on_each_form(tab: BrowserTab, count: Int) -> List<List<Text>> {
+  order(tab, count)
   tab.set_printing(true)
   expect tab.count(css(".printout article")) == count
   codes = List.filled_by(count, at => tab.texts(css("article:nth-of-type({at + 1}) .code")))
@@ -24,11 +24,10 @@ fn print(tab: BrowserTab, count: Int) -> List<List<Text>> {
 }
 
 test "all the parts of a form have one code, and no other form has it" {
-  (first, second) = (open_print_tab(), open_print_tab())
-  var forms = print(first, 3) + print(second, 2)
+  (first, second) = (open_tab("/"), open_tab("/"))
+  var forms = codes_on_each_form(first, 3) + codes_on_each_form(second, 2)
   first.reload()
-  first.click("Print")
-  forms.append(print(first, 2))
+  forms.append(codes_on_each_form(first, 2))
 
   // The example has five pieces, with two sides each.
   for codes in forms { expect codes == List.filled(10, read_code(codes[0])) }
@@ -46,9 +45,8 @@ SameSeed is Random {
 // Prints two forms in a new browser that has this register. Returns their codes, and the register.
 fn print_after(stored: Str, browser: Str) -> (List<Text>, Text) {
   tab = open_tab("/", browser: browser)
-  tab.click("Print")
   tab.store(:unsent, "register", stored)
-  codes = print(tab, 2).map(form => form[0])
+  codes = codes_on_each_form(tab, 2).map(form => form[0])
   (codes, tab.stored(:unsent, "register") else "")
 }
 
@@ -68,30 +66,26 @@ test "a removed run's codes aren't printed again, even in a browser that only ha
   set_time_limit(2m)
   with Random = SameSeed {} {
     first = open_tab("/", browser: "first")
-    codes = keeper.print(first, 2)
-    keeper.remove(first, 1)
-    expect keeper.print(open_tab("/", browser: "second"), 2) == codes
+    codes = print(first, 2)
+    remove(first, 1)
+    expect print(open_tab("/", browser: "second"), 2) == codes
 
     third = open_tab("/", browser: "third")
-    expect keeper.open_in(third, keeper.backup_of(first)) == keeper.added
-    expect distinct(codes + keeper.print(third, 2)).size == 4
+    expect open_in(third, backup_of(first)) == added
+    expect distinct(codes + print(third, 2)).size == 4
   }
 }
 
 // A fair place shows about 30 of the 31 symbols in 100 codes, and under 24 about once in a million.
 test "printed codes vary in every place" {
-  tab = open_print_tab()
-  tab.type("How many forms?", "100")
-  tab.click("Print forms")
-  tab.set_printing(true)
-  codes = tab.texts(css(".printed-page:first-child .code")).map(code => code.replace("-", ""))
+  codes = print(open_tab("/"), 100).map(code => code.replace("-", ""))
   expect distinct(codes).size == 100
   for place in 0..10 { expect distinct(codes.map(code => code[place])).size >= 24 }
 }
 
 test "the browser's own Print command can't print the same codes again" {
-  tab = open_print_tab()
-  _ = print(tab, 1)
+  tab = open_tab("/")
+  expect print(tab, 1).size == 1
   tab.set_printing(true)
   expect tab.count(css(".printout .code")) == 0
   expect tab.screen().contains("use the builder's Print tab") and not tab.is_visible("Print forms")
@@ -132,9 +126,9 @@ test "with fronts only, a blank page follows each front" {
 }
 
 test "nothing is printed if the codes can't be saved" {
-  tab = open_print_tab()
+  tab = open_tab("/")
   tab.set_storage_full(true)
-  tab.click("Print forms")
+  order(tab, 10)
   expect tab.is_visible("Nothing was printed, since this browser couldn't save the new codes.")
   expect tab.count(css(".printed-page")) == 0
   tab.set_storage_full(false)
@@ -150,9 +144,8 @@ test "whoever is about to print is told if the earlier codes can't be read" {
 }
 
 test "every step says when the register can't be read, however it was damaged" {
-  tab = open_print_tab()
-  tab.type("How many forms?", "1")
-  tab.click("Print forms")
+  tab = open_tab("/")
+  order(tab, 1)
   sound = tab.stored(:unsent, "register") else panic("no register was saved")
   for stored in [sound.first_bytes(40), sound.replace(":0", ":1"), "[]", sound] {
     tab.store(:unsent, "register", stored)

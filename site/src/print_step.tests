@@ -1,4 +1,5 @@
 import test_tabs { BrowserTab, css, open_tab }
+import ./organizer { on_paper, order }
 import ./reading { figures }
 
 with test_tabs
@@ -100,25 +101,18 @@ test "a custodian who can't be reached stops forms but not a sample, and leads t
   tab.click("“Kāhui kaumātua” needs contact details.")
   expect tab.is_focused("How to reach custodian 2")
   tab.type("How to reach custodian 2", "Come to the hui")
-  expect words_printed(tab, ".printed-page:nth-child(5) .words").has("Come to the hui")
+  expect words_on_real_form(tab, ".printed-page:nth-child(5) .words").has("Come to the hui")
 }
 
 fn words_on_sample(tab: BrowserTab, selector: Str) -> List<Text> {
   tab.click("Print a sample")
-  tab.set_printing(true)
-  words = tab.texts(css(".printout .sample {selector}"))
-  tab.set_printing(false)
-  words
+  on_paper(tab, ".sample {selector}")
 }
 
-// Prints one real form, and reads what matches.
-fn words_printed(tab: BrowserTab, selector: Str) -> List<Text> {
-  tab.click("Print")
+fn words_on_real_form(tab: BrowserTab, selector: Str) -> List<Text> {
+  order(tab, 1)
   expect tab.count(css(".problems")) == 0
-  tab.type("How many forms?", "1")
-  tab.click("Print forms")
-  tab.set_printing(true)
-  tab.texts(css(".printout article:not(.sample) {selector}"))
+  on_paper(tab, "article:not(.sample) {selector}")
 }
 
 test "a custodian needs no contact until they keep something, if only the consent page" {
@@ -158,7 +152,7 @@ test "wording that has no words stops forms and leads to its field, and a sample
   tab.click(problems[1])
   expect tab.is_focused("Cut here")
   tab.type("Cut here", "   ")
-  printed = words_printed(tab, phrases)
+  printed = words_on_real_form(tab, phrases)
   expect printed[0] == "Āe 👍" and printed.has("✂ Cut here")
 }
 
@@ -176,5 +170,5 @@ test "a Yes or a No that's the English opposite stops forms, and leads to its fi
 
   tab.type("Yes", "Yes, no worries")
   tab.type("No", "Kāo")
-  expect words_printed(tab, ".tick-box + text")[..2] == ["Yes, no worries", "Kāo"]
+  expect words_on_real_form(tab, ".tick-box + text")[..2] == ["Yes, no worries", "Kāo"]
 }

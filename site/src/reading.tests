@@ -1,4 +1,4 @@
-// Reads the preview, for the page's tests.
+// Reads the preview and the list of blocks, for the page's tests.
 import test_tabs { BrowserTab, css }
 
 pub fn figures(tab: BrowserTab) -> Text { tab.texts(css(".figures")).join("") }
@@ -16,3 +16,6 @@ pub fn labels_on(tab: BrowserTab, sheet: Int, side: Str) -> List<Text> {
 pub fn consent_choices(tab: BrowserTab) -> List<Text> {
   tab.texts(on_sheet(1, "front", ".line:has(.tick-box) > text:last-child"))
 }
+
+// The letter of each block's part, in the editor's order.
+pub fn letters(tab: BrowserTab) -> List<Text> { tab.texts(css(".blocks .part-letter")) }

@@ -1,8 +1,9 @@
 import test_tabs { BrowserTab, css, open_tab }
 import ./keeper {
-  added, all_rows, backup_of, counts, look_up, marks_of, open_in, print, record,
-  record_three_of_four, remove, withdraw, withdrawn_from,
+  added, all_rows, backup_of, counts, look_up, marks_of, open_in, record, record_three_of_four,
+  remove, withdraw, withdrawn_from,
 }
+import ./organizer { print }
 
 with test_tabs
 

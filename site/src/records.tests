@@ -1,5 +1,6 @@
 import test_tabs { BrowserTab, open_tab }
-import ./keeper { added, backup_of, counts, old_code, open_in, print, print_in_old_version, remove }
+import ./keeper { added, backup_of, counts, old_code, open_in, print_in_old_version, remove }
+import ./organizer { print }
 
 with test_tabs
 

@@ -1,28 +1,21 @@
 import csv
 import test_tabs { BrowserTab, css, open_tab }
 import ./keeper {
-  added, all_rows, ask_to_remove, backup_of, counts, latest_download, list_button, look_up, marae,
-  marks_of, open_in, print, record, remove, rows_for, team,
+  added, all_rows, ask_to_remove, backup_of, counts, latest_download, list_button, list_headings,
+  look_up, marae, marks_of, open_in, record, remove, rows_for, team,
 }
+import ./organizer { on_paper, print, print_with_purpose }
 
 with test_tabs
 
 const title = "Our awa, our whānau"
 const warning = "Removing it erases its choices and takes its forms off every list. Only a backup can bring it back."
 
-fn versions(tab: BrowserTab) -> List<Text> { tab.texts(css(".edition > h3")) }
-
-fn reword_first_purpose(tab: BrowserTab, words: Str) {
-  tab.click("Purposes")
-  tab.type("Purpose 1", words)
-}
-
 test "a run is only removed after asking, and then neither Undo nor a reload brings it back" {
   set_time_limit(3m)
   tab = open_tab("/")
   _ = print(tab, 3)
-  reword_first_purpose(tab, "To send you the results")
-  _ = print(tab, 2)
+  _ = print_with_purpose(tab, 2, "To send you the results")
   saved = tab.stored(:unsent, "records")
   expect ask_to_remove(tab, 1)
     == "Remove this run of “{title}”, version 1? It was printed on Mar 1, 2027, and has 3 forms, none with choices recorded. {warning}"
@@ -37,7 +30,7 @@ test "a run is only removed after asking, and then neither Undo nor a reload bri
     if step == "undo" { tab.click("Undo") }
     if step == "reload" { tab.reload() }
     expect counts(tab) == ["0 of 2"] and tab.count(css(".handout")) == 3
-    expect versions(tab) == [title]
+    expect list_headings(tab) == [title]
   }
 }
 
@@ -62,9 +55,7 @@ test "a removed run's forms are on no list and take no choices, and another run 
   lines = csv.rows(latest_download(tab), ',').map(cells => cells.join(" "))
   expect lines[7..] == ["Code Part Answers", row]
   tab.click(list_button("Print", team))
-  tab.set_printing(true)
-  expect tab.texts(css(".entries > tbody > tr")) == [row]
-  tab.set_printing(false)
+  expect on_paper(tab, ".entries > tbody > tr") == [row]
 
   look_up(tab, w)
   expect tab.texts(css(".finding p"))
@@ -76,15 +67,11 @@ test "a removed run's forms are on no list and take no choices, and another run 
 test "the versions that are left are numbered anew, and a list that's open stays the same list" {
   set_time_limit(3m)
   tab = open_tab("/")
-  for words in ["To write", "To call", "To visit"] {
-    reword_first_purpose(tab, words)
-    _ = print(tab, 1)
-  }
-
+  for words in ["To write", "To call", "To visit"] { _ = print_with_purpose(tab, 1, words) }
   tab.click("Codes")
   tab.click(list_button("View", marae, edition: 2))
   remove(tab, 1)
-  expect versions(tab) == ["{title}, version 1", "{title}, version 2"]
+  expect list_headings(tab) == ["{title}, version 1", "{title}, version 2"]
   expect tab.texts(css(".listing ul + ul")) == ["Purpose 1. To call (A1–A3)"]
 }
 

@@ -1,7 +1,7 @@
 // What's drawn where a question runs on to another side.
-import json
 import test_tabs { BrowserTab, css, open_tab }
 import ./example { example }
+import ./organizer { open_with }
 import ./reading { figures, on_sheet }
 import ./rules/paper { Paper, Sides }
 import ./rules/survey { Survey }
@@ -15,9 +15,7 @@ fn open_long_list(prompt: Str, paper: Paper = :a4, sides: Sides = :long_edge) ->
   var survey = Survey { ..example, paper, sides }
   survey.blocks[1].questions[1].prompt = prompt
   survey.blocks[1].questions[1].options = iwi.join("\n")
-  tab = open_tab("/")
-  tab.store(:unsent, "survey", json.encode(survey))
-  tab
+  open_with(survey)
 }
 
 // Each sheet and side of the preview that has some of the list.

@@ -1,7 +1,8 @@
 // Blocks share a part if their keeping periods read the same.
-import test_tabs { BrowserTab, css, open_tab }
-import ./keeper { print, record, rows_for, team }
-import ./reading { figures, labels_on, on_sheet }
+import test_tabs { BrowserTab, open_tab }
+import ./keeper { list_headings, record, rows_for, team }
+import ./organizer { print }
+import ./reading { figures, labels_on, letters, on_sheet }
 
 with test_tabs
 
@@ -10,13 +11,11 @@ fn set_period(tab: BrowserTab, block: Str, words: Str) {
   tab.type("For how long?", words)
 }
 
-fn letters(tab: BrowserTab) -> Text { tab.texts(css(".blocks .part-letter")).join("") }
-
 test "a period that reads the same adds no part, and the part has its first block's words" {
   set_time_limit(3m)
   tab = open_tab("/")
   set_period(tab, "Using the river", each("five years", "Five  years", "Five\u{a0}years"))
-  expect letters(tab) == "ABCC" and figures(tab).contains("3 sheets")
+  expect letters(tab).join("") == "ABCC" and figures(tab).contains("3 sheets")
   labels = labels_on(tab, 2, "front") + labels_on(tab, 2, "back")
   expect labels.has("C Kept by: {team} How long: Five years")
   periods = tab.texts(on_sheet(1, "front", "text")).filter(line => line.starts_with("How long"))
@@ -37,7 +36,7 @@ test "other words add a part, and so does a missing macron, but not how a macron
   tab = open_tab("/")
   set_period(tab, "Te awa: the river today", first)
   set_period(tab, "Using the river", second)
-  expect letters(tab) == parts and figures(tab).contains("{sheets} sheets")
+  expect letters(tab).join("") == parts and figures(tab).contains("{sheets} sheets")
 }
 
 // The page saved this while "five years" made a part of its own.
@@ -51,7 +50,6 @@ test "a run keeps the parts that it was printed with, and the next print is anot
   code = print(tab, 1)[0]
   record(tab, code, "YYYY")
   expect rows_for(tab, team) == ["B47C7-R9TAD C Use C1–C3", "B47C7-R9TAD D Withdrawn"]
-  expect tab.texts(css(".edition > h3"))
-    == ["Our awa, our whānau, version 1", "Our awa, our whānau, version 2"]
+  expect list_headings(tab) == ["Our awa, our whānau, version 1", "Our awa, our whānau, version 2"]
   expect rows_for(tab, team, edition: 2) == ["{code} C Use C1–C4"]
 }

@@ -2,22 +2,16 @@
 import csv
 import test_tabs { BrowserTab, css, open_tab }
 import ./keeper {
-  added, all_rows, ask_to_remove, list_button, look_up, open_in, print, read_list, record, remove,
-  rows_for, team,
+  added, all_rows, ask_to_remove, list_button, list_headings, look_up, open_in, read_list, record,
+  remove, rows_for, team,
 }
+import ./organizer { print, print_with_purpose }
 
 with test_tabs
 
 const title = "Our awa, our whānau"
 const alone = "A part that isn't listed here must not be used."
 const among_others = "A part that isn't listed here must not be used unless this custodian's list for another version allows it."
-
-// Returns the form's code.
-fn print_with_purpose(tab: BrowserTab, count: Int, words: Str) -> Text {
-  tab.click("Purposes")
-  tab.type("Purpose 1", words)
-  print(tab, count)[0]
-}
 
 // Its row, its Remove question and a lookup. `version` is as in ", version 2".
 fn expect_run_named(tab: BrowserTab, run: Int, code: Str, own_title: Str, version: Str) {
@@ -49,7 +43,7 @@ fn expect_list_named(tab: BrowserTab, edition: Int, name: Str, warning: Str) {
 test "two versions of a title are told apart, and one that's left reads as it did alone" {
   set_time_limit(4m)
   tab = open_tab("/")
-  codes = [print(tab, 2)[0], print_with_purpose(tab, 2, "To send you the results")]
+  codes = [print(tab, 2)[0], print_with_purpose(tab, 2, "To send you the results")[0]]
   for at, code in codes {
     record(tab, code, "YYYY")
     expect_run_named(tab, at + 1, code, title, ", version {at + 1}")
@@ -72,7 +66,7 @@ test "each run has the version of the lists that it's on, as runs are printed an
   ] {
     tab.click("Questions")
     tab.type("Survey title", name)
-    codes.push(print_with_purpose(tab, 1, words))
+    codes.push(print_with_purpose(tab, 1, words)[0])
   }
 
   stages: List<List<(Text, Text)>> = [
@@ -84,8 +78,7 @@ test "each run has the version of the lists that it's on, as runs are printed an
   for runs in stages {
     for at, (name, version) in runs {
       expect_run_named(tab, at + 1, codes[at], name, version)
-      edition =
-        tab.texts(css(".edition > h3")).find("{name}{version}") else panic("it has no lists")
+      edition = list_headings(tab).find("{name}{version}") else panic("it has no lists")
       expect rows_for(tab, team, edition + 1).has("{codes[at]} C Use C1–C4")
     }
 
@@ -112,11 +105,6 @@ fn print_with_title(tab: BrowserTab, words: Str) -> Text {
   print(tab, 1)[0]
 }
 
-fn headings(tab: BrowserTab) -> List<Text> {
-  tab.click("Codes")
-  tab.texts(css(".edition > h3"))
-}
-
 type Source = printed_now | saved_before | older_backup
 
 test "runs whose titles read the same share lists, wherever they came from" {
@@ -131,7 +119,7 @@ test "runs whose titles read the same share lists, wherever they came from" {
     }
   }
 
-  expect headings(tab) == [title] and not tab.screen().contains("version")
+  expect list_headings(tab) == [title] and not tab.screen().contains("version")
   expect tab.texts(css(".edition > small")) == ["3 runs, first printed on Mar 1, 2027"]
   expect all_rows(tab).map(rows => rows.size) == [3, 3, 3]
   expect_list_named(tab, 1, title, alone)
@@ -143,8 +131,8 @@ test "a title in capitals is a version of the same survey, and one without its m
   tab.store(:unsent, "records", older_records())
   (capitals, plain) = ("OUR AWA, OUR WHĀNAU", "Our awa, our whanau")
   tab.type("Survey title", capitals)
-  codes = [print_with_purpose(tab, 1, "To send you the results"), print_with_title(tab, plain)]
-  expect headings(tab) == ["{title}, version 1", "{capitals}, version 2", plain]
+  codes = [print_with_purpose(tab, 1, "To send you the results")[0], print_with_title(tab, plain)]
+  expect list_headings(tab) == ["{title}, version 1", "{capitals}, version 2", plain]
   expect_run_named(tab, 2, "92YGY-FRPVR", spellings[1], ", version 1")
   expect_run_named(tab, 4, codes[0], capitals, ", version 2")
   expect_run_named(tab, 5, codes[1], plain, "")
