@@ -3,40 +3,11 @@
 // page breaks, or tell how long anything takes.
 import assert from "node:assert/strict";
 import { ask, close, openAfresh } from "./support/chromium.mjs";
+import { inPage } from "./support/page.mjs";
 import { pageTexts } from "./support/pdf.mjs";
 
 const title = "Our awa, our whānau", team = "The river project team";
 const rowCodes = /\w{5}-\w{5}(?=C(Use|Don't))/g;
-
-// These four run in the page.
-async function find(selector, text = "") {
-  for (;; await new Promise((resolve) => setTimeout(resolve, 5))) {
-    const found = [...document.querySelectorAll(selector)].find((it) => it.textContent.includes(text));
-    if (found) return found;
-  }
-}
-
-async function click(selector, text) {
-  (await find(selector, text)).click();
-}
-
-async function fill(label, value) {
-  const field = (await find("label", label)).control;
-  field.value = value;
-  field.dispatchEvent(new Event("input", { bubbles: true }));
-}
-
-async function printBy(selector, text) {
-  await new Promise((resolve) => {
-    window.print = resolve;
-    click(selector, text);
-  });
-}
-
-async function inPage(steps, ...given) {
-  const expression = `{ ${[find, click, fill, printBy].join("\n")}; (${steps})(...${JSON.stringify(given)}) }`;
-  return (await ask("Runtime.evaluate", { expression, awaitPromise: true, returnByValue: true })).result.value;
-}
 
 function codeFor(number) {
   const symbols = "23456789ABCDEFGHJKMNPQRSTUVWXYZ";
@@ -52,9 +23,7 @@ const codesFor = (count) => Array.from({ length: count }, (_, at) => codeFor((at
 async function openWith(codes, changes = {}, lastChanges = {}) {
   await openAfresh();
   await inPage(async (codes, changes, lastChanges) => {
-    await click("[role=tab]", "Print");
-    await fill("How many", 1);
-    await printBy("button", "Print forms");
+    await order({ "How many": 1 });
     const key = Object.keys(localStorage).find((it) => it.endsWith("records"));
     const [run] = JSON.parse(localStorage[key]).runs;
     Object.assign(run.edition, changes);
@@ -118,7 +87,7 @@ function removeNewestRun() {
     const button = await find(".runs button", "Remove"), start = performance.now();
     button.click();
     await click("dialog button", "Remove");
-    while (button.isConnected) await new Promise((resolve) => setTimeout(resolve, 5));
+    while (button.isConnected) await pause();
     return performance.now() - start;
   });
 }

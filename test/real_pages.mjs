@@ -4,42 +4,19 @@
 // browser's real random numbers, so this checks the codes too.
 import assert from "node:assert/strict";
 import { ask, close, openAfresh } from "./support/chromium.mjs";
-
-// This runs in the page. It fills in the Print tab, and returns once the page asks to print.
-async function order(fields) {
-  const pause = () => new Promise((resolve) => setTimeout(resolve, 20));
-  const find = async (selector, text) => {
-    for (;; await pause()) {
-      const found = [...document.querySelectorAll(selector)].find((it) => it.textContent.startsWith(text));
-      if (found) return found;
-    }
-  };
-  (await find("[role=tab]", "Print")).click();
-  for (const [label, value] of Object.entries(fields)) {
-    const field = (await find("label", label)).control;
-    field.value = value;
-    for (const name of ["input", "change"]) field.dispatchEvent(new Event(name, { bubbles: true }));
-    await pause();
-  }
-  const asked = new Promise((resolve) => (window.print = resolve));
-  (await find("button", "Print forms")).click();
-  await asked;
-}
-
-function send(fields) {
-  return ask("Runtime.evaluate", { expression: `(${order})(${JSON.stringify(fields)})`, awaitPromise: true });
-}
+import { inPage } from "./support/page.mjs";
 
 async function codesFromNewDevice(count) {
   await openAfresh();
-  await send({ "How many": count });
-  const expression = `[...document.querySelectorAll(".printed-page:first-child .code")].map((it) => it.textContent)`;
-  return (await ask("Runtime.evaluate", { expression, returnByValue: true })).result.value;
+  return inPage(async (count) => {
+    await order({ "How many": count });
+    return [...document.querySelectorAll(".printed-page:first-child .code")].map((it) => it.textContent);
+  }, count);
 }
 
 // Returns the size of each printed page, in millimetres.
 async function print(paper, sides, count, options = { preferCSSPageSize: true }) {
-  await send({ "Paper": paper, "Sides": sides, "How many": count });
+  await inPage((fields) => order(fields), { "Paper": paper, "Sides": sides, "How many": count });
   const pdf = atob((await ask("Page.printToPDF", options)).data);
   const millimetres = (points) => Math.round((points * 25.4) / 72);
   return [...pdf.matchAll(/\/MediaBox \[0 0 ([\d.]+) ([\d.]+)\]/g)]
@@ -66,12 +43,15 @@ try {
   assert.deepEqual(await print("a4", "long_edge", 2, letterTray), Array(12).fill("216x279"));
 
   // A desktop browser sends afterprint before `print` returns, and the codes still have to go.
-  const printAtOnce = `window.print = () => dispatchEvent(new Event("afterprint"));
-    document.querySelector("form .primary").click();
-    new Promise((resolve) => addEventListener("afterprint", () => setTimeout(resolve, 1000)))
-      .then(() => document.querySelectorAll(".printed-page").length)`;
-  const left = await ask("Runtime.evaluate", { expression: printAtOnce, awaitPromise: true });
-  assert.equal(left.result.value, 0);
+  const pagesLeft = await inPage(async () => {
+    window.print = () => dispatchEvent(new Event("afterprint"));
+    await new Promise((resolve) => {
+      addEventListener("afterprint", () => setTimeout(resolve, 1000));
+      click("button", "Print forms");
+    });
+    return document.querySelectorAll(".printed-page").length;
+  });
+  assert.equal(pagesLeft, 0);
 } finally {
   await close();
 }
