@@ -1,10 +1,10 @@
-import test_tabs { BrowserTab, css, open_tab, role }
+import test_tabs { BrowserTab, css, open_tab, role, wait }
 import ./keeper {
   added, all_rows, backup_of, counts, latest_download, list_button, look_up, marks_of, old_code,
-  open_in, print_in_old_version, record, record_three_of_four, remove, rows_for, team, to_check,
-  withdraw, withdrawn_from,
+  open_in, print_in_old_version, record, record_three_of_four, remove, rows_for, run_rows, team,
+  to_check, withdraw, withdrawn_from,
 }
-import ./organizer { print }
+import ./organizer { print, print_with_purpose }
 
 with test_tabs
 
@@ -178,6 +178,75 @@ test "a form is named if one backup brings its run back, and another gives it a 
   tab.reload()
   expect open_in(tab, recorded) == added and to_check(tab) == [code]
   expect runs_brought_back(tab).is_empty()
+}
+
+test "one backup can bring a run back and dispute another's choices, and each has its warning" {
+  set_time_limit(3m)
+  tab = open_tab("/")
+  (w, x) = (print(tab, 1)[0], print_with_purpose(tab, 1, "To send you the results")[0])
+  for code in [w, x] { record(tab, code, "YYYY") }
+  backup = backup_of(tab)
+  record(tab, x, "YNYN")
+  remove(tab, 1)
+  expect open_in(tab, backup) == added
+  check = "Check them against the paper before you close this page or open another backup."
+  expect tab.texts(css(".brought-back li, .disputed :is(p, button)")) == [
+    "The run of “Our awa, our whānau”, version 2 from Mar 1, 2027 had been removed. It has come back without any later corrections.",
+    "These forms have a Yes from the backup. Their run had been removed, so any later correction is missing. {check}",
+    w,
+    "The backup had different choices for these forms, so a purpose kept its Yes only if both said Yes. {check}",
+    x,
+  ]
+  expect marks_of(tab, x) == "YNYN"
+  expect tab.texts(css(".finding p"))
+    == ["{x} is a form of “Our awa, our whānau”, version 1, printed on Mar 1, 2027."]
+}
+
+test "a browser that learns of a removal while it lists the run names only a later Yes" {
+  set_time_limit(3m)
+  (first, second) = (open_tab("/"), open_tab("/", browser: "laptop"))
+  [w, x] = print(first, 2) else panic("two forms weren't printed")
+  unrecorded = backup_of(first)
+  for code in [w, x] { record(first, code, "YYYY") }
+  recorded = backup_of(first)
+  remove(first, 1)
+
+  expect open_in(second, unrecorded) == added
+  record(second, w, "YYYY")
+  expect open_in(second, backup_of(first)) == added and counts(second) == ["1 of 2"]
+  expect runs_brought_back(second).is_empty() and to_check(second).is_empty()
+  second.reload()
+  expect open_in(second, recorded) == added and counts(second) == ["2 of 2"]
+  expect runs_brought_back(second).is_empty() and to_check(second) == [x]
+}
+
+test "an older run from a backup is listed below this browser's own, but numbered after it" {
+  set_time_limit(3m)
+  first = open_tab("/")
+  older = print(first, 1)[0]
+  record(first, older, "YYYY")
+  backup = backup_of(first)
+  first.close()
+  wait(24h)
+
+  tab = open_tab("/", browser: "laptop")
+  own = print_with_purpose(tab, 2, "To send you the results")
+  expect open_in(tab, backup) == added
+  expect run_rows(tab) == [
+    "Our awa, our whānau, version 1 Mar 2, 2027 2 0 of 2 Download Remove",
+    "Our awa, our whānau, version 2 Mar 1, 2027 1 1 of 1 Download Remove",
+  ]
+  for row in 1..=2 {
+    tab.click(css(".runs tbody tr:nth-child({row}) button", text: "Download"))
+  }
+
+  expect tab.downloads().map(file => (file.name, file.text()))
+    == [("codes-1.txt", "{own[0]}\n{own[1]}\n"), ("codes-2.txt", "{older}\n")]
+
+  tab.click(css(".runs tbody tr:nth-child(2) button", text: "Remove"))
+  expect tab.has_text(css("dialog"), "has 1 form, 1 with choices recorded.")
+  tab.click(css("dialog button", text: "Remove"))
+  expect run_rows(tab) == ["Our awa, our whānau Mar 2, 2027 2 0 of 2 Download Remove"]
 }
 
 test "a code is no longer named for checking once its run is removed" {

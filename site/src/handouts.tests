@@ -1,10 +1,12 @@
 import csv
 import test_tabs { BrowserTab, css, open_tab, role, wait }
+import ./example { example }
 import ./keeper {
   all_rows, counts, elders, list_button, look_up, marae, print_in_old_version, read_list, record,
   record_three_of_four, rows_for, team, withdraw,
 }
-import ./organizer { print }
+import ./organizer { open_with, print }
+import ./rules/survey { Block }
 
 with test_tabs
 
@@ -124,6 +126,23 @@ test "a custodian with two parts has one list, and each part is withdrawn by its
   ]
   withdraw(tab, code, "part D")
   expect all_rows(tab) == [[first], [second], ["{code} C Don't use C1–C3", "{code} D Withdrawn"]]
+}
+
+test "the part after Z is AA, and withdrawing it leaves parts A and Z alone" {
+  set_time_limit(3m)
+  var survey = copy example
+  for at in 1..=24 {
+    survey.blocks.push(Block { ..example.blocks[3], id: 4 + at, keeping: "{at} months" })
+  }
+
+  tab = open_with(survey)
+  code = print(tab, 1)[0]
+  record(tab, code, "YYYY")
+  rows = rows_for(tab, team)
+  expect rows.size == 25 and rows[23..] == ["{code} Z Use Z1", "{code} AA Use AA1"]
+  withdraw(tab, code, "part AA")
+  expect rows_for(tab, team) == rows[..24] + ["{code} AA Withdrawn"]
+  expect tab.is_enabled("Withdraw part A")
 }
 
 test "an earlier run has no list, and an empty list says so and keeps today's date" {

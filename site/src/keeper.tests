@@ -60,6 +60,12 @@ pub fn withdrawn_from(tab: BrowserTab, code: Str) -> Text {
   parts.map(part => Text(part[5..6])).join("")
 }
 
+// The whole text of each row of Print runs, newest first.
+pub fn run_rows(tab: BrowserTab) -> List<Text> {
+  tab.click("Codes")
+  tab.texts(css("tbody tr:has(button)"))
+}
+
 pub table RunColumn | place: Int {
   forms             | 3
   recorded          | 4

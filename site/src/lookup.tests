@@ -1,5 +1,5 @@
 import test_tabs { BrowserTab, css, open_tab }
-import ./keeper { counts, old_code, print_in_old_version }
+import ./keeper { counts, old_code, print_in_old_version, run_rows }
 import ./organizer { order, print }
 
 with test_tabs
@@ -31,8 +31,7 @@ test "runs are listed newest first, and each one's codes can be downloaded" {
   codes = print(tab, 3)
   _ = print(tab, 1)
   tab.click("Print a sample")
-  tab.click("Codes")
-  expect tab.texts(css("tbody tr:has(button)")) == [
+  expect run_rows(tab) == [
     "Our awa, our whānau Mar 1, 2027 1 0 of 1 Download Remove",
     "Our awa, our whānau Mar 1, 2027 3 0 of 3 Download Remove",
   ]
@@ -53,9 +52,7 @@ test "a code that's mistyped or unknown gets its own explanation" {
 test "a run that the old version printed is listed and found, and says why it takes no choices" {
   tab = open_tab("/")
   _ = print_in_old_version(tab)
-  tab.click("Codes")
-  expect tab.texts(css("tbody tr:has(button)"))
-    == ["Old survey Dec 1, 2026 1 Earlier run Download Remove"]
+  expect run_rows(tab) == ["Old survey Dec 1, 2026 1 Earlier run Download Remove"]
   expect tab.is_visible(why_earlier_runs_differ)
   expect finding(tab, old_code) == [
     "{old_code} is a form of “Old survey”, printed on Dec 1, 2026.",

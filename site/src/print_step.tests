@@ -78,6 +78,26 @@ test "forms whose Yes and No read the same can't be printed, and the problem lea
   expect tab.is_enabled("Print forms")
 }
 
+test "two custodians or two purposes that read the same are each one problem, and lead to their tab" {
+  tab = open_tab("/")
+  restoring = "To decide which parts of the awa to restore first"
+  tab.click("Custodians")
+  tab.type("Name of custodian 3", "KĀHUI KAUMĀTUA")
+  tab.click("Purposes")
+  tab.type("Purpose 4", restoring)
+  tab.click("Print")
+  problems: List<Text> = [
+    "Two custodians are both called “KĀHUI KAUMĀTUA”.",
+    "Two purposes both say “{restoring}”.",
+  ]
+  expect tab.texts(css(".problems li")) == problems
+  tab.click(problems[0])
+  expect tab.is_focused("Add a custodian")
+  tab.click("Print")
+  tab.click(problems[1])
+  expect tab.is_focused("Add a purpose")
+}
+
 test "the printer's setting that's asked for is the one that the sheets are laid out for" {
   tab = open_tab("/")
   tab.click("Print")

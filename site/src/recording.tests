@@ -1,7 +1,7 @@
 import test_tabs { BrowserTab, css, open_tab }
 import ./keeper {
   added, all_rows, backup_of, counts, look_up, marks_of, open_in, record, record_three_of_four,
-  remove, withdraw, withdrawn_from,
+  remove, rows_for, team, withdraw, withdrawn_from,
 }
 import ./organizer { print }
 
@@ -107,6 +107,18 @@ test "a withdrawal is asked about first, and neither a later Yes nor Undo brings
   expect codes.map(code => withdrawn_from(tab, code)) == ["B", "ABC", ""]
   tab.reload()
   expect codes.map(code => withdrawn_from(tab, code)) == ["B", "ABC", ""]
+}
+
+test "withdrawing the whole form takes the parts that are left, and records no choices" {
+  set_time_limit(2m)
+  tab = open_tab("/")
+  code = print(tab, 1)[0]
+  withdraw(tab, code, "part B")
+  tab.click("Withdraw the whole form")
+  expect tab.texts(css("dialog h2")) == ["Withdraw all of {code}?"]
+  tab.click("Withdraw")
+  expect withdrawn_from(tab, code) == "ABC" and tab.count(css(".withdrawals button")) == 0
+  expect counts(tab) == ["0 of 1"] and rows_for(tab, team) == ["{code} C Withdrawn"]
 }
 
 test "a withdrawal that can't be saved is never shown as made" {

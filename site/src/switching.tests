@@ -72,6 +72,17 @@ test "a file that isn't a survey changes nothing" {
   expect tab.value("Survey title") == "Our awa, our whānau"
 }
 
+test "a survey's file opens at 1,000,000 bytes, and is refused at one more" {
+  set_time_limit(2m)
+  (size, is_refused) = each((1_000_000, false), (1_000_001, true))
+  sound = file_text(Survey { ..example, title: "Padded" })
+  tab = open_tab("/")
+  tab.add_file("padded.json", "application/json", (sound + " ".repeat(size - sound.size)).bytes)
+  tab.type(css("input[type=file]"), "padded.json")
+  expect tab.is_visible("That file isn't a survey that this page can open.") == is_refused
+  expect tab.value("Survey title") == if is_refused { example.title } else { "Padded" }
+}
+
 test "a saved survey that can't be read is reported" {
   tab = open_tab("/")
   tab.store(:unsent, "survey", `{"blocks": [{"id": 1}, {"id": 1}]}`)

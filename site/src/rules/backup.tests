@@ -50,6 +50,17 @@ test "a backup remembers that a run was once removed, and its checksum covers th
   expect open_backup(damaged, Register()) fails Refusal.damaged
 }
 
+test "a run that's removed a second time has its codes in both of a backup's fields" {
+  var register = opened()
+  register.remove_run_of("a")
+  register = open_backup(first_backup, register).register
+  register.remove_run_of("a")
+  text = backup_text(register)
+  expect text
+    == `{"format":"forms-that-come-apart-backup","checksum":400862372,"register":{"runs":[{"title":"Old","day":"2026-12-01","holders":[]}],"issued":{"old":0},"choices":{},"withdrawals":[{"code":"b","part":0}],"removed":["a","b"],"once_removed":["a","b"]}}`
+  expect open_backup(text, Register()).register == register
+}
+
 test "a file that can't be opened is refused with the reason" {
   expect open_backup(file_text(Survey {}), opened()) fails Refusal.survey_file
   expect open_backup(`{"title": "Other"}`, opened()) fails Refusal.other_kind
