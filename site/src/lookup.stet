@@ -144,7 +144,7 @@ pub view Lookup() {
 fn look_up(typed: Str) -> Finding {
   if typed.is_blank() { return :nothing_typed }
   code = read_code(typed) catch misreading { return :misread(misreading) }
-  if records.register.removed.has(code) { return :removed(code) }
+  if records.register.standing_of(code) is :removed { return :removed(code) }
   run = records.register.run_of(code) else return :unknown(code)
   :found(code, run)
 }

@@ -43,8 +43,7 @@ pub fn version_of(printed_as: read Edition?) -> Text {
 }
 
 fn with_removed(take ours: Register, gone: Removed, once_gone: Removed) -> Register {
-  ours.add_removed(gone.codes)
-  ours.add_once_removed(once_gone.codes)
+  ours.add_removals(gone.codes, once_gone.codes)
   ours
 }
 

@@ -57,7 +57,7 @@ pub fn open_backup(text: Str, known: Register) -> Opened {
   Opened {
     register,
     brought_back: register.codes_by_run()
-      .filter_map(own => own.first_where(it => known.removed.has(it))),
+      .filter_map(own => own.first_where(it => known.standing_of(it) is :removed)),
     disputed,
     doubtful: doubtful_in(file.register, known),
   }

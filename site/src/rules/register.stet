@@ -1,9 +1,15 @@
-// Every code that has been given to a form. None is ever forgotten, even if its print was canceled
-// or its run is removed, since the page can't know what came out of the printer.
+// The record of what has been printed and what has come back: the runs, their forms' codes, and
+// each form's choices and withdrawals. No code is ever forgotten, even if its print was canceled or
+// its run is removed, since the page can't know what came out of the printer.
+//
+// standing.stet has the states that a code can be in, and the removal of a run. merging.stet adds
+// one register to another.
 import json { Json }
 import time
 import ./edition { Edition }
 import ./plan { has_no_repeats }
+
+part merging, standing
 
 // One press of Print. `holders` says in words who had each part, as the survey stood then. A run
 // that an earlier version of the page printed has no edition.
@@ -16,10 +22,8 @@ pub data Clash { code: Text }
 pub data Withdrawal is Json { code: Text, part: Int }
 
 // `issued` has the index of each code's run. For a form whose choices are recorded, `choices` has
-// the numbers of the purposes that were ticked Yes. `removed` has the codes whose runs have been
-// removed. Their withdrawals stay, since a backup from before a withdrawal can bring a run back.
-// `once_removed` has those that are listed again, since a backup can't give back all that a removal
-// erased.
+// the numbers of the purposes that were ticked Yes. `removed` and `once_removed` are how a code's
+// standing is saved, so ask `standing_of` about a code.
 pub type Register {
   pub readonly runs: List<Run> = [],
   pub readonly issued: Map<Text, Int> = Map(),
@@ -105,7 +109,7 @@ pub fn Register.withdraw(edit self, code: Str, parts: [Int]) -> Bool {
       == (old @withdrawals.has(it) or (result and it.code == code and parts.has(it.part)))
   }
 
-  if @edition_of(code) is none and not @removed.has(code) { return false }
+  if @edition_of(code) is none and @standing_of(code) is not :removed { return false }
   for part in parts { @withdrawals.add(Withdrawal { code, part }) }
   true
 }
@@ -118,63 +122,6 @@ pub fn Register.is_withdrawn(self, code: Str, part: Int) -> Bool {
 pub fn Register.recorded_in_run_of(self, code: Str) -> Int {
   run = @issued.get(code) else return 0
   @choices.count((it, _) => @issued.get(it) == run)
-}
-
-// Whether this form's run has ever been removed, here or where a backup came from.
-pub fn Register.was_removed(self, code: Str) -> Bool {
-  @removed.has(code) or @once_removed.has(code)
-}
-
-// Removes the run that has this code, if there is one, and erases its forms' choices.
-pub fn Register.remove_run_of(edit self, code: Str) {
-  claim @is_without_run_of(code, old self)
-
-  gone = copy @issued.get(code) else return
-  var issued = Map<Text, Int>()
-  for it, index in @issued {
-    invariant every other: Text {
-      if @issued.get(other) is some(at) and not _rest.has(other) {
-        issued.get(other)
-            == (if at == gone { none } else if at < gone { some(at) } else { some(at - 1) })
-          and @removed.has(other) == (at == gone)
-      } else {
-        not issued.has(other) and @removed.has(other) == old @removed.has(other)
-      }
-    }
-
-    if index == gone {
-      @removed.add(it)
-    } else {
-      issued[it] = if index < gone { index } else { index - 1 }
-    }
-  }
-
-  @choices.retain((it, _) => @issued.get(it) != gone)
-  @issued = issued
-  _ = @runs.remove(gone)
-}
-
-// That run and its choices are gone, and every other form is as it was.
-pub spec fn Register.is_without_run_of(self, code: Str, earlier: Register) -> Bool {
-  gone = earlier.issued.get(code) else return self == earlier
-  @runs == earlier.runs[..gone] + earlier.runs[gone + 1..]
-    and @withdrawals == earlier.withdrawals
-    and every it: Text {
-      if earlier.issued.get(it) == gone {
-        @removed.has(it) and not @issued.has(it) and not @choices.has(it)
-      } else {
-        @issued.get(it) == earlier.issued.get(it).map(at => if at < gone { at } else { at - 1 })
-          and @choices.get(it) == earlier.choices.get(it)
-          and @removed.has(it) == earlier.removed.has(it)
-      }
-    }
-}
-
-pub fn without_runs_of(take register: Register, codes: Set<Text>) -> Register {
-  claim every code in codes { not result.issued.has(code) }
-
-  for code in codes { register.remove_run_of(code) }
-  register
 }
 
 // Each run's codes, in sorted order.
@@ -206,181 +153,4 @@ pub fn Register.runs_and_codes(self) -> Register {
     removed: Set(),
     once_removed: Set(),
   }
-}
-
-// Adds what another register has. A run is known by its codes, so none is doubled, and it's listed
-// if either side lists it. Returns the codes whose choices differ on the two sides.
-pub fn Register.merge(edit self, other: Register) -> List<Text> {
-  claim if (any code, _ in other.issued { old @differs_on(code, other) }) { fails }
-  claim if fails { identical(self, old self) }
-  claim if succeeds { @has_forms_of(other) and @remembers(other) }
-  claim every code, _ in @issued { old @issued.has(code) or other.issued.has(code) }
-  claim if (every code, _ in other.issued { old @issued.has(code) }) {
-    @runs.size == old @runs.size
-  }
-
-  claim if succeeds {
-    every it: Withdrawal {
-      @withdrawals.has(it) == (old @withdrawals.has(it) or other.withdrawals.has(it))
-    }
-  }
-
-  claim if succeeds {
-    every code: Text {
-      is_agreed(@choices.get(code), old @choices.get(code), other.choices.get(code))
-        and result.has(code) == are_at_odds(old @choices.get(code), other.choices.get(code))
-    }
-  }
-
-  if @clash_with(other) is some(code) { fail Clash { code } }
-  @add_runs(other)
-  @add_removed(other.removed)
-  @add_once_removed(other.once_removed)
-  for withdrawal in other.withdrawals { @withdrawals.add(withdrawal) }
-  @add_choices(other)
-}
-
-// Both know the code, but its run was printed differently, or has other forms in it.
-spec fn Register.differs_on(self, code: Text, other: Register) -> Bool {
-  ours = @issued.get(code) else return false
-  theirs = other.issued.get(code) else return false
-  (here, there) = (@runs[ours], other.runs[theirs])
-  (here.title, here.day, here.holders) != (there.title, there.day, there.holders)
-    or (here.edition is some(mine) and there.edition is some(yours) and mine != yours)
-    or any it: Text {
-      (@issued.get(it) == ours) != (other.issued.get(it) == theirs)
-    }
-}
-
-// Each of the other's codes is known, with the edition that it has there.
-spec fn Register.has_forms_of(self, other: Register) -> Bool {
-  every code, index in other.issued { @has_form(code, other.runs[index].edition) }
-}
-
-spec fn Register.has_form(self, code: Text, printed_as: Edition?) -> Bool {
-  @issued.get(code) is some(index) and (printed_as is none or @runs[index].edition == printed_as)
-}
-
-// Where both sides have choices, a purpose keeps its Yes only if both say Yes.
-spec fn is_agreed(merged: List<Int>?, ours: List<Int>?, theirs: List<Int>?) -> Bool {
-  mine = ours else return merged == theirs
-  yours = theirs else return merged == ours
-  merged is some(yes) and every it: Int { yes.has(it) == (mine.has(it) and yours.has(it)) }
-}
-
-spec fn are_at_odds(ours: List<Int>?, theirs: List<Int>?) -> Bool {
-  ours is some(mine) and theirs is some(yours) and any it: Int { mine.has(it) != yours.has(it) }
-}
-
-fn Register.clash_with(self, other: Register) -> Text? {
-  claim if result is none {
-    every code, _ in other.issued { not @differs_on(code, other) }
-  }
-
-  (our_codes, their_codes) = (@codes_by_run(), other.codes_by_run())
-  for code, theirs in other.issued {
-    ours = @issued.get(code) else continue
-    if not @runs[ours].agrees_with(other.runs[theirs]) { return code }
-    if our_codes[ours] != their_codes[theirs] { return code }
-  }
-
-  none
-}
-
-// A run that has been through the earlier version has lost its edition, but is still the same run.
-fn Run.agrees_with(self, other: Run) -> Bool {
-  @title == other.title
-    and @day == other.day
-    and @holders == other.holders
-    and (@edition is none or other.edition is none or @edition == other.edition)
-}
-
-fn Register.add_runs(edit self, other: Register) {
-  proved require every code, _ in other.issued { not @differs_on(code, other) }
-  claim @has_forms_of(other)
-  claim every code, _ in @issued { old @issued.has(code) or other.issued.has(code) }
-  claim @choices == old @choices and @withdrawals == old @withdrawals
-  claim if (every code, _ in other.issued { old @issued.has(code) }) {
-    @runs.size == old @runs.size
-  }
-
-  // Where each of the other's new runs has been put.
-  var places = Map<Int, Int>()
-  for code, theirs in other.issued {
-    invariant @keeps(old self) and @runs.size >= old @runs.size
-    invariant every _, index in @issued { 0 <= index < @runs.size }
-    invariant every it, _ in @issued { old @issued.has(it) or other.issued.has(it) }
-    invariant every index, place in places {
-      old @runs.size <= place < @runs.size and other.runs.get(index) == @runs[place]
-    }
-
-    invariant every it, _ in _rest { @issued.get(it) == old @issued.get(it) }
-    invariant every it, index in other.issued {
-      if old @issued.get(it) is some(ours) { @runs[ours].agrees_with(other.runs[index]) }
-    }
-
-    invariant every it, index in other.issued {
-      _rest.has(it) or @has_form(it, other.runs[index].edition)
-    }
-
-    invariant if (every it, _ in other.issued { old @issued.has(it) }) {
-      @runs.size == old @runs.size
-    }
-
-    if @issued.get(code) is some(ours) {
-      if @runs[ours].edition is none { @runs[ours].edition = other.runs[theirs].edition }
-    } else if places.get(theirs) is some(place) {
-      @issued[code] = place
-    } else {
-      places[theirs] = @runs.size
-      @issued[code] = @runs.size
-      @runs.push(other.runs[theirs])
-    }
-  }
-
-  for code in @removed {
-    invariant every it in old @once_removed { @once_removed.has(it) }
-    invariant every it in @removed {
-      _rest.has(it) or not other.issued.has(it) or @once_removed.has(it)
-    }
-
-    if other.issued.has(code) { @once_removed.add(code) }
-  }
-
-  @removed.retain(code => not other.issued.has(code))
-}
-
-// Notes codes whose runs were removed. One whose run is listed here stays listed.
-pub fn Register.add_removed(edit self, codes: Set<Text>) {
-  claim identical(self, Register { ..old self, removed: @removed, once_removed: @once_removed })
-  claim every code in codes { @was_removed(code) }
-  claim every code: Text {
-    @removed.has(code) == (old @removed.has(code) or (codes.has(code) and not @issued.has(code)))
-  }
-
-  for code in codes {
-    if @issued.has(code) { @once_removed.add(code) } else { @removed.add(code) }
-  }
-}
-
-pub fn Register.add_once_removed(edit self, codes: Set<Text>) { @once_removed.add_all(codes) }
-
-fn Register.add_choices(edit self, other: Register) -> List<Text> {
-  claim identical(self, Register { ..old self, choices: @choices })
-  claim every code: Text {
-    is_agreed(@choices.get(code), old @choices.get(code), other.choices.get(code))
-      and result.has(code) == are_at_odds(old @choices.get(code), other.choices.get(code))
-  }
-
-  var disputed = List<Text>()
-  for code, theirs in other.choices {
-    ours = copy @choices.get(code) else theirs
-    if not (ours.all(it => theirs.has(it)) and theirs.all(it => ours.has(it))) {
-      disputed.push(code)
-    }
-
-    @choices[code] = ours.filter(it => theirs.has(it))
-  }
-
-  disputed
 }

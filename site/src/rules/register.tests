@@ -138,6 +138,26 @@ test "a merge removes no run, and brings one back with its choices there and all
   var backward = copy before
   expect backward.merge(after).is_empty() and after.merge(before).is_empty()
   expect before.withdraw("a", [1])
-  before.add_once_removed(Set.of(["a", "b"]))
+  before.add_removals(Set(), Set.of(["a", "b"]))
   expect after == before and backward == before
+}
+
+test "a code is listed, removed, listed again by a merge, and removed again" {
+  var register = Register()
+  expect register.standing_of("a") is :unknown
+  expect register.record(new_run, ["a"]) and register.standing_of("a") is :listed
+  backup = copy register
+  for _ in 0..2 {
+    register.remove_run_of("a")
+    expect register.standing_of("a") is :removed
+    expect register.merge(backup).is_empty() and register.standing_of("a") is :listed_again
+  }
+}
+
+test "word of a removal elsewhere unlists nothing, and is kept even for a code that's lost" {
+  var register = register_of([(new_run, ["a"])])
+  register.add_removals(Set.of(["a", "b"]), Set.of(["c"]))
+  expect ["a", "b", "c"].map(it => register.standing_of(it)) == [:listed_again, :removed, :lost]
+  expect register.merge(register_of([(new_run, ["c"])])).is_empty()
+  expect register.standing_of("c") is :listed_again
 }
