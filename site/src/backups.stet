@@ -2,7 +2,8 @@
 import browser
 import locale
 import uploads { FileButton }
-import ./records { today }
+import ./calendar { today }
+import ./records
 import ./rules/backup { Refusal, backup_text, open_backup }
 
 type Outcome = opened | unreadable | refused(Refusal) | unsaved

@@ -1,7 +1,7 @@
 import test_tabs { BrowserTab, css, open_tab, role, wait }
 import ./keeper {
   added, all_rows, backup_of, counts, latest_download, list_button, look_up, marks_of, old_code,
-  open_in, print_in_old_version, record, record_three_of_four, remove, rows_for, run_rows, team,
+  open_in, print_in_first_build, record, record_three_of_four, remove, rows_for, run_rows, team,
   to_check, withdraw, withdrawn_from,
 }
 import ./organizer { print, print_with_purpose }
@@ -62,16 +62,16 @@ test "a file that's refused, or can't be saved, says why and changes nothing" {
   expect counts(other) == ["0 of 1"]
 }
 
-test "an earlier run comes through a backup, and the old version learns the backup's codes" {
+test "an earlier run comes through a backup, and the first build learns the backup's codes" {
   set_time_limit(2m)
   (first, second) = (open_tab("/"), open_tab("/", browser: "laptop"))
-  _ = print_in_old_version(first)
+  _ = print_in_first_build(first)
   own = print(second, 1)
   expect open_in(second, backup_of(first)) == added
   expect counts(second) == ["0 of 1", "Earlier run"]
   look_up(second, old_code)
   expect second.has_text(css(".finding"), "is a form of “Old survey”")
-  expect print_in_old_version(second) == (own + [old_code]).sorted()
+  expect print_in_first_build(second) == (own + [old_code]).sorted()
 }
 
 test "a backup brings back records that couldn't be read" {
@@ -267,7 +267,7 @@ const older_backup = `{"format":"forms-that-come-apart-backup","checksum":311380
 test "a backup from before runs could be removed opens, and an earlier run can be removed" {
   set_time_limit(3m)
   tab = open_tab("/")
-  _ = print_in_old_version(tab)
+  _ = print_in_first_build(tab)
   expect open_in(tab, older_backup) == added and counts(tab) == ["1 of 2", "Earlier run"]
   expect rows_for(tab, team) == ["B47C7-R9TAD C Use C1–C3; don't use C4"]
   for _ in 0..2 { remove(tab, 1) }

@@ -2,9 +2,10 @@
 import browser
 import locale
 import time
+import ./calendar { today }
 import ./listing { ListOnScreen }
 import ./press
-import ./records { today }
+import ./records
 import ./rules/edition { Edition }
 import ./rules/labels { letter_for }
 import ./rules/lists { Listing, custodians_in, parts_kept_by }

@@ -2,7 +2,7 @@ import csv
 import test_tabs { BrowserTab, css, open_tab, role, wait }
 import ./example { example }
 import ./keeper {
-  all_rows, counts, elders, list_button, look_up, marae, print_in_old_version, read_list, record,
+  all_rows, counts, elders, list_button, look_up, marae, print_in_first_build, read_list, record,
   record_three_of_four, rows_for, team, withdraw,
 }
 import ./organizer { open_with, print }
@@ -148,7 +148,7 @@ test "the part after Z is AA, and withdrawing it leaves parts A and Z alone" {
 test "an earlier run has no list, and an empty list says so and keeps today's date" {
   set_time_limit(3m)
   tab = open_tab("/")
-  _ = print_in_old_version(tab)
+  _ = print_in_first_build(tab)
   tab.click("Codes")
   expect tab.count(css(".handout")) == 0
   _ = print(tab, 1)

@@ -4,14 +4,14 @@ import test_tabs { BrowserTab, css }
 import time
 import ./organizer { print }
 
-// The register as the earlier version of the page knows it.
+// The register as the page's first build knows it (older_builds.stet).
 data OldRun is Json { title: Text, day: time.Date, holders: List<Text> }
 data OldRegister is Json { runs: List<OldRun> = [], issued: Map<Text, Int> = Map() }
 
 pub const old_code = "34222-22227"
 
-// Saves a run as another tab would that still runs that version. Returns the codes that it knew.
-pub fn print_in_old_version(tab: BrowserTab, is_heard: Bool = true) -> List<Text> {
+// Saves a run as another tab would that still runs that build. Returns the codes that it knew.
+pub fn print_in_first_build(tab: BrowserTab, is_heard: Bool = true) -> List<Text> {
   var register = json.decode<OldRegister>(tab.stored(:unsent, "register") else `{}`)
   known = register.issued.keys().sorted()
   day = time.Date.of(2026, 12, 1) else panic("that's a date")

@@ -1,5 +1,5 @@
 import test_tabs { BrowserTab, css, open_tab }
-import ./keeper { counts, old_code, print_in_old_version, run_rows }
+import ./keeper { counts, old_code, print_in_first_build, run_rows }
 import ./organizer { order, print }
 
 with test_tabs
@@ -49,9 +49,9 @@ test "a code that's mistyped or unknown gets its own explanation" {
   expect finding(tab, "34222-22227")[0].ends_with("this browser has no record of printing it.")
 }
 
-test "a run that the old version printed is listed and found, and says why it takes no choices" {
+test "a run that the first build printed is listed and found, and says why it takes no choices" {
   tab = open_tab("/")
-  _ = print_in_old_version(tab)
+  _ = print_in_first_build(tab)
   expect run_rows(tab) == ["Old survey Dec 1, 2026 1 Earlier run Download Remove"]
   expect tab.is_visible(why_earlier_runs_differ)
   expect finding(tab, old_code) == [

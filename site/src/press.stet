@@ -1,10 +1,11 @@
 // Gives forms their codes, and sends them or a custodian's list to the printer.
 import time
 import widgets/toasts
+import ./calendar { today }
 import ./draft
 import ./drawing { SheetSide }
 import ./listing { ListOnPaper }
-import ./records { today }
+import ./records
 import ./rules/codes { draw_codes }
 import ./rules/edition { Edition, edition_of }
 import ./rules/job { Job, no_code }

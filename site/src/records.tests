@@ -1,5 +1,6 @@
+import json
 import test_tabs { BrowserTab, open_tab }
-import ./keeper { added, backup_of, counts, old_code, open_in, print_in_old_version, remove }
+import ./keeper { added, backup_of, counts, old_code, open_in, print_in_first_build, remove }
 import ./organizer { print }
 
 with test_tabs
@@ -12,16 +13,16 @@ fn titles_of_editions(tab: BrowserTab) -> List<Text> {
   saved_in(tab).runs.map(run => run.edition?.title else "none")
 }
 
-test "a tab that runs the old version knows the new codes, and its print erases nothing" {
+test "a tab that runs the first build knows the new codes, and its print erases nothing" {
   tab = open_tab("/")
   printed = print(tab, 2)
-  expect print_in_old_version(tab, is_heard: false) == printed
+  expect print_in_first_build(tab, is_heard: false) == printed
   later = print(tab, 1)
   expect saved_in(tab).codes_by_run() == [printed, [old_code], later]
   expect titles_of_editions(tab) == ["Our awa, our whānau", "none", "Our awa, our whānau"]
 }
 
-test "damage to what the old version keeps loses nothing new" {
+test "damage to what the first build keeps loses nothing new" {
   tab = open_tab("/")
   printed = print(tab, 2)
   sound = tab.stored(:unsent, "register") else panic("no register was saved")
@@ -48,14 +49,14 @@ test "records that can't be read are reported and set aside, and their codes are
   expect tab.stored(:unsent, "records.unread") == "oops"
 }
 
-test "a removed run stays gone, though the old version's copy still has it" {
+test "a removed run stays gone, though the first build's copy still has it" {
   set_time_limit(2m)
   tab = open_tab("/")
   _ = print(tab, 2)
   stale = tab.stored(:unsent, "register") else panic("no register was saved")
   remove(tab, 1)
   tab.store(:unsent, "register", stale)
-  _ = print_in_old_version(tab)
+  _ = print_in_first_build(tab)
   expect counts(tab) == ["Earlier run"]
   later = print(tab, 1)
   tab.reload()

@@ -2,7 +2,7 @@
 import crc
 import json { Json }
 import ./files { read_file }
-import ./register { Register }
+import ./register { Register, Run, Withdrawal }
 
 const format_name = "forms-that-come-apart-backup"
 
@@ -27,9 +27,23 @@ pub fn backup_text(register: Register) -> Text {
   json.encode(BackupFile { format: format_name, checksum: checksum_of(register), register })
 }
 
-// An older backup has no fields for removals, and its checksum has to match still.
+// A register as its checksum sees it. A field that has a default is left out while it's empty, so
+// that a backup from a build that lacked the field still matches (older_builds.stet).
+data Summed {
+  runs: List<Run>,
+  issued: Map<Text, Int>,
+  choices: Map<Text, List<Int>>,
+  withdrawals: Set<Withdrawal>,
+  removed: Set<Text> = Set(),
+  once_removed: Set<Text> = Set(),
+}
+
+Summed is Json { omits_defaults = true }
+
 fn checksum_of(register: Register) -> u32 {
-  crc.crc32(0, json.encode(register).replace(`,"removed":[]`, "").replace(`,"once_removed":[]`, ""))
+  // Naming every field means that a new one can't be left out by mistake.
+  Register { runs, issued, choices, withdrawals, removed, once_removed } = register
+  crc.crc32(0, json.encode(Summed { runs, issued, choices, withdrawals, removed, once_removed }))
 }
 
 // Returns what's known already, with the backup added to it.

@@ -79,7 +79,8 @@ fn Register.clash_with(self, other: Register) -> Text? {
   none
 }
 
-// A run that has been through the earlier version has lost its edition, but is still the same run.
+// A run that has been through the page's first build has lost its edition, but is still the same
+// run.
 fn Run.agrees_with(self, other: Run) -> Bool {
   @title == other.title
     and @day == other.day

@@ -12,7 +12,7 @@ import ./plan { has_no_repeats }
 part merging, standing
 
 // One press of Print. `holders` says in words who had each part, as the survey stood then. A run
-// that an earlier version of the page printed has no edition.
+// that the page's first build printed has no edition, and the page calls it an earlier run.
 pub data Run is Json { title: Text, day: time.Date, holders: List<Text>, edition: Edition? = none }
 
 // Two registers give this code to different runs.
@@ -143,7 +143,7 @@ pub fn Register.codes_by_run(self) -> List<List<Text>> {
   codes.map(own => own.sorted())
 }
 
-// As much as the earlier version of the page knows how to keep.
+// As much as the page's first build knows how to keep (older_builds.stet).
 pub fn Register.runs_and_codes(self) -> Register {
   Register {
     runs: @runs.map(run => Run { ..run, edition: none }),
