@@ -73,7 +73,7 @@ pub view Backups(on.look_up: Text) {
         for code in @runs_back {
           run = records.register.run_of(code) else continue
           <li>
-            "The run of “{run.title}”{records.version_of(run.edition)} from {locale.date(run.day)} had been removed. It has come back without any later corrections."
+            "The run of {records.versions.name_of_run(run).quoted()} from {locale.date(run.day)} had been removed. It has come back without any later corrections."
           </li>
         }
       </ul>

@@ -8,7 +8,7 @@ import ./press
 import ./records
 import ./rules/edition { Edition }
 import ./rules/labels { letter_for }
-import ./rules/lists { Listing, custodians_in, parts_kept_by }
+import ./rules/lists { custodians_in, parts_kept_by }
 import ./rules/register { Run }
 import ./rules/versions { Versions }
 
@@ -17,8 +17,8 @@ live printing_days = days_by_place(records.register.runs, records.versions)
 
 fn days_by_place(runs: [Run], versions: Versions) -> List<List<time.Date>> {
   var days = List.filled(versions.editions.size, List<time.Date>())
-  for run in runs {
-    if versions.place_of(run.edition) is some(at) { days[at].push(run.day) }
+  for at, run in runs {
+    if versions.places[at] is some(place) { days[place].push(run.day) }
   }
 
   days
@@ -26,7 +26,8 @@ fn days_by_place(runs: [Run], versions: Versions) -> List<List<time.Date>> {
 
 fn download(edition: Edition, custodian: Str) {
   day = today()
-  list = Listing(records.newest(), edition, custodian)
+  records.catch_up()
+  list = records.list_for(edition, custodian)
   Files.download(File([list.spreadsheet(locale.date(day))], list.file_name(day)))
 }
 
@@ -38,7 +39,7 @@ pub view Handouts() {
     </p>
   }
   for at, edition in records.versions.editions key edition {
-    name = "{edition.title}{records.version_of(edition)}"
+    name = records.versions.name_of_lists(edition).plain()
     <section class="edition" aria-label={name}>
       <h3>{name}</h3>
       <small>{in_words(@printing_days[at])}</small>
@@ -95,7 +96,7 @@ view Handout(edition: Edition, custodian: Text) {
       </button>
     </footer>
     if @is_open {
-      <ListOnScreen listing={Listing(records.register, edition, custodian)} day={@day}/>
+      <ListOnScreen listing={records.list_for(edition, custodian)} day={@day}/>
     }
   </div>
 }

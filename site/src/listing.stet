@@ -4,7 +4,6 @@ import locale
 import time
 import extra/data_table
 import ./rules/lists { Listing, headings }
-import ./rules/versions { version_suffix }
 
 data ListRow { code: Text, part: Text, answers: Text }
 
@@ -47,9 +46,9 @@ pub view ListOnPaper(listing: Listing, day: time.Date) {
       <tr>
         <th class="running-head">
           <div>
-            <p>{listing.title}</p>
-            if listing.version is not none {
-              <p class="version">{version_suffix(listing.version)}</p>
+            <p>{listing.name.title}</p>
+            if listing.name.version is not none {
+              <p class="version">{listing.name.suffix()}</p>
             }
           </div>
           <p>{listing.custodian}</p>
@@ -90,7 +89,7 @@ view Cell(text: Text) {
 
 view Opening(listing: Listing, day: time.Date) {
   <div class="opening">
-    <h4>{listing.heading()}</h4>
+    <h4>{listing.name.plain()}</h4>
     <p>"List for " <b>{listing.custodian}</b> ", {locale.date(day)}"</p>
     <ul>
       for part in listing.parts {

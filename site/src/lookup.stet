@@ -43,7 +43,7 @@ live rows = List
     forms = @run_codes[index].size
     count = @run_codes[index].count(code => records.register.choices.has(code))
     recorded = if run.edition is none { "Earlier run" } else { "{count} of {forms}" }
-    title = "{run.title}{records.version_of(run.edition)}"
+    title = records.versions.name_of_run(run).plain()
     RunRow { number: index + 1, title, day: locale.date(run.day), forms, recorded }
   })
   .sorted_by(row => records.register.runs[row.number - 1].day)
@@ -162,7 +162,7 @@ view Found(finding: Finding) {
     :found(code, run) => {
       <p>
         <b>{code}</b>
-        " is a form of “{run.title}”{records.version_of(run.edition)}, printed on {locale.date(run.day)}."
+        " is a form of {records.versions.name_of_run(run).quoted()}, printed on {locale.date(run.day)}."
       </p>
       <ul>
         for at, holder in run.holders key at { <li>{holder}</li> }

@@ -9,7 +9,6 @@ import ./records
 import ./rules/codes { draw_codes }
 import ./rules/edition { Edition, edition_of }
 import ./rules/job { Job, no_code }
-import ./rules/lists { Listing }
 import ./rules/paper { Side }
 import ./rules/problems { problems_of }
 import ./rules/register { Run }
@@ -100,7 +99,7 @@ pub view Printout() {
         </article>
       }
     } else if @order is some(:list(edition, custodian, day)) {
-      <ListOnPaper listing={Listing(records.register, edition, custodian)} day={day}/>
+      <ListOnPaper listing={records.list_for(edition, custodian)} day={day}/>
     } else {
       <p>"To print forms, use the builder's Print tab. It gives each form a code of its own."</p>
     }

@@ -3,8 +3,9 @@
 import storage
 import ./older_builds
 import ./rules/edition { Edition }
+import ./rules/lists { Listing }
 import ./rules/register { Register }
-import ./rules/versions { Versions, version_suffix }
+import ./rules/versions { Versions }
 import ./stored
 
 // The whole register is saved under this key, in one write.
@@ -18,9 +19,8 @@ pub live are_records_lost = @saved.is_unreadable
 pub live are_codes_lost = @mended.are_codes_lost
 pub live versions = Versions(@register)
 
-// As in ", version 2", to follow its title. It's empty if that has no other version.
-pub fn version_of(printed_as: read Edition?) -> Text {
-  version_suffix(@versions.number_of(printed_as))
+pub fn list_for(edition: Edition, custodian: Str) -> Listing {
+  Listing(@register, @versions, edition, custodian)
 }
 
 // A tab that was asleep may have missed what another one saved.

@@ -34,7 +34,7 @@ fn ask(run: Run, forms: Int, recorded: Int, is_again: Bool) -> Bool {
   }
 
   await dialog.confirm(
-    "Remove this run of “{run.title}”{records.version_of(run.edition)}?",
+    "Remove this run of {records.versions.name_of_run(run).quoted()}?",
     detail: why_again + describe(run, forms, recorded),
     accept: "Remove",
     is_destructive: true,

@@ -7,7 +7,7 @@ import ./labels { letter_for }
 import ./plan { distinct }
 import ./register { Register, Withdrawal }
 import ./survey { as_read }
-import ./versions { Versions, editions_in, runs_like, version_suffix }
+import ./versions { Name, Versions }
 
 pub const headings: List<Text> = ["Code", "Part", "Answers"]
 
@@ -19,8 +19,7 @@ pub data Entry { code: Text, part: Int, verdict: Verdict }
 
 // All that a list shows, on screen, on paper or in a spreadsheet.
 pub type Listing {
-  pub readonly title: Text,
-  pub readonly version: Int?,
+  pub readonly name: Name,
   pub readonly custodian: Text,
   pub readonly parts: List<KeptPart>,
   pub readonly purposes: List<ServedPurpose>,
@@ -30,7 +29,14 @@ pub type Listing {
 pub data KeptPart { key letter: Text, keeping: Text }
 pub data ServedPurpose { key number: Int, words: Text, questions: Text }
 
-pub fn Listing.new(register: Register, edition: Edition, custodian: Str) -> Listing {
+pub fn Listing.new(
+  register: Register,
+  versions: Versions,
+  edition: Edition,
+  custodian: Str,
+) -> Listing {
+  proved require versions.are_of(register.runs)
+
   // There's a row for each of the custodian's parts that's withdrawn, or whose form has choices
   // recorded, in order of code and then part. There's none for another's part, or an unlike run.
   claim every entry in result.entries {
@@ -83,12 +89,11 @@ pub fn Listing.new(register: Register, edition: Edition, custodian: Str) -> List
 
   own = parts_kept_by(custodian, edition)
   Listing {
-    title: edition.title,
-    version: Versions(register).number_of(edition),
+    name: versions.name_of_lists(edition),
     custodian,
     parts: own.map(at => KeptPart { letter: letter_for(at), keeping: edition.parts[at].keeping }),
     purposes: purposes_served_by(own, edition),
-    entries: entries_for(own, edition, register),
+    entries: entries_for(own, edition, register, versions),
   }
 }
 
@@ -96,7 +101,7 @@ pub fn Listing.new(register: Register, edition: Edition, custodian: Str) -> List
 pub proof fn recorded_part_is_on_a_list(register: Register, code: Text, own: Edition, part: Int) {
   require register.edition_of(code) == own and register.choices.has(code)
   require 0 <= part < own.parts.size
-  claim any edition in editions_in(register) {
+  claim any edition in Versions(register).editions {
     edition.parts.get(part) is some(kept)
       and as_read(kept.custodian) == as_read(own.parts[part].custodian)
       and custodians_in(edition).has(kept.custodian)
@@ -106,7 +111,7 @@ pub proof fn recorded_part_is_on_a_list(register: Register, code: Text, own: Edi
 
 // No form is on the lists of two versions.
 pub proof fn form_is_in_one_version(register: Register, code: Text, here: Int, there: Int) {
-  spec editions = editions_in(register)
+  spec editions = Versions(register).editions
 
   require 0 <= here < there < editions.size
 
@@ -124,8 +129,8 @@ pub proof fn removal_takes_only_its_rows(
 ) {
   require earlier.issued.has(code) and later.is_without_run_of(code, earlier)
 
-  spec was = Listing(earlier, edition, custodian).entries
-  spec now = Listing(later, edition, custodian).entries
+  spec was = Listing(earlier, Versions(earlier), edition, custodian).entries
+  spec now = Listing(later, Versions(later), edition, custodian).entries
   claim every entry in was {
     now.has(entry) == (earlier.issued.get(entry.code) != earlier.issued.get(code))
   }
@@ -152,7 +157,7 @@ proof fn rows_are_exactly_the_true_ones(
   custodian: Text,
   entry: Entry,
 ) {
-  spec rows = Listing(register, edition, custodian).entries
+  spec rows = Listing(register, Versions(register), edition, custodian).entries
   claim rows.has(entry)
     == (is_listed(entry.code, entry.part, register, edition, custodian)
       and entry.is_true_to(register, edition))
@@ -236,7 +241,13 @@ fn purposes_served_by(own: [Int], edition: Edition) -> List<ServedPurpose> {
   served
 }
 
-fn entries_for(own: [Int], edition: Edition, register: Register) -> List<Entry> {
+fn entries_for(
+  own: [Int],
+  edition: Edition,
+  register: Register,
+  versions: Versions,
+) -> List<Entry> {
+  proved require versions.are_of(register.runs)
   proved require is_rising(own) and every part in own { 0 <= part < edition.parts.size }
   claim every entry in result {
     own.has(entry.part)
@@ -250,7 +261,7 @@ fn entries_for(own: [Int], edition: Edition, register: Register) -> List<Entry> 
 
   claim every at in 1..result.size { result[at - 1].is_before(result[at]) }
 
-  (codes, alike) = (register.issued.keys().sorted(), runs_like(edition, register))
+  (codes, alike) = (register.issued.keys().sorted(), versions.runs_like(edition))
   var entries = List<Entry>()
   for at, code in codes {
     invariant every entry in entries { at > 0 and entry.code <= codes[at - 1] }
@@ -330,22 +341,21 @@ fn ranges_of(part: Int, picked: [Bool]) -> List<Text> {
   ranges
 }
 
-pub fn Listing.heading(self) -> Text { "{@title}{version_suffix(@version)}" }
-
 pub fn Listing.unlisted_warning(self) -> Text {
   rule = "A part that isn't listed here must not be used"
-  if @version is none { return "{rule}." }
+  if @name.version is none { return "{rule}." }
   "{rule} unless this custodian's list for another version allows it."
 }
 
 // A disk allows a name of 255 bytes.
 pub fn Listing.file_name(self, day: time.Date) -> Text {
-  "{@title.first_bytes(80)}{version_suffix(@version)} - {@custodian.first_bytes(80)} - {day}.csv"
+  short = Name { ..@name, title: @name.title.first_bytes(80) }
+  "{short.plain()} - {@custodian.first_bytes(80)} - {day}.csv"
 }
 
 pub fn Listing.spreadsheet(self, date: Str) -> Text {
   var sheet = csv.Writer.for_people(',', [:general, :words])
-  sheet.write_row(["Survey", @heading()])
+  sheet.write_row(["Survey", @name.plain()])
   sheet.write_row(["Custodian", @custodian])
   sheet.write_row(["Date", date])
   for part in @parts { sheet.write_row(["Part {part.letter}", part.keeping]) }

@@ -31,8 +31,14 @@ fn printed() -> Register {
   register
 }
 
+fn editions_in(register: Register) -> List<Edition> { Versions(register).editions }
+
+fn list_for(register: Register, edition: Edition, custodian: Str) -> Listing {
+  Listing(register, Versions(register), edition, custodian)
+}
+
 fn rows(register: Register, custodian: Str) -> List<Text> {
-  Listing(register, river, custodian).entries.map(entry => entry.cells().join(" | "))
+  list_for(register, river, custodian).entries.map(entry => entry.cells().join(" | "))
 }
 
 test "alike runs share lists whatever their day, and each custodian of a part has one" {
@@ -58,7 +64,7 @@ test "rows are in order of code and then part, and say which questions to use" {
 test "a spreadsheet has only the custodian's own parts, purposes and questions" {
   var register = printed()
   expect register.choose("a", [1, 3, 4])
-  expect Listing(register, river, "Team").spreadsheet("Mar 1, 2027").split_text("\r\n").list() == [
+  expect list_for(register, river, "Team").spreadsheet("Mar 1, 2027").split_text("\r\n").list() == [
     "\u{feff}Survey,\"River, version 1\"",
     "Custodian,Team",
     `Date,"Mar 1, 2027"`,
@@ -76,7 +82,7 @@ test "a spreadsheet has only the custodian's own parts, purposes and questions" 
 }
 
 test "a spreadsheet can't run the organizers' words as a formula" {
-  text = Listing(Register(), Edition { ..river, title: "=1+1" }, "Team").spreadsheet("")
+  text = list_for(Register(), Edition { ..river, title: "=1+1" }, "Team").spreadsheet("")
   expect text.contains("'=1+1")
 }
 
@@ -112,7 +118,7 @@ test "a row's words allow a question just if its latest tick is Yes, and it was 
 ) {
   register = after(deeds)
   for index, part in river.parts {
-    cells = Listing(register, river, part.custodian).entries.map(entry => entry.cells())
+    cells = list_for(register, river, part.custodian).entries.map(entry => entry.cells())
     for form, code in codes {
       row = cells.first_where(it => it[0] == code and it[1] == letter_for(index))
       latest = deeds.last_where(deed => deed is :choose(it, _) and it == form)
@@ -137,7 +143,7 @@ test "others' withdrawals, and choices for others' purposes, make no difference 
     }
   }
 
-  expect Listing(after(deeds), river, "Elders") == Listing(after(own), river, "Elders")
+  expect list_for(after(deeds), river, "Elders") == list_for(after(own), river, "Elders")
 }
 
 type Few = Int where 0 <= it < 3
@@ -163,7 +169,7 @@ test "each list is headed by its own title and version, and never forbids what a
     survey = firsts[at].0
     versions = firsts.filter(it => it.0 == survey)
     number = (versions.find(firsts[at]) else panic("it's among them")) + 1
-    lines = csv.rows(Listing(register, edition, "Elders").spreadsheet(""), ',')
+    lines = csv.rows(list_for(register, edition, "Elders").spreadsheet(""), ',')
     expect lines[0][1]
       == if versions.size == 1 { "River {survey}" } else { "River {survey}, version {number}" }
     expect lines[6][0].ends_with("must not be used.") == (versions.size == 1)
@@ -221,10 +227,10 @@ test "however its words were typed, a form is on just the lists of the runs that
     forms = List.filled_by(prints.size, at => at).filter(at => prints[at].0 == kinds[place])
     expect edition == editions[forms[0]] and custodians_in(edition).size == 2
     for custodian in custodians_in(edition) {
-      list = Listing(register, edition, custodian)
+      list = list_for(register, edition, custodian)
       expect distinct(list.entries.map(it => it.code)) == forms.map(at => "{at}").sorted()
       rivers = kinds.filter(kind => (kind == 1) == (kinds[place] == 1))
-      expect list.version
+      expect list.name.version
         == if rivers.size == 1 { none } else { rivers.find(kinds[place]).map(at => at + 1) }
     }
   }

@@ -1,76 +1,119 @@
 // Finds which runs are alike as printed, and numbers the versions of each title that has several.
 import ./edition { Edition, are_alike, is_reading_of }
-import ./register { Register }
+import ./register { Register, Run }
 
-// Runs that are alike share lists. This has the edition of the first of each kind, in order.
-pub fn editions_in(register: Register) -> List<Edition> {
-  // Each run is like one of them, and no two of them are alike.
-  claim every run in register.runs {
+// Runs that are alike share lists. `editions` has the edition of the first of each kind, in order,
+// and a *place* is an index among those. `places` has each run's, or none for an earlier run.
+pub type Versions {
+  pub readonly editions: List<Edition>,
+  pub readonly places: List<Int?>,
+  readings: List<Edition>,
+}
+  claim @readings.size == @editions.size
+  claim every place, edition in @editions { is_reading_of(@readings[place], edition) }
+
+  // No two of them are alike.
+  claim every later, edition in @editions {
+    every earlier in @editions[..later] { not are_alike(earlier, edition) }
+  }
+
+pub fn Versions.new(register: Register) -> Versions {
+  claim result.are_of(register.runs)
+
+  var versions = Versions { editions: [], places: [], readings: [] }
+  for at, run in register.runs {
+    invariant versions.are_of(register.runs[..at])
+
+    place = if run.edition is some(edition) { some(versions.add(edition)) } else { none }
+    versions.places.push(place)
+  }
+
+  versions
+}
+
+// Each run that has an edition is like the one at its place.
+pub spec fn Versions.are_of(self, runs: [Run]) -> Bool {
+  @places.size == runs.size and every at, run in runs {
     if run.edition is some(own) {
-      any edition in result { are_alike(own, edition) }
+      @places[at] is some(place)
+        and 0 <= place < @editions.size
+        and are_alike(own, @editions[place])
+    } else {
+      @places[at] is none
     }
   }
+}
 
-  claim every later, edition in result {
-    every earlier in result[..later] { not are_alike(earlier, edition) }
-  }
-
-  var firsts = List<Edition>(), readings = List<Edition>()
-  for run in register.runs {
-    invariant readings.size == firsts.size
-    invariant every place, first in firsts { is_reading_of(readings[place], first) }
-
-    edition = run.edition else continue
-    if firsts.has(edition) { continue }
-    reading = edition.as_read()
-    if not readings.has(reading) {
-      firsts.push(edition)
-      readings.push(reading)
+// Returns the place of the edition that's like this one, which is added if there's none yet.
+fn Versions.add(edit self, edition: Edition) -> Int {
+  match @search(edition) {
+    :found(place) => place
+    :missing(reading) => {
+      @editions.push(edition)
+      @readings.push(reading)
+      @editions.size - 1
     }
   }
+}
 
-  firsts
+type Search = found(place: Int) | missing(reading: Edition)
+
+// Editions are only compared here.
+fn Versions.search(self, edition: Edition) -> Search {
+  claim match result {
+    :found(place) => 0 <= place < @editions.size and are_alike(edition, @editions[place])
+    :missing(reading) => is_reading_of(reading, edition)
+      and every it in @editions { not are_alike(it, edition) }
+  }
+
+  // Reading an edition is slow, and most runs have the very same words as the first of their kind.
+  if @editions.find(edition) is some(place) { return :found(place) }
+  reading = edition.as_read()
+  if @readings.find(reading) is some(place) { :found(place) } else { :missing(reading) }
+}
+
+fn Versions.place_of(self, edition: Edition) -> Int? {
+  if @search(edition) is :found(place) { place } else { none }
 }
 
 // For each run, whether it's like this edition.
-pub fn runs_like(edition: Edition, register: Register) -> List<Bool> {
-  claim result.size == register.runs.size
-  claim every at, run in register.runs {
-    result[at] == (run.edition is some(own) and are_alike(own, edition))
+pub fn Versions.runs_like(self, edition: Edition) -> List<Bool> {
+  claim every runs: List<Run> {
+    if @are_of(runs) {
+      result.size == runs.size and every at, run in runs {
+        result[at] == (run.edition is some(own) and are_alike(own, edition))
+      }
+    }
   }
 
-  reading = edition.as_read()
-  var alike = List<Bool>()
-  for run in register.runs {
-    alike.push(run.edition is some(own) and (own == edition or own.as_read() == reading))
-  }
-
-  alike
+  place = @place_of(edition)
+  @places.map(it => it is not none and it == place)
 }
 
-// Reading an edition is slow, so each one's reading is kept beside it.
-pub type Versions { pub readonly editions: List<Edition>, readings: List<Edition> }
+// What a run or a list is called. A title that has no other version has no number.
+pub data Name { title: Text, version: Int? }
 
-pub fn Versions.new(register: Register) -> Versions {
-  editions = editions_in(register)
-  Versions { readings: editions.map(edition => edition.as_read()), editions }
+pub fn Versions.name_of_run(self, run: Run) -> Name {
+  Name { title: run.title, version: if run.edition is some(own) { @number_of(own) } else { none } }
 }
 
-// The index of the edition that's like this one. An earlier run has none.
-pub fn Versions.place_of(self, printed_as: read Edition?) -> Int? {
-  edition = try printed_as
-  if @editions.find(edition) is some(at) { at } else { @readings.find(edition.as_read()) }
+pub fn Versions.name_of_lists(self, edition: Edition) -> Name {
+  Name { title: edition.title, version: @number_of(edition) }
 }
 
-// Returns none if its title has no other version.
-pub fn Versions.number_of(self, printed_as: read Edition?) -> Int? {
-  at = try @place_of(printed_as)
-  title = @readings[at].title
+fn Versions.number_of(self, edition: Edition) -> Int? {
+  place = try @place_of(edition)
+  title = @readings[place].title
   if @readings.count(it => it.title == title) == 1 { return none }
-  @readings[..=at].count(it => it.title == title)
+  @readings[..=place].count(it => it.title == title)
 }
 
-// What follows a title, wherever a run or a list is named.
-pub fn version_suffix(number: Int?) -> Text {
-  if number is some(it) { ", version {it}" } else { "" }
+// As in a heading: Our awa, version 2
+pub fn Name.plain(self) -> Text { "{@title}{@suffix()}" }
+
+// As in a sentence: “Our awa”, version 2
+pub fn Name.quoted(self) -> Text { "“{@title}”{@suffix()}" }
+
+pub fn Name.suffix(self) -> Text {
+  if @version is some(it) { ", version {it}" } else { "" }
 }
