@@ -1,8 +1,8 @@
 import widgets/tabs
 import ./blocks { Blocks }
+import ./codes_step { CodesStep }
 import ./custodians { Custodians }
 import ./draft
-import ./lookup { Lookup }
 import ./navigation { Step }
 import ./own_words { OwnWords }
 import ./print_step { PrintStep }
@@ -33,7 +33,7 @@ pub view Editor() {
         :custodians => <Custodians/>
         :wording => <OwnWords/>
         :print => <PrintStep/>
-        :codes => <Lookup/>
+        :codes => <CodesStep/>
       }
     </tabs.Panel>
   </section>

@@ -15,9 +15,3 @@
 .finding p { margin: 0 }
 .finding ul { margin: 0.5rem 0 0; padding-inline-start: 1.2rem }
 .finding ul + p { margin-top: 0.5rem }
-
-/* Six columns have to fit beside the preview. */
-@media (min-width: 56rem) {
-  .runs :global(:is(th, td)) { padding-inline: 0.35rem; white-space: normal }
-  .runs :global(td:first-child) { overflow-wrap: anywhere }
-}

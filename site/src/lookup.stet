@@ -1,20 +1,9 @@
-// The register of codes: what has been printed, who has the parts of any one form, and what has
-// come back.
-import browser
-import fields
+// Finds one form by its code, to see who has its parts and to record what has come back.
 import locale
-import extra/data_table
-import ./backups { Backups }
-import ./handouts { Handouts }
-import ./recording { Choices, Withdrawals }
+import ./recording { Choices, Withdrawals, focus_first_choice }
 import ./records
-import ./removal
 import ./rules/codes { Misreading, read_code }
 import ./rules/register { Run }
-
-data RunRow { number: Int, title: Text, day: Text, forms: Int, recorded: Text }
-
-RunRow is fields.Fields
 
 type Finding =
   | nothing_typed
@@ -23,47 +12,19 @@ type Finding =
   | removed(code: Text)
   | found(code: Text, run: Run)
 
-const why_earlier_runs_differ = "An earlier run takes no choices or withdrawals, and has no lists. It was printed by an earlier version of this page, which didn't remember its purposes and questions."
+pub const why_earlier_runs_differ = "An earlier run takes no choices or withdrawals, and has no lists. It was printed by an earlier version of this page, which didn't remember its purposes and questions."
 
-const columns = [
-  data_table.column("title", "Survey", sortable: false),
-  data_table.column("day", "Printed", sortable: false),
-  data_table.column("forms", "Forms", sortable: false, numeric: true),
-  data_table.column("recorded", "Recorded", sortable: false),
-  data_table.column("number", "Codes", sortable: false),
-  data_table.actions_column("Actions", width: 68),
-]
+// What's in the code field, and the form whose choices were saved just before that was emptied.
+pub data Search { typed: Text = "", just_saved: Text? = none }
 
-live run_codes = records.register.codes_by_run()
+pub fn focus_code_field() { Window.focus("form-code") }
 
-// Newest first, though a backup may have added older runs after newer ones.
-live rows = List
-  .filled_by(records.register.runs.size, index => {
-    run = records.register.runs[index]
-    forms = @run_codes[index].size
-    count = @run_codes[index].count(code => records.register.choices.has(code))
-    recorded = if run.edition is none { "Earlier run" } else { "{count} of {forms}" }
-    title = records.versions.name_of_run(run).plain()
-    RunRow { number: index + 1, title, day: locale.date(run.day), forms, recorded }
-  })
-  .sorted_by(row => records.register.runs[row.number - 1].day)
-  .reversed()
+pub view Lookup(edit search: Search) {
+  live finding = look_up(@search.typed)
 
-fn download_codes(number: Int) {
-  lines = @run_codes[number - 1].map(code => "{code}\n")
-  Files.download(File([lines.join("")], "codes-{number}.txt"))
-}
-
-pub view Lookup() {
-  var typed = ""
-  var just_saved: Text? = none
-  live finding = look_up(@typed)
-  live table = data_table.table(@rows, row => "{row.number}", columns)
-
-  fn start_on(code: Str, saved: Text? = none) {
-    @typed = code
-    @just_saved = saved
-    Window.focus("form-code")
+  fn go_to_next_form(saved: Str) {
+    @search = Search { just_saved: saved }
+    focus_code_field()
   }
 
   <p class="lead">
@@ -77,13 +38,13 @@ pub view Lookup() {
       placeholder="XXXXX-XXXXX"
       autocomplete="off"
       spellcheck="false"
-      value={edit @typed}
-      on.input={@just_saved = none}
-      on.keydown.enter.prevent={Window.focus("purpose-1")}
+      value={edit @search.typed}
+      on.input={@search.just_saved = none}
+      on.keydown.enter.prevent={focus_first_choice()}
     />
   </label>
   <div class="finding" role="status">
-    if @just_saved is some(code) and records.register.choices.has(code) {
+    if @search.just_saved is some(code) and records.register.choices.has(code) {
       <p>"The choices for " <b>{code}</b> " are saved."</p>
     }
     <Found finding={@finding}/>
@@ -96,49 +57,12 @@ pub view Lookup() {
       code={code}
       edition={edition}
       recorded={recorded}
-      on.save={start_on("", saved: code)}
+      on.save={go_to_next_form(code)}
     />
   }
   if @finding is :found(code, _) | :removed(code) | :unknown(code) {
     <Withdrawals key={code} code={code}/>
   }
-  <h2 id="print-runs" tabindex="-1">"Print runs"</h2>
-  if @rows.is_empty() {
-    <p class="empty">"No forms have been printed yet."</p>
-  } else {
-    <data_table.Table table={@table} label="Print runs" class="runs">
-      view cell(row, field) {
-        if field == "number" {
-          <button
-            class="link"
-            aria-label="Download the codes of run {row.number}"
-            on.click={download_codes(row.number)}
-          >
-            "Download"
-          </button>
-        } else if field == "actions" {
-          <button
-            class="link"
-            aria-label="Remove run {row.number}"
-            on.click={removal.remove_run_of(@run_codes[row.number - 1][0])}
-          >
-            "Remove"
-          </button>
-        } else {
-          {@table.cell_text(row, field)}
-        }
-      }
-    </data_table.Table>
-    if @table.page_count > 1 { <data_table.Footer table={@table}/> }
-    if records.register.runs.any(run => run.edition is none) {
-      <p class="lead">{why_earlier_runs_differ}</p>
-    }
-    <p class="lead">
-      "A code is never given out again, even if its print was canceled or its run is removed."
-    </p>
-  }
-  <Handouts/>
-  <Backups on.look_up={start_on(value)}/>
 }
 
 fn look_up(typed: Str) -> Finding {

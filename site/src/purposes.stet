@@ -8,7 +8,7 @@ import ./rules/survey { Purpose }
 fn add_purpose() {
   id = edits.next_purpose_id(draft.survey)
   draft.change(it => it.purposes.push(Purpose { id }))
-  Window.focus("purpose-{id}")
+  Window.focus("words-of-purpose-{id}")
 }
 
 fn remove_purpose(id: Int) {
@@ -51,7 +51,7 @@ view PurposeCard(purpose: Purpose, number: Int) {
 
   <div class="entry">
     <textarea
-      id="purpose-{purpose.id}"
+      id="words-of-purpose-{purpose.id}"
       rows="1"
       aria-label="Purpose {number}"
       placeholder="To…"

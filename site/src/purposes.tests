@@ -7,6 +7,7 @@ test "a purpose only reaches the consent page once a block is asked for it" {
   tab = open_tab("/")
   tab.click("Purposes")
   tab.click("Add a purpose")
+  expect tab.is_focused("Purpose 5")
   tab.type("Purpose 5", "To teach at the kura")
   expect consent_choices(tab).size == 4
   expect tab.texts(css(".entry small"))[4].starts_with("Not on the consent page")

@@ -4,6 +4,8 @@ import ./records
 import ./rules/edition { Edition }
 import ./rules/labels { letter_for }
 
+pub fn focus_first_choice() { Window.focus("purpose-1") }
+
 pub view Choices(code: Text, edition: Edition, recorded: List<Int>?, on.save) {
   var marks = List.filled_by(edition.purposes.size, at => recorded is some(yes) and yes.has(at + 1))
   var has_failed = false

@@ -118,10 +118,30 @@ pub fn Register.is_withdrawn(self, code: Str, part: Int) -> Bool {
   @withdrawals.has(Withdrawal { code, part })
 }
 
+// How many of each run's forms have choices recorded.
+pub fn Register.recorded_by_run(self) -> List<Int> {
+  claim result.size == @runs.size
+  claim every at, count in result {
+    count == @choices.count((code, _) => @issued.get(code) == at)
+  }
+
+  var counts = List.filled(@runs.size, 0)
+  for code, _ in @choices {
+    invariant every at, count in counts {
+      count + _rest.keys().count(it => @issued.get(it) == at)
+        == @choices.count((it, _) => @issued.get(it) == at)
+    }
+
+    if @issued.get(code) is some(run) { counts[run] += 1 }
+  }
+
+  counts
+}
+
 // How many forms would have their choices erased if this code's run were removed.
 pub fn Register.recorded_in_run_of(self, code: Str) -> Int {
   run = @issued.get(code) else return 0
-  @choices.count((it, _) => @issued.get(it) == run)
+  @recorded_by_run()[run]
 }
 
 // Each run's codes, in sorted order.
