@@ -10,6 +10,7 @@ import ./rules/edition { Edition }
 import ./rules/labels { letter_for }
 import ./rules/lists { custodians_in, parts_kept_by }
 import ./rules/register { Run }
+import ./rules/spreadsheet
 import ./rules/versions { Versions }
 
 // For each edition, the day of each run that's like it.
@@ -28,7 +29,8 @@ fn download(edition: Edition, custodian: Str) {
   day = today()
   records.catch_up()
   list = records.list_for(edition, custodian)
-  Files.download(File([list.spreadsheet(locale.date(day))], list.file_name(day)))
+  text = spreadsheet.file_text(list, locale.date(day))
+  Files.download(File([text], spreadsheet.file_name(list, day)))
 }
 
 pub view Handouts() {

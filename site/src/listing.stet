@@ -1,28 +1,16 @@
 // Draws one custodian's list. These views are given nothing that's another custodian's.
-import fields
 import locale
 import time
 import extra/data_table
-import ./rules/lists { Listing, headings }
+import ./rules/list_words { Column, ListRow, between_clauses, name_questions, unlisted_warning }
+import ./rules/lists { Listing }
 
-data ListRow { code: Text, part: Text, answers: Text }
-
-ListRow is fields.Fields
-
-const columns = [
-  data_table.column("code", headings[0], sortable: false),
-  data_table.column("part", headings[1], sortable: false),
-  data_table.column("answers", headings[2], sortable: false),
-]
+const columns = Column.all.map(it => data_table.column(it.name, it.heading, sortable: false))
 
 const no_rows = "Nothing is recorded for these parts yet."
 
 pub view ListOnScreen(listing: Listing, day: time.Date) {
-  live rows = listing.entries.map(entry => {
-    cells = entry.cells()
-    ListRow { code: cells[0], part: cells[1], answers: cells[2] }
-  })
-
+  live rows = listing.entries.map(entry => ListRow(entry))
   live table = data_table.table(@rows, row => "{row.code} {row.part}", columns)
 
   <div class="listing">
@@ -33,7 +21,9 @@ pub view ListOnScreen(listing: Listing, day: time.Date) {
       empty={no_rows}
       cards={false}
     >
-      view cell(row, field) { <Cell text={@table.cell_text(row, field)}/> }
+      view cell(row, field) {
+        if Column.from_name(field) is some(column) { <Cell row={row} column={column}/> }
+      }
     </data_table.Table>
     if @table.page_count > 1 { <data_table.Footer table={@table}/> }
   </div>
@@ -62,13 +52,14 @@ pub view ListOnPaper(listing: Listing, day: time.Date) {
           <table class="entries">
             <thead>
               <tr>
-                for heading in headings { <th>{heading}</th> }
+                for column in Column.all { <th>{column.heading}</th> }
               </tr>
             </thead>
             <tbody>
               for entry in listing.entries key (entry.code, entry.part) {
+                row = ListRow(entry)
                 <tr>
-                  for at, cell in entry.cells() key at { <td><Cell text={cell}/></td> }
+                  for column in Column.all { <td><Cell row={row} column={column}/></td> }
                 </tr>
               }
             </tbody>
@@ -81,10 +72,12 @@ pub view ListOnPaper(listing: Listing, day: time.Date) {
 }
 
 // A second clause wraps as a whole, or "don't use C4" could leave "use C4" on a line of its own.
-view Cell(text: Text) {
-  (first, rest) = text.cut_text("; ")
-
-  if rest is some(second) { "{first}; " <span class="clause">{second}</span> } else { {text} }
+view Cell(row: ListRow, column: Column) {
+  if column is :answers and row.answers is [first, second] {
+    "{first}{between_clauses}" <span class="clause">{second}</span>
+  } else {
+    {row.text_in(column)}
+  }
 }
 
 view Opening(listing: Listing, day: time.Date) {
@@ -98,9 +91,12 @@ view Opening(listing: Listing, day: time.Date) {
     </ul>
     <ul>
       for purpose in listing.purposes {
-        <li><b>"Purpose {purpose.number}."</b> " {purpose.words} ({purpose.questions})"</li>
+        <li>
+          <b>"Purpose {purpose.number}."</b>
+          " {purpose.words} ({name_questions(purpose.questions)})"
+        </li>
       }
     </ul>
-    <p><b>{listing.unlisted_warning()}</b></p>
+    <p><b>{unlisted_warning(listing)}</b></p>
   </div>
 }

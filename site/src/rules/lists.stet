@@ -1,15 +1,11 @@
 // Tells one custodian which answers they may use, on the forms of the runs that are like one
-// edition.
-import csv
-import time
+// edition. list_words.stet puts that into words.
 import ./edition { Edition, PrintedPart, are_alike }
 import ./labels { letter_for }
 import ./plan { distinct }
 import ./register { Register, Withdrawal }
 import ./survey { as_read }
 import ./versions { Name, Versions }
-
-pub const headings: List<Text> = ["Code", "Part", "Answers"]
 
 // `allowed` says, for each of the part's questions, whether its answer may be used.
 pub type Verdict = withdrawn | chosen(allowed: List<Bool>)
@@ -27,7 +23,10 @@ pub type Listing {
 }
 
 pub data KeptPart { key letter: Text, keeping: Text }
-pub data ServedPurpose { key number: Int, words: Text, questions: Text }
+pub data ServedPurpose { key number: Int, words: Text, questions: List<Picked> }
+
+// Says which of one part's questions are meant.
+pub data Picked { part: Int, marks: List<Bool> }
 
 pub fn Listing.new(
   register: Register,
@@ -233,9 +232,10 @@ fn purposes_served_by(own: [Int], edition: Edition) -> List<ServedPurpose> {
   var served = List<ServedPurpose>()
   for at, words in edition.purposes {
     if not own.any(part => edition.parts[part].questions.has(at + 1)) { continue }
-    ranges =
-      own.flat_map(part => ranges_of(part, edition.parts[part].questions.map(it => it == at + 1)))
-    served.push(ServedPurpose { number: at + 1, words, questions: ranges.join(", ") })
+    questions =
+      own.map(part => Picked { part, marks: edition.parts[part].questions.map(it => it == at + 1) })
+
+    served.push(ServedPurpose { number: at + 1, words, questions })
   }
 
   served
@@ -313,63 +313,3 @@ fn verdict_on(code: Str, index: Int, part: PrintedPart, register: Register) -> V
   yes = try register.choices.get(code)
   :chosen(part.questions.map(purpose => yes.has(purpose)))
 }
-
-// What goes under each of the headings.
-pub fn Entry.cells(self) -> List<Text> { [@code, letter_for(@part), @instruction()] }
-
-fn Entry.instruction(self) -> Text {
-  :chosen(allowed) = @verdict else return "Withdrawn"
-  to_use = ranges_of(@part, allowed).join(", ")
-  not_to_use = ranges_of(@part, allowed.map(it => not it)).join(", ")
-  if not_to_use.is_empty() { return "Use {to_use}" }
-  if to_use.is_empty() { "Don't use {not_to_use}" } else { "Use {to_use}; don't use {not_to_use}" }
-}
-
-// Names the questions that are picked out of a part, as in C1–C3 and C5.
-fn ranges_of(part: Int, picked: [Bool]) -> List<Text> {
-  letter = letter_for(part)
-  var ranges = List<Text>(), first = 1
-  for at, is_picked in picked {
-    last = at + 1
-    if not is_picked {
-      first = last + 1
-    } else if picked.get(at + 1) != true {
-      ranges.push(if first == last { "{letter}{last}" } else { "{letter}{first}–{letter}{last}" })
-    }
-  }
-
-  ranges
-}
-
-pub fn Listing.unlisted_warning(self) -> Text {
-  rule = "A part that isn't listed here must not be used"
-  if @name.version is none { return "{rule}." }
-  "{rule} unless this custodian's list for another version allows it."
-}
-
-// A disk allows a name of 255 bytes.
-pub fn Listing.file_name(self, day: time.Date) -> Text {
-  short = Name { ..@name, title: @name.title.first_bytes(80) }
-  "{short.plain()} - {@custodian.first_bytes(80)} - {day}.csv"
-}
-
-pub fn Listing.spreadsheet(self, date: Str) -> Text {
-  var sheet = csv.Writer.for_people(',', [:general, :words])
-  sheet.write_row(["Survey", @name.plain()])
-  sheet.write_row(["Custodian", @custodian])
-  sheet.write_row(["Date", date])
-  for part in @parts { sheet.write_row(["Part {part.letter}", part.keeping]) }
-  for it in @purposes {
-    sheet.write_row(["Purpose {it.number}", it.words, it.questions])
-  }
-
-  sheet.write_row([@unlisted_warning()])
-  sheet.write_row(headings)
-  for entry in @entries { sheet.write_row(entry.cells()) }
-
-  // Without this mark, Excel garbles macrons.
-  "\u{feff}{sheet.take_text()}"
-}
-
-expect ranges_of(2, [true, true, true, false, true]) == ["C1–C3", "C5"]
-expect ranges_of(26, [false, true, false, false, true, true, false]) == ["AA2", "AA5–AA6"]

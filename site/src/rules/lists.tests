@@ -1,7 +1,11 @@
+import csv
+import time
+import ./list_words { Column, ListRow }
 import ./register { Run }
+import ./spreadsheet
 
 // The team keeps parts A and C, and shares purpose 2 with the elders.
-const river = Edition {
+pub const river = Edition {
   title: "River",
   purposes: ["To plan", "To teach", "To report", "To invite"],
   parts: [
@@ -15,7 +19,7 @@ const renumbered = Edition { ..river, purposes: ["To teach", "To plan", "To repo
 
 // The forms "d" and "b" are of the river's first run, "a" of its second, and "c" of another
 // edition.
-fn printed() -> Register {
+pub fn printed() -> Register {
   var register = Register()
   runs: List<(Edition?, List<Text>)> = [
     (river, ["d", "b"]),
@@ -33,12 +37,14 @@ fn printed() -> Register {
 
 fn editions_in(register: Register) -> List<Edition> { Versions(register).editions }
 
-fn list_for(register: Register, edition: Edition, custodian: Str) -> Listing {
+pub fn list_for(register: Register, edition: Edition, custodian: Str) -> Listing {
   Listing(register, Versions(register), edition, custodian)
 }
 
+fn cells_of(entry: Entry) -> List<Text> { Column.all.map(column => ListRow(entry).text_in(column)) }
+
 fn rows(register: Register, custodian: Str) -> List<Text> {
-  list_for(register, river, custodian).entries.map(entry => entry.cells().join(" | "))
+  list_for(register, river, custodian).entries.map(entry => cells_of(entry).join(" | "))
 }
 
 test "alike runs share lists whatever their day, and each custodian of a part has one" {
@@ -59,31 +65,6 @@ test "rows are in order of code and then part, and say which questions to use" {
     "d | C | Use C1",
   ]
   expect rows(register, "Elders") == ["a | B | Don't use B1–B2", "d | B | Withdrawn"]
-}
-
-test "a spreadsheet has only the custodian's own parts, purposes and questions" {
-  var register = printed()
-  expect register.choose("a", [1, 3, 4])
-  expect list_for(register, river, "Team").spreadsheet("Mar 1, 2027").split_text("\r\n").list() == [
-    "\u{feff}Survey,\"River, version 1\"",
-    "Custodian,Team",
-    `Date,"Mar 1, 2027"`,
-    "Part A,Five years",
-    "Part C,One year",
-    `Purpose 1,To plan,"A1, A3–A4"`,
-    "Purpose 2,To teach,C1",
-    "Purpose 3,To report,A2",
-    "A part that isn't listed here must not be used unless this custodian's list for another version allows it.",
-    "Code,Part,Answers",
-    "a,A,Use A1–A4",
-    "a,C,Don't use C1",
-    "",
-  ]
-}
-
-test "a spreadsheet can't run the organizers' words as a formula" {
-  text = list_for(Register(), Edition { ..river, title: "=1+1" }, "Team").spreadsheet("")
-  expect text.contains("'=1+1")
 }
 
 type FormIndex = Int where 0 <= it < 4
@@ -118,7 +99,7 @@ test "a row's words allow a question just if its latest tick is Yes, and it was 
 ) {
   register = after(deeds)
   for index, part in river.parts {
-    cells = list_for(register, river, part.custodian).entries.map(entry => entry.cells())
+    cells = list_for(register, river, part.custodian).entries.map(entry => cells_of(entry))
     for form, code in codes {
       row = cells.first_where(it => it[0] == code and it[1] == letter_for(index))
       latest = deeds.last_where(deed => deed is :choose(it, _) and it == form)
@@ -169,7 +150,7 @@ test "each list is headed by its own title and version, and never forbids what a
     survey = firsts[at].0
     versions = firsts.filter(it => it.0 == survey)
     number = (versions.find(firsts[at]) else panic("it's among them")) + 1
-    lines = csv.rows(list_for(register, edition, "Elders").spreadsheet(""), ',')
+    lines = csv.rows(spreadsheet.file_text(list_for(register, edition, "Elders"), ""), ',')
     expect lines[0][1]
       == if versions.size == 1 { "River {survey}" } else { "River {survey}, version {number}" }
     expect lines[6][0].ends_with("must not be used.") == (versions.size == 1)
