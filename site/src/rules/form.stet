@@ -112,6 +112,12 @@ pub fn Form.new(survey: Survey) -> Form {
   labels = labels_of(survey, parts)
   columns = columns_of(survey, purposes, parts, labels)
 
+  // A part's custodian is its first block's, and a survey that may be printed has their contact.
+  prove every part in parts { sections.has(part.sections[0]) }
+  prove if problems_of(survey).is_empty() {
+    every section in sections { can_be_reached(:custodian(section.custodian.id), survey) }
+  }
+
   prove if problems_of(survey).is_empty() {
     every part in parts { can_be_reached(:custodian(part.care.custodian.id), survey) }
   }

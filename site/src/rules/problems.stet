@@ -1,7 +1,7 @@
 // What has to be mended before a survey may be printed.
 import unicode
 import ./consent { custodians_of }
-import ./plan { is_ready, parts_of, purposes_in_use, section_of, sections_of }
+import ./plan { is_ready, parts_of, purposes_in_use, sections_of }
 import ./survey { Block, Custodian, Survey, as_read, has_words, is_visible }
 import ./wording { Phrase }
 
@@ -37,7 +37,6 @@ spec fn is_finished(survey: Survey, block: Block) -> Bool {
 }
 
 pub fn gaps_in(survey: Survey, block: Block) -> List<Gap> {
-  claim if result.is_empty() { section_of(survey, block) is not none }
   claim result.is_empty() == is_finished(survey, block)
 
   var gaps = List<Gap>()
@@ -55,24 +54,7 @@ pub fn gaps_in(survey: Survey, block: Block) -> List<Gap> {
 }
 
 pub fn problems_of(survey: Survey) -> List<Problem> {
-  claim if result.is_empty() {
-    every block in survey.blocks { is_ready(survey, block) }
-  }
-
-  // Whatever the wording, a participant can tell the box that agrees from the box that refuses.
-  claim if result.is_empty() { survey.say(:yes) != survey.say(:no) }
-
-  // The box that agrees never reads as the English "No", nor the one that refuses as "Yes".
-  claim if result.is_empty() { not is_reversed(survey) }
-
-  // Nothing that the organizers can see under Wording gives way to the English.
-  claim if result.is_empty() {
-    every phrase, own in survey.own_wording {
-      if is_visible(own) { survey.say(phrase) == unicode.trim(own) }
-    }
-  }
-
-  // Nothing else stops a survey from being printed. What reads the same is only tested.
+  // Just these things stop a survey from being printed. What reads the same is only tested.
   claim result.is_empty()
     == (has_words(survey.title)
       and not survey.blocks.is_empty()
@@ -82,6 +64,17 @@ pub fn problems_of(survey: Survey) -> List<Problem> {
       and has_no_wordless(survey)
       and not is_reversed(survey)
       and twins_in(survey).is_empty())
+
+  // That's the rule, and the next two are harms that it has to prevent. Whatever the wording, a
+  // participant can tell the box that agrees from the box that refuses.
+  claim if result.is_empty() { survey.say(:yes) != survey.say(:no) }
+
+  // Nothing that the organizers can see under Wording gives way to the English.
+  claim if result.is_empty() {
+    every phrase, own in survey.own_wording {
+      if is_visible(own) { survey.say(phrase) == unicode.trim(own) }
+    }
+  }
 
   var problems = List<Problem>()
   if not has_words(survey.title) { problems.push(:no_title) }
@@ -129,6 +122,7 @@ spec fn has_no_wordless(survey: Survey) -> Bool {
   }
 }
 
+// The box that agrees reads as the English "No", or the one that refuses as "Yes".
 spec fn is_reversed(survey: Survey) -> Bool {
   as_read(survey.say(:yes)) == as_read("No") or as_read(survey.say(:no)) == as_read("Yes")
 }
