@@ -1,19 +1,30 @@
 // The tab for the consent page's keeper: what has been printed, and what has come back.
 import ./backups { Backups }
 import ./handouts { Handouts }
-import ./lookup { Lookup, Search, focus_code_field }
+import ./lookup { Lookup, focus_code_field }
 import ./print_runs { PrintRuns }
 
 pub view CodesStep() {
-  var search = Search {}
+  var typed = ""
+  var just_saved: Text? = none
 
-  fn look_up(code: Str) {
-    @search = Search { typed: code }
+  fn enter(code: Str, saved: Text? = none) {
+    @typed = code
+    @just_saved = saved
+  }
+
+  fn start_on(code: Str, saved: Text? = none) {
+    enter(code, saved: saved)
     focus_code_field()
   }
 
-  <Lookup search={edit @search}/>
+  <Lookup
+    typed={@typed}
+    just_saved={@just_saved}
+    on.enter_code={enter(value)}
+    on.save={start_on("", saved: value)}
+  />
   <PrintRuns/>
   <Handouts/>
-  <Backups on.look_up={look_up(value)}/>
+  <Backups on.look_up={start_on(value)}/>
 }

@@ -5,7 +5,7 @@ import extra/data_table
 import ./rules/list_words { Column, ListRow, between_clauses, name_questions, unlisted_warning }
 import ./rules/lists { Listing }
 
-const columns = Column.all.map(it => data_table.column(it.name, it.heading, sortable: false))
+const columns = Column.all.map(it => data_table.column(it.name, it.heading, has_data: false))
 
 const no_rows = "Nothing is recorded for these parts yet."
 
@@ -73,8 +73,8 @@ pub view ListOnPaper(listing: Listing, day: time.Date) {
 
 // A second clause wraps as a whole, or "don't use C4" could leave "use C4" on a line of its own.
 view Cell(row: ListRow, column: Column) {
-  if column is :answers and row.answers is [first, second] {
-    "{first}{between_clauses}" <span class="clause">{second}</span>
+  if column is :answers and row.second_clause is some(second) {
+    "{row.first_clause}{between_clauses}" <span class="clause">{second}</span>
   } else {
     {row.text_in(column)}
   }

@@ -14,18 +14,12 @@ type Finding =
 
 pub const why_earlier_runs_differ = "An earlier run takes no choices or withdrawals, and has no lists. It was printed by an earlier version of this page, which didn't remember its purposes and questions."
 
-// What's in the code field, and the form whose choices were saved just before that was emptied.
-pub data Search { typed: Text = "", just_saved: Text? = none }
-
 pub fn focus_code_field() { Window.focus("form-code") }
 
-pub view Lookup(edit search: Search) {
-  live finding = look_up(@search.typed)
-
-  fn go_to_next_form(saved: Str) {
-    @search = Search { just_saved: saved }
-    focus_code_field()
-  }
+// `just_saved` is the form whose choices were saved just before the field was emptied. These
+// aren't `edit` parameters, since those made every save a tenth slower.
+pub view Lookup(typed: Text, just_saved: Text?, on.enter_code: Text, on.save: Text) {
+  live finding = look_up(typed)
 
   <p class="lead">
     "When a form comes back, look up its code to record its choices. When someone asks to see or withdraw their answers, the code on their copy says who to go to."
@@ -38,13 +32,13 @@ pub view Lookup(edit search: Search) {
       placeholder="XXXXX-XXXXX"
       autocomplete="off"
       spellcheck="false"
-      value={edit @search.typed}
-      on.input={@search.just_saved = none}
+      value={typed}
+      on.input={on.enter_code(value)}
       on.keydown.enter.prevent={focus_first_choice()}
     />
   </label>
   <div class="finding" role="status">
-    if @search.just_saved is some(code) and records.register.choices.has(code) {
+    if just_saved is some(code) and records.register.choices.has(code) {
       <p>"The choices for " <b>{code}</b> " are saved."</p>
     }
     <Found finding={@finding}/>
@@ -57,7 +51,7 @@ pub view Lookup(edit search: Search) {
       code={code}
       edition={edition}
       recorded={recorded}
-      on.save={go_to_next_form(code)}
+      on.save={on.save(code)}
     />
   }
   if @finding is :found(code, _) | :removed(code) | :unknown(code) {

@@ -9,32 +9,34 @@ pub table Column | heading: Str {
   answers        | "Answers"
 }
 
-// `answers` has one clause, or two if only some may be used, as in "Use C1–C3" and "don't use C4".
-pub data ListRow { code: Text, part: Text, answers: List<Text> }
+// A second clause is for a part whose answers may only partly be used: "Use C1–C3; don't use C4".
+pub data ListRow { code: Text, part: Text, first_clause: Text, second_clause: Text? }
 
 pub ListRow is fields.Fields
 
 pub const between_clauses = "; "
 
 pub fn ListRow.new(entry: Entry) -> ListRow {
-  ListRow { code: entry.code, part: letter_for(entry.part), answers: clauses_for(entry) }
+  (first_clause, second_clause) = clauses_for(entry)
+  ListRow { code: entry.code, part: letter_for(entry.part), first_clause, second_clause }
 }
 
 pub fn ListRow.text_in(self, column: Column) -> Text {
   match column {
     :code => @code
     :part => @part
-    :answers => @answers.join(between_clauses)
+    :answers if @second_clause is some(second) => "{@first_clause}{between_clauses}{second}"
+    :answers => @first_clause
   }
 }
 
-fn clauses_for(entry: Entry) -> List<Text> {
-  :chosen(allowed) = entry.verdict else return ["Withdrawn"]
+fn clauses_for(entry: Entry) -> (Text, Text?) {
+  :chosen(allowed) = entry.verdict else return ("Withdrawn", none)
   to_use = ranges_of(entry.part, allowed).join(", ")
   not_to_use = ranges_of(entry.part, allowed.map(it => not it)).join(", ")
-  if not_to_use.is_empty() { return ["Use {to_use}"] }
-  if to_use.is_empty() { return ["Don't use {not_to_use}"] }
-  ["Use {to_use}", "don't use {not_to_use}"]
+  if not_to_use.is_empty() { return ("Use {to_use}", none) }
+  if to_use.is_empty() { return ("Don't use {not_to_use}", none) }
+  ("Use {to_use}", "don't use {not_to_use}")
 }
 
 pub fn name_questions(questions: [Picked]) -> Text {
