@@ -39,6 +39,9 @@ pub fn Register.standing_of(self, code: Str) -> Standing {
 
 // Whether this form's run has ever been removed, here or where a backup came from.
 pub fn Register.was_removed(self, code: Str) -> Bool {
+  // The register's claims rest on this, so a slip in `standing_of` mustn't be able to change it.
+  claim result == (@removed.has(code) or @once_removed.has(code))
+
   @standing_of(code) is :removed | :listed_again | :lost
 }
 
